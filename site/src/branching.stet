@@ -3,8 +3,14 @@
 
 pub type Limb = tip | fork(Limb, Limb)
 
-pub fn Limb.tips(self) -> Int {
+pub spec fn tip_count(limb: Limb) -> Int {
   claim result >= 1
+
+  if limb is :fork(left, right) { tip_count(left) + tip_count(right) } else { 1 }
+}
+
+pub fn Limb.tips(self) -> Int {
+  claim result == tip_count(self)
 
   match self {
     :tip => 1

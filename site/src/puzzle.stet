@@ -1,0 +1,55 @@
+// The two patterns of a round. A Puzzle can only be made by `Puzzle.checked`, so every one is fair.
+import ./branching { Limb, share_pattern, tip_count }
+import ./reordering { Swaps, reordering_is_no_difference, reorders_into }
+import ./twig { Site, agree_for, inner_rings_agree, is_tip_at, with_twig }
+
+pub type Role = companion | stranger
+
+// Every animal has the same stem, and one more twig. The companions have it at the `usual` site,
+// and the stranger at the `moved` one.
+pub type Puzzle {
+  pub readonly stem: List<Limb>,
+  pub readonly usual: Site,
+  pub readonly moved: Site,
+}
+  claim is_tip_at(@stem, @usual) and is_tip_at(@stem, @moved)
+  claim @usual.ring() == @moved.ring()
+  claim with_twig(@stem, @usual).sum(tip_count) == with_twig(@stem, @moved).sum(tip_count)
+  claim not share_pattern(with_twig(@stem, @usual), with_twig(@stem, @moved))
+
+// A move can turn out to be a mere reordering, as when a twig hops to the tip beside it. That gives
+// none.
+pub fn Puzzle.checked(stem: [Limb], usual: Site, moved: Site) -> Puzzle? {
+  if not is_tip_at(stem, usual) or not is_tip_at(stem, moved) { return none }
+  if usual.ring() != moved.ring() { return none }
+  if share_pattern(with_twig(stem, usual), with_twig(stem, moved)) { return none }
+  Puzzle { stem, usual, moved }
+}
+
+pub fn Puzzle.ring(self) -> Int { @moved.ring() }
+
+pub fn Puzzle.twig(self, role: Role) -> read Site {
+  if role == :stranger { @moved } else { @usual }
+}
+
+pub fn Puzzle.arms(self, role: Role) -> List<Limb> { with_twig(@stem, @twig(role)) }
+
+// Whether the twig leaves this arm or lands on it.
+pub fn Puzzle.changes(self, arm: Int) -> Bool { arm == @usual.arm or arm == @moved.arm }
+
+// The harm would be a round with no right answer, whose stranger is a companion in another pose.
+pub proof fn no_reordering_gives_the_stranger(puzzle: Puzzle, shuffled: [Limb], swaps: [Swaps]) {
+  claim not reorders_into(puzzle.arms(:companion), shuffled, swaps, puzzle.arms(:stranger))
+
+  (companion, stranger) = (puzzle.arms(:companion), puzzle.arms(:stranger))
+  if reorders_into(companion, shuffled, swaps, stranger) {
+    reordering_is_no_difference(companion, shuffled, swaps, stranger)
+  }
+}
+
+pub proof fn nothing_differs_nearer_the_center(puzzle: Puzzle, arm: Size) {
+  require arm < puzzle.stem.size
+  claim agree_for(puzzle.ring() - 1, puzzle.arms(:companion)[arm], puzzle.arms(:stranger)[arm])
+
+  inner_rings_agree(puzzle.stem, puzzle.usual, puzzle.moved, arm)
+}
