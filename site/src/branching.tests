@@ -1,10 +1,4 @@
-// A second opinion on sameness: the pattern is spelled out, with the branches of each fork sorted.
-pub fn spelling(limb: Limb) -> Text {
-  :fork(left, right) = limb else return "."
-  "({[spelling(left), spelling(right)].sorted().join("")})"
-}
-
-pub fn spellings(arms: [Limb]) -> List<Text> { arms.map(spelling).sorted() }
+import ./spelling { spelled, spellings }
 
 fn all_limbs(tips: Int) -> List<Limb> {
   if tips == 1 { return [:tip] }
@@ -46,7 +40,7 @@ test "limbs are alike just when they're spelled alike" {
   limbs = all_limbs(5) + all_limbs(6)
   for one in limbs {
     for other in limbs {
-      expect are_alike(one, other) == (spelling(one) == spelling(other))
+      expect are_alike(one, other) == (spelled(one) == spelled(other))
     }
   }
 }

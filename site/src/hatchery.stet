@@ -1,0 +1,73 @@
+// Invents puzzles. The code here only proposes them, and `Puzzle.checked` decides if one is fair.
+import random { Rng }
+import ./branching { Limb, share_pattern, total_tips }
+import ./puzzle { Puzzle, Role }
+import ./tanks { Tank }
+import ./twig { Side, Site, is_tip_at, sprout, with_twig }
+
+pub const arm_count = 5
+
+pub fn hatch(tank: Tank, edit rng: Rng) -> Puzzle {
+  claim result.ring() == tank.ring
+
+  loop {
+    puzzle = propose(tank, edit rng) else continue
+    if suits(puzzle, tank) { return puzzle }
+  }
+}
+
+fn propose(tank: Tank, edit rng: Rng) -> Puzzle? {
+  usual = Site { arm: 0, route: random_route(tank.ring, edit rng) }
+  moved = Site {
+    arm: if tank.changes_arm { 1 } else { 0 },
+    route: random_route(tank.ring, edit rng),
+  }
+
+  // Every arm forks at least once, and the stem reaches just as far as each of the two sites.
+  var stem = List.filled(arm_count, Limb.fork(:tip, :tip))
+  for site in [usual, moved] {
+    stem[site.arm] = sprout(stem[site.arm], site.route[..site.route.size - 1])
+  }
+
+  // The other forks go anywhere else, but favor the thinner arms. The twig adds the last tip.
+  while total_tips(stem) < tank.tips - 1 {
+    (one, other) = (rng.below(arm_count), rng.below(arm_count))
+    arm = if stem[one].tips() < stem[other].tips() { one } else { other }
+    site = Site { arm, route: random_route(rng.between(2, tank.ring + 1), edit rng) }
+    if is_tip_at(stem, site) and site != usual and site != moved { stem = with_twig(stem, site) }
+  }
+
+  Puzzle.checked(stem, usual, moved)
+}
+
+fn random_route(ring: Int, edit rng: Rng) -> List<Side> {
+  List.filled_by(ring - 1, _ => if rng.chance(0.5) { Side.left } else { Side.right })
+}
+
+fn suits(puzzle: Puzzle, tank: Tank) -> Bool {
+  puzzle.ring() == tank.ring
+    and shows_on_its_ring(puzzle)
+    and shows_in_tip_counts(puzzle) == tank.changes_arm
+}
+
+// Some moves can only be told from a reordering by the forks that lie beyond the twig. Those would
+// be harder than their tank says.
+fn shows_on_its_ring(puzzle: Puzzle) -> Bool {
+  companion = puzzle.arms(:companion).map(arm => cut_back(arm, puzzle.ring()))
+  stranger = puzzle.arms(:stranger).map(arm => cut_back(arm, puzzle.ring()))
+  not share_pattern(companion, stranger)
+}
+
+fn cut_back(limb: Limb, rings: Int) -> Limb {
+  if rings == 0 { return :tip }
+  :fork(left, right) = limb else return :tip
+  :fork(cut_back(left, rings - 1), cut_back(right, rings - 1))
+}
+
+fn shows_in_tip_counts(puzzle: Puzzle) -> Bool {
+  tips_by_arm(puzzle, :companion) != tips_by_arm(puzzle, :stranger)
+}
+
+fn tips_by_arm(puzzle: Puzzle, role: Role) -> List<Int> {
+  puzzle.arms(role).map(arm => arm.tips()).sorted()
+}
