@@ -1,0 +1,82 @@
+// One round: which animal is the stranger, what the player has tried, and what that earns.
+import json { Json }
+import random
+import ./hatchery { hatch }
+import ./puzzle { Puzzle, Role }
+import ./tanks { Tank }
+
+pub const most_pearls = 3
+const most_misses = 2
+
+pub type Move = pick(animal: Int) | light_lamp
+
+// The animals are numbered from 0. The seed decides their patterns and their poses.
+pub type Round {
+  pub readonly tank: Tank,
+  pub readonly seed: Int,
+  pub readonly stranger: Int,
+  pub readonly misses: List<Int> = [],
+  pub readonly is_won: Bool = false,
+  pub readonly is_lamp_lit: Bool = false,
+}
+  claim 0 <= @stranger < @tank.animals
+  claim not @misses.has(@stranger)
+  claim @misses.size <= if @is_won { 1 } else { 2 }
+
+pub Round is Json
+
+pub fn Round.new(tank: Tank, seed: Int) -> Round {
+  claim result.tank == tank and not result.is_over() and result.at_stake() == 3
+
+  var rng = random.stream(seed, 0)
+  Round { tank, seed, stranger: rng.below(tank.animals) }
+}
+
+pub fn puzzle_for(tank: Tank, seed: Int) -> Puzzle {
+  claim result.ring() == tank.ring
+
+  var rng = random.stream(seed, 1)
+  hatch(tank, edit rng)
+}
+
+pub fn Round.role(self, animal: Int) -> Role {
+  if animal == @stranger { :stranger } else { :companion }
+}
+
+pub fn Round.is_over(self) -> Bool { @is_won or @misses.size == most_misses }
+
+pub fn Round.can_pick(self, animal: Int) -> Bool {
+  not @is_over() and 0 <= animal < @tank.animals and not @misses.has(animal)
+}
+
+// What the round pays if the next pick is right. A miss and the lamp each cost a pearl.
+pub fn Round.at_stake(self) -> Int {
+  most_pearls - @misses.size - (if @is_lamp_lit { 1 } else { 0 })
+}
+
+pub fn Round.pearls(self) -> Int {
+  claim if @is_won { 1 <= result <= 3 } else { result == 0 }
+
+  if @is_won { @at_stake() } else { 0 }
+}
+
+pub fn Round.play(edit self, move: Move) {
+  claim if old @is_over() {
+    identical(self, old self)
+  } else {
+    @is_won == (move == :pick(@stranger))
+  }
+
+  claim @tank == old @tank and @seed == old @seed and @stranger == old @stranger
+
+  // Nobody pays twice for the same mistake, or for the same lamp.
+  claim if move is :pick(animal) and (old @misses).has(animal) { identical(self, old self) }
+  claim if move == :light_lamp and old @is_lamp_lit { identical(self, old self) }
+
+  if @is_over() { return }
+  match move {
+    :light_lamp => @is_lamp_lit = true
+    :pick(animal) if animal == @stranger => @is_won = true
+    :pick(animal) => if @can_pick(animal) { @misses.push(animal) }
+  }
+}
