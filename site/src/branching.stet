@@ -18,6 +18,11 @@ pub fn Limb.tips(self) -> Int {
   }
 }
 
+// The number of forks on the way to the farthest tip.
+pub fn Limb.rings(self) -> Int {
+  if self is :fork(left, right) { 1 + max(left.rings(), right.rings()) } else { 0 }
+}
+
 pub fn total_tips(arms: [Limb]) -> Int { arms.sum(arm => arm.tips()) }
 
 // Whether two limbs branch in the same way, whichever branch comes first at each fork.

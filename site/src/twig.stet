@@ -10,6 +10,8 @@ pub data Site { arm: Size, route: List<Side> }
 // Which fork this is, counting out from the center. An arm's first fork is on ring 1.
 pub fn Site.ring(self) -> Int { @route.size + 1 }
 
+pub fn Site.then(self, side: Side) -> Site { Site { arm: @arm, route: @route + [side] } }
+
 pub fn is_tip_at(arms: [Limb], site: Site) -> Bool {
   site.arm < arms.size and leads_to_tip(arms[site.arm], site.route)
 }

@@ -1,0 +1,134 @@
+// Grows a pattern into a pose, with its own order, length and curl for every limb. Two limbs that
+// touched would look like a fork, so each one is placed only where there's clear water.
+import math { tau }
+import random { Rng }
+import ./branching { Limb, total_tips }
+import ./curve { Curve }
+import ./point { Point, mix, polar }
+import ./twig { Side, Site }
+
+// Every pose is scaled to reach this far from its center.
+pub const reach = 100.0
+
+const clearance = 8.0
+const shortest_limb = 13.0
+const tries_per_limb = 30
+
+pub data PosedLimb { site: Site, curve: Curve }
+
+// A limb that's waiting to be placed. It turns off from `heading` to the left or the right, as
+// `hand` is -1 or 1, and aims for its own wedge of the water.
+data Bud { limb: Limb, site: Site, start: Point, heading: F64, hand: F64, wedge: Wedge }
+data Wedge { middle: F64, width: F64 }
+
+// The round patch that the animal grows in, and the points in it that limbs have taken.
+data Water { radius: F64, taken: List<Point> = [] }
+
+pub fn strike_pose(arms: [Limb], edit rng: Rng) -> List<PosedLimb> {
+  var radius = 58.0 + 2.0 * F64(total_tips(arms))
+  loop {
+    if grow(arms, radius, edit rng) is some(limbs) { return scaled(limbs, reach / radius) }
+
+    // A limb was boxed in, so start again with more room.
+    radius += 1.5
+  }
+}
+
+fn scaled(take limbs: List<PosedLimb>, scale: F64) -> List<PosedLimb> {
+  for edit limb in limbs {
+    limb.curve.start *= scale
+    limb.curve.length *= scale
+  }
+
+  limbs
+}
+
+// The limbs that carry the most go first, and the tips fill whatever room is left.
+fn grow(arms: [Limb], radius: F64, edit rng: Rng) -> List<PosedLimb>? {
+  var water = Water { radius }, buds = arm_buds(arms, edit rng), limbs = List<PosedLimb>()
+  loop {
+    buds.sort_by(bud => (bud.limb.tips(), bud.site.ring()))
+    bud = buds.pop() else return limbs
+    curve = try best_curve(bud, water, edit rng)
+    water.taken.extend(curve.points())
+    limbs.push(PosedLimb { site: bud.site, curve })
+    buds.append(next_buds(bud, curve, edit rng))
+  }
+}
+
+fn arm_buds(arms: [Limb], edit rng: Rng) -> List<Bud> {
+  var order = List.filled_by(arms.size, arm => arm)
+  rng.shuffle(edit order)
+  var angle = rng.float() * tau, buds = List<Bud>()
+  for arm in order {
+    width = tau * F64(arms[arm].tips() + 2) / F64(total_tips(arms) + 2 * arms.size)
+    heading = angle + width / 2.0
+    (site, wedge) = (Site { arm, route: [] }, Wedge { middle: heading, width })
+    buds.push(Bud { limb: arms[arm], site, start: polar(8.0, heading), heading, hand: 0.0, wedge })
+    angle += width
+  }
+
+  buds
+}
+
+// The two branches at the end of a limb, in a random order. They divide its wedge by their tips.
+fn next_buds(parent: Bud, curve: Curve, edit rng: Rng) -> List<Bud> {
+  :fork(left, right) = parent.limb else return []
+  hand = either_hand(edit rng)
+  [branch_bud(parent, curve, left, :left, hand), branch_bud(parent, curve, right, :right, -hand)]
+}
+
+fn branch_bud(parent: Bud, curve: Curve, limb: Limb, side: Side, hand: F64) -> Bud {
+  width = parent.wedge.width * F64(limb.tips()) / F64(parent.limb.tips())
+  middle = parent.wedge.middle + hand * (parent.wedge.width - width) / 2.0
+  Bud {
+    limb,
+    site: parent.site.then(side),
+    start: curve.end(),
+    heading: curve.end_heading(),
+    hand,
+    wedge: Wedge { middle, width },
+  }
+}
+
+fn best_curve(bud: Bud, water: Water, edit rng: Rng) -> Curve? {
+  var curves = List.filled_by(tries_per_limb, _ => random_curve(bud, water.radius, edit rng))
+  curves.sort_by(curve => (-merit(curve, bud)).ordered_bits())
+  curves.first_where(curve => water.has_room_for(curve))
+}
+
+fn random_curve(bud: Bud, radius: F64, edit rng: Rng) -> Curve {
+  start = bud.start
+  heading = bud.heading + bud.hand * mix(0.4, 0.9, rng.float())
+  (bend, wave) = (mix(-0.9, 0.9, rng.float()), mix(-0.3, 0.3, rng.float()))
+  if bud.limb is :tip {
+    length = mix(24.0, 84.0, rng.float())
+    curl = either_hand(edit rng) * (mix(2.5, 5.0, rng.float()) + length / 13.0)
+    return Curve { start, heading, length, bend: bend - curl / 6.0, wave, curl }
+  }
+
+  // The limb leaves enough of the way to the rim for the forks that come after it.
+  share = (radius - start.length()) / (F64(bud.limb.rings()) + 1.2)
+  length = max(shortest_limb, share * mix(0.7, 1.35, rng.float()))
+  Curve { start, heading, length, bend, wave, curl: 0.0 }
+}
+
+// A tip is best when it's long, and any other limb when it leads into the middle of its wedge.
+fn merit(curve: Curve, bud: Bud) -> F64 {
+  if bud.limb is :tip { return curve.length }
+  ahead = curve.end() + polar(20.0, curve.end_heading())
+  min((ahead.angle() - bud.wedge.middle).cos(), (bud.wedge.width / 8.0).cos())
+}
+
+fn Water.has_room_for(self, curve: Curve) -> Bool {
+  nearby = @taken.filter(point => (point - curve.start).length() < curve.length + clearance)
+  curve.points()[1..].all(point => {
+    // Limbs have to be close at the fork that they share.
+    gap = min(clearance, 0.65 * (point - curve.start).length())
+    point.length() <= @radius and nearby.all(other => (other - point).length() >= gap)
+  })
+}
+
+fn either_hand(edit rng: Rng) -> F64 {
+  if rng.chance(0.5) { 1.0 } else { -1.0 }
+}
