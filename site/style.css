@@ -1,5 +1,42 @@
 @import "stet/look";
 
-@palette { color: #f4c56a; gray: cool }
+@palette { color: #ffd166; gray: cool }
 
-main { display: grid; grid-template-columns: repeat(5, 1fr); background: #06283a; }
+:root {
+  --font-heading: "Iowan Old Style", "Palatino Linotype", Palatino, Georgia, "Liberation Serif", serif;
+  --gold: #ffd166;
+  --glass: #041521e0;
+  --line: #bfe6ff26;
+  --mist: #b4d0dc;
+  background: #03111c;
+}
+
+/* The water's colors are declared, so that they can fade from one tank to the next. */
+@property --shallows { syntax: "<color>"; inherits: false; initial-value: #0d5560; }
+@property --depths { syntax: "<color>"; inherits: false; initial-value: #052536; }
+
+.in-kelp_forest { --shallows: #0e4a40; --depths: #041f26; }
+.in-twilight_reef { --shallows: #1d3468; --depths: #0b1232; }
+.in-midnight_slope { --shallows: #1c1a48; --depths: #07071c; }
+.in-abyss { --shallows: #0a1020; --depths: #010207; }
+
+.aquarium {
+  --motion: running;
+  position: relative;
+  isolation: isolate;
+  display: grid;
+  grid-template: auto 1fr auto / minmax(0, 1fr);
+  min-height: 100dvh;
+  overflow-x: clip;
+  background: linear-gradient(var(--shallows), var(--depths) 75%);
+  color: #eef8fb;
+  transition: --shallows 1.5s, --depths 1.5s;
+}
+
+.aquarium.still { --motion: paused; }
+
+main { display: grid; place-items: center; min-height: 20rem; container-type: size; }
+
+@media (orientation: portrait) {
+  main { container-type: inline-size; }
+}

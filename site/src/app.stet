@@ -1,19 +1,18 @@
-import random
-import ./figure { arm_paths }
-import ./pose { strike_pose }
-import ./round { puzzle_for }
-import ./star { Star }
-import ./tanks { Tank }
+import site
+import widgets/tooltips
+import ./game
+import ./motion
+import ./placard { Placard }
+import ./school { School }
+import ./top_bar { TopBar }
 
-fn specimen(tank: Tank, seed: Int) -> List<figure.ArmPaths> {
-  var rng = random.new(seed)
-  arm_paths(strike_pose(puzzle_for(tank, 1).arms(:companion), edit rng))
-}
+const config = site.Config { base: "./" }
 
 view Page() {
-  <main>
-    for i in 0..10 {
-      <div style.--hue={i * 36}><Star animal={i} arms={specimen(Tank.all[i % 5], i)}/></div>
-    }
-  </main>
+  <div class="aquarium dark in-{game.current.tank.name}" class.still={motion.is_still}>
+    <TopBar/>
+    <main><School key={game.current.seed}/></main>
+    <Placard/>
+    <tooltips.Tooltips/>
+  </div>
 }

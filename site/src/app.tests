@@ -1,3 +1,44 @@
-import test_tabs { css, open_tab }
+import test_tabs { css, wait }
+import ./playing { drawn_lines, headline, open_game, pick, study }
 
-test "each specimen has five arms" with test_tabs { expect open_tab("/").count(css(".arm")) == 50 }
+with test_tabs
+
+test "the animal that's drawn differently is the right answer" {
+  tab = open_game()
+  lineup = study(tab)
+  expect tab.count(css(".animal.stranger")) == 0
+  pick(tab, lineup.stranger)
+  expect headline(tab) == "Found it! You win 3 pearls."
+  expect tab.texts(css(".animal.stranger b")) == ["{lineup.stranger}"]
+  tab.click("Next round")
+  expect headline(tab) == "Which one branches differently?"
+}
+
+test "a miss costs one pearl, even by a double click" {
+  tab = open_game()
+  lineup = study(tab)
+  tab.double_click("Basket star {lineup.companions[0]}")
+  expect headline(tab) == "Number {lineup.companions[0]} is a companion. One more try."
+  pick(tab, lineup.stranger)
+  expect headline(tab) == "Found it! You win 2 pearls."
+}
+
+test "a second miss ends the round" {
+  tab = open_game()
+  lineup = study(tab)
+  for number in lineup.companions { pick(tab, number) }
+
+  expect headline(tab) == "The stranger was number {lineup.stranger}."
+  expect tab.is_disabled("Basket star {lineup.stranger}")
+}
+
+test "the animals move until the water is stilled" {
+  tab = open_game()
+  at_first = drawn_lines(tab, 1)
+  wait(1s)
+  tab.click("Still the water")
+  stilled = drawn_lines(tab, 1)
+  expect stilled != at_first
+  wait(1s)
+  expect drawn_lines(tab, 1) == stilled
+}

@@ -5,11 +5,13 @@ import ./point { Point, polar }
 // unless that's a tip.
 pub data Curve { start: Point, heading: F64, length: F64, bend: F64, wave: F64, curl: F64 }
 
+pub fn Curve.is_tip(self) -> Bool { @curl != 0.0 }
+
 pub fn Curve.end_heading(self) -> F64 { @heading + @bend + @curl }
 
 pub fn Curve.points(self, tightness: F64 = 1.0) -> List<Point> {
   // A tip's steps get shorter as they turn more sharply, which winds it like a fern.
-  (steps, shrink) = if @curl == 0.0 { (7, 0.99) } else { (28, 0.945) }
+  (steps, shrink) = if @is_tip() { (28, 0.945) } else { (7, 0.99) }
   var step = @length * (1.0 - shrink) / (1.0 - shrink.powi(steps))
   var at = @start
   var points: List<Point> = [at]

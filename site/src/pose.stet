@@ -12,6 +12,7 @@ pub const reach = 100.0
 
 const clearance = 8.0
 const shortest_limb = 13.0
+const shortest_trunk = 19.0  // The body covers the start of an arm.
 const tries_per_limb = 30
 
 pub data PosedLimb { site: Site, curve: Curve }
@@ -109,7 +110,8 @@ fn random_curve(bud: Bud, radius: F64, edit rng: Rng) -> Curve {
 
   // The limb leaves enough of the way to the rim for the forks that come after it.
   share = (radius - start.length()) / (F64(bud.limb.rings()) + 1.2)
-  length = max(shortest_limb, share * mix(0.7, 1.35, rng.float()))
+  shortest = if bud.site.route.is_empty() { shortest_trunk } else { shortest_limb }
+  length = max(shortest, share * mix(0.7, 1.35, rng.float()))
   Curve { start, heading, length, bend, wave, curl: 0.0 }
 }
 

@@ -1,0 +1,22 @@
+footer {
+  display: flex;
+  align-items: center;
+  gap: 0.6rem 1.25rem;
+  width: min(62rem, 100% - 1.5rem);
+  min-height: 6.4rem;
+  margin: 0.5rem auto 0.9rem;
+  padding: 0.7rem 1.4rem;
+  border: 1px solid var(--line);
+  border-radius: 1.1rem;
+  background: var(--glass);
+}
+
+[role="status"] { flex: 1; }
+h2 { margin: 0; font-size: 1.45rem; font-weight: 500; }
+
+@media (max-width: 40rem) {
+  footer { position: sticky; bottom: 0.5rem; flex-wrap: wrap; margin-bottom: 0.5rem; padding: 0.7rem 0.9rem; }
+  [role="status"] { flex-basis: 100%; }
+  h2 { font-size: 1.15rem; }
+  .primary { flex: 1; }
+}

@@ -1,0 +1,38 @@
+// Helpers for the page's tests, which find the stranger by reading the drawings.
+import test_tabs { BrowserTab, css, open_blank_tab }
+import ./tracing { Trace, traced_arms, traces }
+
+pub fn open_game(address: Str = "/") -> BrowserTab {
+  tab = open_blank_tab()
+  tab.set_frame_rate(4)
+  tab.visit(address)
+  tab
+}
+
+// Animals are numbered from 1 here, as they are on the page.
+pub fn drawn_arm(tab: BrowserTab, number: Int, arm: Int) -> List<Trace> {
+  spine = tab.attribute(css(".animal:nth-child({number}) .arm-{arm} .spine"), "d")
+  traces(spine else panic("the arm isn't drawn"))
+}
+
+pub fn drawn_lines(tab: BrowserTab, number: Int) -> List<Trace> {
+  [0, 1, 2, 3, 4].flat_map(arm => drawn_arm(tab, number, arm))
+}
+
+pub data Lineup { stranger: Int, companions: List<Int> }
+
+// Panics unless one drawing differs from the others, and all of those match.
+pub fn study(tab: BrowserTab) -> Lineup {
+  var groups = Map<List<Text>, List<Int>>()
+  for number in 1..=tab.count(css(".animal")) {
+    groups.get_or_insert(traced_arms(drawn_lines(tab, number)), []).push(number)
+  }
+
+  by_size = groups.values().sorted_by(group => group.size)
+  [[stranger], companions] = by_size else panic("there isn't exactly one stranger")
+  Lineup { stranger, companions }
+}
+
+pub fn pick(tab: BrowserTab, number: Int) { tab.click("Basket star {number}") }
+
+pub fn headline(tab: BrowserTab) -> Text { tab.texts(css("footer h2")).join("") }

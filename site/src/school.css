@@ -1,0 +1,86 @@
+/* The animals zigzag across a box of a fixed shape. Each --size is the largest share of the box's width at which their circles don't overlap. */
+.school {
+  position: relative;
+  width: min(96cqw, 208cqh);
+  aspect-ratio: 2.1;
+  container-type: size;
+  animation: surface 0.9s both;
+}
+
+.of-3 { --size: 35cqw; }
+.of-4 { --size: 29.5cqw; }
+.of-5 { --size: 27.2cqw; }
+
+.animal {
+  --along: calc(var(--place) / (var(--count) - 1));
+  position: absolute;
+  left: calc((100cqw - var(--size)) * var(--along));
+  top: calc((100cqh - var(--size)) * var(--zigzag));
+  width: var(--size);
+  aspect-ratio: 1;
+  pointer-events: none;
+}
+
+.pick {
+  display: block;
+  width: 100%;
+  height: 100%;
+  padding: 0;
+  border-radius: 50%;
+  opacity: 1;
+  background: radial-gradient(closest-side, oklch(70% 0.13 var(--hue) / 0.17), transparent);
+  pointer-events: auto;
+  transition: box-shadow 0.25s;
+  animation: drift calc(9s + var(--place) * 1.3s) calc(var(--place) * -3s) ease-in-out infinite alternate var(--motion);
+}
+
+.pick:enabled { cursor: pointer; }
+.pick:disabled { cursor: default; }
+
+@media (hover: hover) {
+  .pick:enabled:hover { box-shadow: inset 0 0 0 1px #ffffff40, inset 0 0 50px #ffffff14; }
+}
+
+.tag {
+  position: absolute;
+  left: 50%;
+  top: calc((1 - var(--zigzag)) * 100%);
+  translate: -50% calc(var(--zigzag) * -100%);
+  display: flex;
+  align-items: center;
+  gap: 0.5em;
+  height: 1.9rem;
+  margin: 0;
+  padding: 0 0.75em;
+  border: 1px solid var(--line);
+  border-radius: 1rem;
+  background: var(--glass);
+  font-size: 0.85rem;
+  white-space: nowrap;
+}
+
+.stranger .tag { border-color: var(--gold); background: var(--gold); color: #2a1d00; }
+
+@keyframes drift {
+  from { translate: -1.5% 1.5%; }
+  50% { translate: 1.5% 0.5%; }
+  to { translate: -0.5% -2%; }
+}
+
+@keyframes surface {
+  from { opacity: 0; }
+}
+
+@media (orientation: portrait) {
+  .school { width: min(98cqw, max(22rem, (100dvh - 14rem) / 1.68)); aspect-ratio: 1 / 1.68; }
+  .of-3 { --size: 63cqw; }
+  .of-4 { --size: 57cqw; }
+  .of-5 { --size: 54cqw; }
+
+  .animal {
+    left: calc((100cqw - var(--size)) * var(--zigzag));
+    top: calc((100cqh - var(--size)) * var(--along));
+  }
+
+  .tag { top: 88%; left: calc(2% + var(--zigzag) * 96%); translate: calc(var(--zigzag) * -100%) 0; }
+}
