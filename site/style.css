@@ -40,3 +40,13 @@ main { display: grid; place-items: center; min-height: 20rem; container-type: si
 @media (orientation: portrait) {
   main { container-type: inline-size; }
 }
+
+.arm-0 { --arm-hue: 28; }
+.arm-1 { --arm-hue: 225; }
+.arm-2 { --arm-hue: 345; }
+.arm-3 { --arm-hue: 158; }
+.arm-4 { --arm-hue: 292; }
+
+@keyframes fade-in {
+  from { opacity: 0; }
+}

@@ -1,36 +1,68 @@
-// One animal as it's seen, and the paths that draw it at any moment.
+// One animal as it's seen, and the paths that draw it at any moment, from adrift to fully straight.
+import math { pi, tau }
 import random
-import ./branching { Limb }
 import ./hatchery { arm_count }
 import ./paths { line_through, tapered_outline }
+import ./point { Point, mix }
 import ./pose { PosedLimb, strike_pose }
+import ./puzzle { Puzzle, Role }
+import ./rosette { Rosette }
 import ./sway { Sway, random_sway }
 
-pub type Figure { limbs: List<PosedLimb>, sway: Sway }
+pub type Figure { limbs: List<PosedLimb>, sway: Sway, pub readonly rosette: Rosette }
 
 // `skin` is an arm's outline, and `spine` has a line down the middle of each of its limbs.
 pub data ArmPaths { skin: Text = "", spine: Text = "" }
 
-pub fn Figure.new(arms: [Limb], seed: Int, animal: Int) -> Figure {
+pub fn Figure.new(puzzle: Puzzle, role: Role, seed: Int, animal: Int) -> Figure {
   // The round itself has used streams 0 and 1 of the seed.
   var rng = random.stream(seed, 2 + animal)
-  Figure { limbs: strike_pose(arms, edit rng), sway: random_sway(edit rng) }
+  limbs = strike_pose(puzzle.arms(role), edit rng)
+  Figure { limbs, sway: random_sway(edit rng), rosette: Rosette(puzzle) }
 }
 
-pub fn Figure.paths(self, seconds: F64) -> List<ArmPaths> {
+// `straightness` goes from 0, for the pose, to 1, for the diagram.
+pub fn Figure.paths(self, seconds: F64, straightness: F64) -> List<ArmPaths> {
   var arms = List.filled(arm_count, ArmPaths {})
   for i, limb in @limbs {
-    points =
-      limb.curve.points(@sway.tightness(seconds, i)).map(point => @sway.carry(point, seconds))
-    ring = limb.site.ring()
-    end_width = if limb.curve.is_tip() { 0.6 } else { girth(ring) }
+    tightness = @sway.tightness(seconds, i) * (1.0 - straightness).powi(3)
+    var points = limb.curve.points(tightness).map(point => @sway.carry(point, seconds))
+    if straightness > 0.0 { @straighten(edit points, limb, seconds, straightness) }
+    (start_width, end_width) = widths(limb, straightness)
     edit arm = arms[limb.site.arm]
-    arm.skin.add(tapered_outline(points, girth(ring - 1) * 0.92, end_width))
+    arm.skin.add(tapered_outline(points, start_width, end_width))
     arm.spine.add(line_through(points))
   }
 
   arms
 }
 
-// An arm gets thinner at each fork.
+// An arm swings round the body as it straightens. If each point took the direct way to its place,
+// the animal would collapse through its own center.
+fn Figure.straighten(self, edit points: [Point], limb: PosedLimb, seconds: F64, share: F64) {
+  swing = @swing(limb.site.arm, seconds)
+  start = @rosette.start(limb.site).rotated(-swing)
+  end = @rosette.end(limb.site).rotated(-swing)
+  for i in 0..points.size {
+    target = start.toward(end, F64(i) / F64(points.size - 1))
+    points[i] = points[i].toward(target, share).rotated(swing * share)
+  }
+}
+
+// The shortest turn that takes an arm from where it has drifted to its place in the diagram.
+fn Figure.swing(self, arm: Size, seconds: F64) -> F64 {
+  trunk = @limbs.first_where(limb => limb.site.arm == arm and limb.site.route.is_empty())
+    else panic("every arm has a trunk")
+  turn = @rosette.arm_angle(arm) - trunk.curve.heading - @sway.turn(seconds)
+  (turn + pi).floor_mod(tau) - pi
+}
+
+// A living limb tapers, and a line in a diagram doesn't.
+fn widths(limb: PosedLimb, straightness: F64) -> (F64, F64) {
+  line_width = 2.6
+  start = girth(limb.site.ring() - 1) * 0.92
+  end = if limb.curve.is_tip() { 0.6 } else { girth(limb.site.ring()) }
+  (mix(start, line_width, straightness), mix(end, line_width, straightness))
+}
+
 fn girth(ring: Int) -> F64 { 1.6 + 5.6 * F64(0.66).powi(ring) }

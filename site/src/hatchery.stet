@@ -17,9 +17,9 @@ pub fn hatch(tank: Tank, edit rng: Rng) -> Puzzle {
 }
 
 fn propose(tank: Tank, edit rng: Rng) -> Puzzle? {
-  usual = Site { arm: 0, route: random_route(tank.ring, edit rng) }
+  usual = Site { arm: rng.below(arm_count), route: random_route(tank.ring, edit rng) }
   moved = Site {
-    arm: if tank.changes_arm { 1 } else { 0 },
+    arm: if tank.changes_arm { (usual.arm + 1) % arm_count } else { usual.arm },
     route: random_route(tank.ring, edit rng),
   }
 

@@ -23,3 +23,30 @@ pub helper stopwatch(is_running: Bool) {
     }
   }
 }
+
+const straightening_seconds = 2.0
+
+// Eases from 0 to 1 once `has_begun` is true. It's 1 at once for an animal that was already
+// straight when it appeared, and for anyone who has asked for less motion.
+pub helper straightening(has_begun: Bool) {
+  var is_instant = has_begun or prefers_stillness()
+  var seconds = 0.0
+
+  live share = if has_begun and @is_instant {
+    1.0
+  } else {
+    min(@seconds / straightening_seconds, 1.0)
+  }
+
+  pub live amount = @share * @share * (3.0 - 2.0 * @share)
+
+  task tick {
+    run while has_begun and @share < 1.0
+
+    start = await Window.next_frame()
+    loop {
+      now = await Window.next_frame()
+      @seconds = (now - start) / 1000.0
+    }
+  }
+}

@@ -14,4 +14,6 @@ pub fn Point.rotated(self, angle: F64) -> Point {
   Point { x: @x * cos - @y * sin, y: @x * sin + @y * cos }
 }
 
+pub fn Point.toward(self, other: Point, share: F64) -> Point { self + (other - self) * share }
+
 pub fn mix(from: F64, to: F64, share: F64) -> F64 { from + (to - from) * share }

@@ -4,7 +4,7 @@
   width: min(96cqw, 208cqh);
   aspect-ratio: 2.1;
   container-type: size;
-  animation: surface 0.9s both;
+  animation: fade-in 0.9s;
 }
 
 .of-3 { --size: 35cqw; }
@@ -65,10 +65,6 @@
   from { translate: -1.5% 1.5%; }
   50% { translate: 1.5% 0.5%; }
   to { translate: -0.5% -2%; }
-}
-
-@keyframes surface {
-  from { opacity: 0; }
 }
 
 @media (orientation: portrait) {

@@ -14,3 +14,15 @@
 
 .disc circle { fill: oklch(64% 0.17 var(--hue)); stroke: oklch(72% 0.16 var(--hue)); stroke-width: 12; }
 .disc ellipse { fill: oklch(86% 0.1 calc(var(--hue) + 20)); }
+
+/* Once the round is over, matching arms take the same color in every animal. */
+.paired .arm { --hue: var(--arm-hue); }
+.paired .outer { stop-color: oklch(84% 0.1 var(--hue)); }
+.paired .spine { opacity: 0; }
+.inner, .outer, .spine { transition: stop-color 1.6s, opacity 1.6s; }
+
+.ring, .twig, .missing-twig { fill: none; stroke-linecap: round; stroke-linejoin: round; animation: fade-in 0.8s; }
+.ring { stroke: var(--line); stroke-width: 6; }
+.twig { stroke: #ffe9a8; stroke-width: 40; filter: drop-shadow(0 0 30px var(--gold)); }
+.missing-twig { stroke: var(--gold); stroke-width: 20; stroke-dasharray: 0 38; }
+.halo { fill: #ffd1662b; stroke: #ffd16688; stroke-width: 7; animation: fade-in 0.8s; }

@@ -1,8 +1,12 @@
 // The drawing of one basket star. Its colors are in star.css.
 import ./figure { ArmPaths }
+import ./paths { line_through, tenths }
+import ./point { Point }
+import ./rosette { ring_radius }
 
-pub view Star(animal: Int, arms: [ArmPaths]) {
-  <svg class="star" viewBox="-1080 -1080 2160 2160" aria-hidden="true">
+// The children are marks to draw over the animal.
+pub view Star(animal: Int, arms: [ArmPaths], is_paired: Bool, children: view()) {
+  <svg class="star" class.paired={is_paired} viewBox="-1080 -1080 2160 2160" aria-hidden="true">
     for i, arm in arms key i {
       <g class="arm arm-{i}">
         <radialGradient
@@ -25,5 +29,28 @@ pub view Star(animal: Int, arms: [ArmPaths]) {
         <ellipse cx="54" rx="36" ry="15" transform="rotate({rib * 72 + animal * 25})"/>
       }
     </g>
+    children()
   </svg>
+}
+
+pub view Rings(count: Int) {
+  for ring in 1..=count {
+    <circle class="ring" r={tenths(ring_radius(ring, count))}/>
+  }
+}
+
+pub view LitTwig(points: [Point]) {
+  live middle = (points[0] + points[1] + points[2]) / 3.0
+
+  <circle
+    class="halo"
+    cx={tenths(@middle.x)}
+    cy={tenths(@middle.y)}
+    r={tenths((points[0] - @middle).length() + 7.0)}
+  />
+  <path class="twig" d={line_through(points)}/>
+}
+
+pub view MissingTwig(points: [Point]) {
+  <path class="missing-twig" d={line_through(points)}/>
 }

@@ -12,6 +12,11 @@ pub fn Site.ring(self) -> Int { @route.size + 1 }
 
 pub fn Site.then(self, side: Side) -> Site { Site { arm: @arm, route: @route + [side] } }
 
+pub fn Site.parent(self) -> Site? {
+  if @route.is_empty() { return none }
+  Site { arm: @arm, route: @route[..@route.size - 1] }
+}
+
 pub fn is_tip_at(arms: [Limb], site: Site) -> Bool {
   site.arm < arms.size and leads_to_tip(arms[site.arm], site.route)
 }

@@ -1,0 +1,64 @@
+import test_tabs { BrowserTab, css, open_blank_tab, wait }
+import ./playing { drawn_lines, open_game, pick, study }
+import ./point { Point }
+import ./tracing { Trace, far_end, traces }
+
+with test_tabs
+
+fn is_straight(tab: BrowserTab, number: Int) -> Bool {
+  drawn_lines(tab, number).all(line => line.all(point => {
+    detour = (point - line[0]).length() + (far_end(line) - point).length()
+    detour < (far_end(line) - line[0]).length() + 1.0
+  }))
+}
+
+fn mark(tab: BrowserTab, number: Int, name: Str) -> Trace {
+  path = tab.attribute(css(".animal:nth-child({number}) .{name}"), "d") else panic("it isn't drawn")
+  traces(path)[0]
+}
+
+fn limb_ends(tab: BrowserTab, number: Int) -> List<(Point, Point)> {
+  drawn_lines(tab, number).map(line => (line[0], far_end(line)))
+}
+
+// Whether the only limbs that one animal has, and another lacks, are the two that make this V.
+fn differs_by(tab: BrowserTab, number: Int, other: Int, twig: Trace) -> Bool {
+  shared = limb_ends(tab, other)
+  extra = limb_ends(tab, number).filter(limb => not shared.has(limb))
+  extra.size == 2 and extra.has((twig[1], twig[0])) and extra.has((twig[1], twig[2]))
+}
+
+test "the diagrams match limb for limb, apart from the twig that's lit" {
+  tab = open_game()
+  lineup = study(tab)
+  pick(tab, lineup.stranger)
+  wait(3s)
+  expect study(tab) == lineup and is_straight(tab, lineup.stranger)
+  for companion in lineup.companions {
+    expect is_straight(tab, companion)
+    expect differs_by(tab, lineup.stranger, companion, mark(tab, lineup.stranger, "twig"))
+    expect differs_by(tab, companion, lineup.stranger, mark(tab, companion, "twig"))
+    expect mark(tab, lineup.stranger, "missing-twig") == mark(tab, companion, "twig")
+  }
+}
+
+test "a miss straightens that animal alone, and doesn't give the twig away" {
+  tab = open_game()
+  lineup = study(tab)
+  pick(tab, lineup.companions[0])
+  wait(3s)
+  expect is_straight(tab, lineup.companions[0])
+  expect not is_straight(tab, lineup.companions[1]) and not is_straight(tab, lineup.stranger)
+  expect tab.count(css(".twig")) == 0
+}
+
+test "with reduced motion, the water starts still and the diagrams come at once" {
+  tab = open_blank_tab()
+  tab.set_reduced_motion(true)
+  tab.visit("/")
+  at_first = drawn_lines(tab, 1)
+  wait(1s)
+  expect drawn_lines(tab, 1) == at_first
+  pick(tab, study(tab).stranger)
+  expect is_straight(tab, 1) and tab.count(css(".animal .twig")) == 3
+}
