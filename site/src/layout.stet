@@ -8,6 +8,11 @@ pub fn with_both_twigs(puzzle: Puzzle) -> List<Limb> {
   with_twig(puzzle.arms(:companion), puzzle.moved)
 }
 
+// The outermost ring has only tips.
+pub fn ring_count(puzzle: Puzzle) -> Int {
+  1 + (with_both_twigs(puzzle).map(arm => arm.rings()).max() else 0)
+}
+
 // How far across the diagram each limb ends, from 0 to `width`.
 pub data Layout { places: Map<Site, F64> = Map(), width: F64 = 0.0 }
 

@@ -1,7 +1,7 @@
 // The round diagram that an animal straightens into. Its limbs are straight, and its forks lie on
 // rings around the body.
 import math { pi, tau }
-import ./layout { Layout, with_both_twigs }
+import ./layout { Layout, ring_count, with_both_twigs }
 import ./point { Point, polar }
 import ./pose { reach }
 import ./puzzle { Puzzle }
@@ -13,10 +13,9 @@ const room_between_arms = 0.7
 pub type Rosette { layout: Layout, pub readonly rings: Int }
 
 pub fn Rosette.new(puzzle: Puzzle) -> Rosette {
-  arms = with_both_twigs(puzzle)
-  rings = 1 + (arms.map(arm => arm.rings()).max() else 0)
+  rings = ring_count(puzzle)
   var layout = Layout {}
-  for arm, limb in arms {
+  for arm, limb in with_both_twigs(puzzle) {
     // A tip near the center needs a wider angle to have the same room.
     layout.add(limb, Site { arm, route: [] }, ring => reach / ring_radius(ring, rings))
     layout.width += room_between_arms

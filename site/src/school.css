@@ -61,6 +61,15 @@
 
 .stranger .tag { border-color: var(--gold); background: var(--gold); color: #2a1d00; }
 
+/* When the round is over, the animals rise into a row, and leave room for the chart. */
+.lined-up { --size: min(46cqh, 92cqw / var(--count)); --chart-top: calc(46cqh + 2.4rem); }
+.lined-up .animal { left: calc(50cqw + (var(--place) - var(--count) / 2 + 0.04) * var(--size) * 1.08); top: 0; }
+.lined-up .tag { left: 50%; top: 99%; translate: -50% 0; }
+
+@media (prefers-reduced-motion: no-preference) {
+  .lined-up :is(.animal, .tag) { transition: 1.3s 1.1s ease-in-out; transition-property: left, top, width, translate; }
+}
+
 @keyframes drift {
   from { translate: -1.5% 1.5%; }
   50% { translate: 1.5% 0.5%; }
@@ -79,4 +88,8 @@
   }
 
   .tag { top: 88%; left: calc(2% + var(--zigzag) * 96%); translate: calc(var(--zigzag) * -100%) 0; }
+
+  .lined-up { --size: min(42cqw, 200cqw / (var(--count) + 1)); --chart-top: calc(var(--size) * 2 + 15cqw); }
+  .lined-up .animal { left: calc((100cqw - var(--size)) * var(--along)); top: calc((var(--size) + 6cqw) * var(--zigzag)); }
+  .lined-up .tag { height: 1.4rem; font-size: 0.72rem; }
 }

@@ -1,4 +1,5 @@
 // The animals of one round, adrift in their tank.
+import ./comparison { Comparison }
 import ./figure { Figure }
 import ./game
 import ./motion
@@ -9,8 +10,9 @@ import ./star { LitTwig, MissingTwig, Rings, Star }
 pub view School() {
   live count = game.current.tank.animals
 
-  <div class="school of-{@count}" style.--count={@count}>
+  <div class="school of-{@count}" class.lined-up={game.current.is_over()} style.--count={@count}>
     for animal in 0..@count { <Animal animal={animal}/> }
+    if game.current.is_over() { <Comparison puzzle={game.puzzle}/> }
   </div>
 }
 

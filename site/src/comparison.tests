@@ -1,0 +1,43 @@
+import test_tabs { BrowserTab, css }
+import ./playing { drawn_arm, open_game, pick, study }
+import ./tracing { Trace, far_end, traced_arms, traces }
+
+with test_tabs
+
+fn charted(tab: BrowserTab, arm: Int, part: Str) -> List<Trace> {
+  traces(tab.attribute(css(".pair.arm-{arm} {part}"), "d") else panic("it isn't drawn"))
+}
+
+// Checks one half of a pair against the animal that it stands for, and returns its number of tips.
+fn check_half(tab: BrowserTab, arm: Int, role: Str, number: Int) -> Int {
+  pattern =
+    traced_arms(charted(tab, arm, ".of-{role} .limbs") + charted(tab, arm, ".of-{role} .twig"))
+  expect pattern == traced_arms(drawn_arm(tab, number, arm))
+  pattern[0].bytes.count(c => c == '.')
+}
+
+test "the chart shows the animals' own arms, counts their tips and threads those that match" {
+  tab = open_game()
+  lineup = study(tab)
+  expect tab.count(css(".pair")) == 0
+  pick(tab, lineup.stranger)
+  var tips = 0, threads = 0
+  for arm in 0..5 {
+    above = check_half(tab, arm, "companion", lineup.companions[0])
+    below = check_half(tab, arm, "stranger", lineup.stranger)
+    expect tab.texts(css(".pair.arm-{arm} span")) == ["{above} tips", "{below} tips"]
+    twigs = charted(tab, arm, ".of-companion .twig") + charted(tab, arm, ".of-stranger .twig")
+    expect (tab.count(css(".changed.arm-{arm}")) == 0) == twigs.is_empty()
+    for thread in charted(tab, arm, ".threads") {
+      expect charted(tab, arm, ".of-companion .limbs").map(far_end).has(thread[0])
+      expect charted(tab, arm, ".of-stranger .limbs").map(far_end).has(thread[1])
+      expect thread[0].x == thread[1].x and thread[0].y < thread[1].y
+      threads += 1
+    }
+
+    tips += above
+  }
+
+  // The twig's two tips have no partners, and nor has the tip that it moved to.
+  expect threads == tips - 3
+}
