@@ -35,10 +35,11 @@
 
 .aquarium.still { --motion: paused; }
 
-main { display: grid; place-items: center; min-height: 20rem; container-type: size; }
+main { display: grid; place-items: center; }
+.tank { min-height: 20rem; container-type: size; }
 
 @media (orientation: portrait) {
-  main { container-type: inline-size; }
+  .tank { container-type: inline-size; }
 }
 
 .arm-0 { --arm-hue: 28; }
@@ -50,3 +51,14 @@ main { display: grid; place-items: center; min-height: 20rem; container-type: si
 @keyframes fade-in {
   from { opacity: 0; }
 }
+
+.pearls { display: inline-flex; gap: 0.2em; }
+
+.pearl {
+  width: 0.9em;
+  height: 0.9em;
+  border-radius: 50%;
+  background: radial-gradient(circle at 35% 30%, #fff, #f3e3ec 40%, #a99fc4);
+}
+
+.pearl.lost { background: none; box-shadow: inset 0 0 0 1px #ffffff55; }

@@ -1,4 +1,5 @@
 // The sign under the tank, which says what to do and how it went.
+import ./dive { round_count, tank_for }
 import ./game
 import ./round { Round }
 
@@ -12,13 +13,19 @@ fn headline(round: Round) -> Text {
   "Number {miss + 1} is a companion. One more try."
 }
 
+fn onward_label() -> Text {
+  next = game.progress.earlier.size + 1
+  if next == round_count { return "Surface" }
+  if tank_for(next) == game.current.tank { "Next round" } else { "Dive deeper" }
+}
+
 pub view Placard() {
   <footer>
     <div role="status">
       <h2>{headline(game.current)}</h2>
     </div>
     if game.current.is_over() {
-      <button class="primary" autofocus on.click={game.move_on()}>"Next round"</button>
+      <button class="primary" autofocus on.click={game.move_on()}>{onward_label()}</button>
     }
   </footer>
 }

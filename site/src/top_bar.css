@@ -12,6 +12,18 @@ em { color: var(--gold); }
 .tools { grid-area: tools; display: flex; justify-content: end; }
 .tools button { color: inherit; }
 
+.progress { grid-area: progress; display: grid; grid-template: "place score" "track track" / 1fr auto; gap: 0.3rem 1rem; min-width: min(22rem, 90vw); }
+.progress p { margin: 0; font-size: 0.9rem; }
+.place { grid-area: place; color: var(--mist); }
+.place b { color: #fff; }
+.score { grid-area: score; display: flex; align-items: center; gap: 0.4em; }
+.track { grid-area: track; display: flex; gap: 2px; }
+.step { flex: 1; height: 4px; border-radius: 2px; background: #ffffff26; }
+.step:nth-child(even):not(:last-child) { margin-right: 6px; }
+.step.now { background: #fff; }
+.step.won { background: var(--gold); }
+.step.missed { background: #c4606b; }
+
 @media (max-width: 56rem) {
   header { grid-template: "title tools" "progress progress" / 1fr auto; column-gap: 0; padding: 0.4rem 0.8rem; }
   h1 { font-size: 1.2rem; }

@@ -1,0 +1,60 @@
+// A whole game: two rounds in each of the five tanks. A dive's number decides all of its puzzles.
+import json { Json }
+import ./round { Move, Round, most_pearls }
+import ./tanks { Tank }
+
+pub const round_count = 10
+pub const perfect_score = round_count * most_pearls
+pub const dive_numbers = 100_000
+
+pub type DiveNumber = Int where 0 <= it < dive_numbers
+
+pub type Dive {
+  pub readonly number: DiveNumber,
+  pub readonly earlier: List<Round> = [],
+  pub readonly current: Round,
+  pub readonly has_surfaced: Bool = false,
+}
+  claim @earlier.size < round_count and @current.tank == tank_for(@earlier.size)
+
+pub Dive is Json
+
+pub table tank_for(round_index: Int) -> Tank {
+  0..=1 => :tide_pool
+  2..=3 => :kelp_forest
+  4..=5 => :twilight_reef
+  6..=7 => :midnight_slope
+  else  => :abyss
+}
+
+fn deal(number: DiveNumber, index: Int) -> Round {
+  Round(tank_for(index), number * round_count + index)
+}
+
+pub fn Dive.new(number: DiveNumber) -> Dive { Dive { number, current: deal(number, 0) } }
+
+// The rounds so far, with the current one last.
+pub fn Dive.rounds(self) -> List<Round> { @earlier + [@current] }
+
+pub fn Dive.pearls(self) -> Int { @earlier.sum(round => round.pearls()) + @current.pearls() }
+
+pub fn Dive.play(edit self, move: Move) {
+  // A pearl that's been won is never taken away.
+  claim @pearls() >= old @pearls()
+
+  @current.play(move)
+}
+
+pub fn Dive.move_on(edit self) {
+  claim if not old @current.is_over() { identical(self, old self) }
+  claim @pearls() == old @pearls()
+  claim @current.tank.ring >= old @current.tank.ring
+
+  if not @current.is_over() { return }
+  if @earlier.size + 1 == round_count {
+    @has_surfaced = true
+  } else {
+    @earlier.push(@current)
+    @current = deal(@number, @earlier.size)
+  }
+}

@@ -1,0 +1,68 @@
+import test_tabs { BrowserTab, css }
+import ./playing { headline, open_game, pick, study }
+
+with test_tabs
+
+fn score(tab: BrowserTab) -> Text { tab.texts(css(".score")).join("") }
+fn place(tab: BrowserTab) -> Text { tab.texts(css(".place")).join("") }
+
+fn play_round(tab: BrowserTab, misses: Int) {
+  lineup = study(tab)
+  for number in lineup.companions[..misses] { pick(tab, number) }
+
+  if misses < 2 { pick(tab, lineup.stranger) }
+  tab.click(css("footer .primary"))
+}
+
+test "a whole dive goes through the tanks, adds up its pearls and keeps the best score" {
+  set_time_limit(2m)
+  tab = open_game()
+  titles = ["Tide Pool", "Kelp Forest", "Twilight Reef", "Midnight Slope", "The Abyss"]
+  for i, misses in [0, 1, 2, 0, 0, 0, 1, 2, 0, 1] {
+    expect place(tab) == "{titles[i / 2]} · Round {i + 1} of 10"
+    expect score(tab) == "{[0, 3, 5, 5, 8, 11, 14, 16, 16, 19][i]} pearls"
+    play_round(tab, misses)
+  }
+
+  expect tab.is_visible("21 of 30 pearls") and tab.is_visible("Reef naturalist")
+  expect tab.is_visible("You found 8 of 10 strangers. Your best dive won 21 pearls.")
+  expect [1, 2, 3, 4, 5].map(row => Int(tab.count(css("li:nth-child({row}) .lost"))))
+    == [1, 3, 0, 4, 1]
+  expect tab.count(css(".step.won")) == 8 and tab.count(css(".step.missed")) == 2
+
+  tab.click("Dive again")
+  expect place(tab) == "Tide Pool · Round 1 of 10" and score(tab) == "0 pearls"
+  for _ in 0..10 { play_round(tab, 2) }
+
+  expect tab.is_visible("You found 0 of 10 strangers. Your best dive won 21 pearls.")
+}
+
+test "a reload keeps the round, and doesn't forgive a miss" {
+  tab = open_game()
+  play_round(tab, 0)
+  lineup = study(tab)
+  pick(tab, lineup.companions[0])
+  tab.reload()
+  expect study(tab) == lineup and place(tab) == "Tide Pool · Round 2 of 10"
+  pick(tab, lineup.stranger)
+  expect score(tab) == "5 pearls"
+}
+
+test "two tabs play the same dive" {
+  (first, second) = (open_game(), open_game())
+  pick(first, study(first).companions[0])
+  expect study(second) == study(first)
+  play_round(second, 0)
+  play_round(first, 0)
+  expect score(first) == "5 pearls" and place(second) == "Kelp Forest · Round 3 of 10"
+}
+
+test "a save that can't be read gives a fresh dive" {
+  tab = open_game()
+  play_round(tab, 0)
+  saved = tab.stored(:local, "odd-basket-star") else panic("nothing was saved")
+  tab.store(:local, "odd-basket-star", saved.replace(`"stranger":`, `"stranger":9`))
+  tab.reload()
+  pick(tab, study(tab).stranger)
+  expect headline(tab) == "Found it! You win 3 pearls." and score(tab) == "3 pearls"
+}
