@@ -1,17 +1,9 @@
 // The sign under the tank, which says what to do and how it went.
+import icons { Icon }
 import ./dive { round_count, tank_for }
 import ./game
-import ./round { Round }
-
-fn headline(round: Round) -> Text {
-  if round.is_won {
-    return "Found it! You win {round.pearls().with_noun("pearl", "pearls")}."
-  }
-
-  if round.is_over() { return "The stranger was number {round.stranger + 1}." }
-  miss = round.misses.last() else return "Which one branches differently?"
-  "Number {miss + 1} is a companion. One more try."
-}
+import ./pearls { Pearls }
+import ./wording { advice, headline }
 
 fn onward_label() -> Text {
   next = game.progress.earlier.size + 1
@@ -19,13 +11,24 @@ fn onward_label() -> Text {
   if tank_for(next) == game.current.tank { "Next round" } else { "Dive deeper" }
 }
 
+// The lamp is never where the onward button was, so a double click can't spend a pearl.
 pub view Placard() {
   <footer>
     <div role="status">
       <h2>{headline(game.current)}</h2>
+      <p>{advice(game.current, game.puzzle)}</p>
     </div>
-    if game.current.is_over() {
-      <button class="primary" autofocus on.click={game.move_on()}>{onward_label()}</button>
+    if not game.current.is_over() {
+      <button class="lamp" disabled={game.current.is_lamp_lit} on.click={game.play(:light_lamp)}>
+        <Icon name={icons.flashlight}/>"Lamp (1 pearl)"
+      </button>
     }
+    <div class="corner">
+      if game.current.is_over() {
+        <button class="primary" autofocus on.click={game.move_on()}>{onward_label()}</button>
+      } else {
+        "Worth" <Pearls count={game.current.at_stake()}/>
+      }
+    </div>
   </footer>
 }

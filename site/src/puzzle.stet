@@ -37,6 +37,13 @@ pub fn Puzzle.arms(self, role: Role) -> List<Limb> { with_twig(@stem, @twig(role
 // Whether the twig leaves this arm or lands on it.
 pub fn Puzzle.changes(self, arm: Int) -> Bool { arm == @usual.arm or arm == @moved.arm }
 
+pub fn Puzzle.unchanged_arms(self) -> List<Int> {
+  // The lamp shades these, and must never hide the difference.
+  claim every arm in result { @arms(:companion).get(arm) == @arms(:stranger).get(arm) }
+
+  List.filled_by(@stem.size, arm => Int(arm)).filter(arm => not @changes(arm))
+}
+
 // The harm would be a round with no right answer, whose stranger is a companion in another pose.
 pub proof fn no_reordering_gives_the_stranger(puzzle: Puzzle, shuffled: [Limb], swaps: [Swaps]) {
   claim not reorders_into(puzzle.arms(:companion), shuffled, swaps, puzzle.arms(:stranger))

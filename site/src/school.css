@@ -30,7 +30,7 @@
   opacity: 1;
   background: radial-gradient(closest-side, oklch(70% 0.13 var(--hue) / 0.17), transparent);
   pointer-events: auto;
-  transition: box-shadow 0.25s;
+  transition: box-shadow 0.25s, opacity 0.4s;
   animation: drift calc(9s + var(--place) * 1.3s) calc(var(--place) * -3s) ease-in-out infinite alternate var(--motion);
 }
 
@@ -58,6 +58,9 @@
   font-size: 0.85rem;
   white-space: nowrap;
 }
+
+.aside { display: grid; place-items: center; width: 2.2rem; height: 2.2rem; margin: 0 -0.7em 0 -0.3em; padding: 0; border-radius: 50%; color: var(--mist); pointer-events: auto; }
+.set-aside .pick { opacity: 0.25; }
 
 .stranger .tag { border-color: var(--gold); background: var(--gold); color: #2a1d00; }
 

@@ -1,4 +1,5 @@
 // The animals of one round, adrift in their tank.
+import icons { Icon }
 import ./comparison { Comparison }
 import ./figure { Figure }
 import ./game
@@ -19,8 +20,12 @@ pub view School() {
 // The color of an animal depends only on its place, so it's no clue.
 const hues = [32, 178, 345, 68, 300]
 
+live is_lamp_shining = game.current.is_lamp_lit and not game.current.is_over()
+live shaded_arms: List<Int> = if @is_lamp_shining { game.puzzle.unchanged_arms() } else { [] }
+
 view Animal(animal: Int) {
   var figure = Figure(game.puzzle, game.current.role(animal), game.current.seed, animal)
+  var is_set_aside = false
   live role = game.current.role(animal)
   live is_known = not game.current.can_pick(animal)
   live adrift = motion.stopwatch(not motion.is_still and not @is_known)
@@ -28,6 +33,7 @@ view Animal(animal: Int) {
 
   <div
     class="animal"
+    class.set-aside={@is_set_aside and not @is_known}
     class.stranger={@is_known and @role == :stranger}
     style.--place={animal}
     style.--zigzag={animal % 2}
@@ -42,6 +48,7 @@ view Animal(animal: Int) {
       <Star
         animal={animal}
         arms={@figure.paths(@adrift.seconds, @straight.amount)}
+        shaded={@shaded_arms}
         is_paired={game.current.is_over()}
       >
         if @straight.amount == 1.0 { <Marks rosette={@figure.rosette} role={@role}/> }
@@ -49,7 +56,11 @@ view Animal(animal: Int) {
     </button>
     <p class="tag">
       <b>"{animal + 1}"</b>
-      if @is_known { <span>{@role.name}</span> }
+      if @is_known {
+        <span>{@role.name}</span>
+      } else {
+        <SetAside animal={animal} is_on={edit @is_set_aside}/>
+      }
     </p>
   </div>
 }
@@ -60,4 +71,17 @@ view Marks(rosette: Rosette, role: Role) {
     <LitTwig points={rosette.twig(game.puzzle.twig(role))}/>
     if role == :stranger { <MissingTwig points={rosette.twig(game.puzzle.usual)}/> }
   }
+}
+
+// Setting an animal aside is only a note to oneself. It's free, and the animal can still be picked.
+view SetAside(animal: Int, edit is_on: Bool) {
+  <button
+    class="plain aside"
+    aria-label="Set aside number {animal + 1}"
+    aria-pressed={@is_on}
+    data-tip={if @is_on { "Bring back" } else { "Set aside" }}
+    on.click={@is_on = not @is_on}
+  >
+    <Icon name={if @is_on { icons.eye_off } else { icons.eye }}/>
+  </button>
 }

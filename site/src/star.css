@@ -26,3 +26,6 @@
 .twig { stroke: #ffe9a8; stroke-width: 40; filter: drop-shadow(0 0 30px var(--gold)); }
 .missing-twig { stroke: var(--gold); stroke-width: 20; stroke-dasharray: 0 38; }
 .halo { fill: #ffd1662b; stroke: #ffd16688; stroke-width: 7; animation: fade-in 0.8s; }
+
+.arm { transition: opacity 0.7s; }
+.shaded { opacity: 0.16; }

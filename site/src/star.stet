@@ -5,10 +5,16 @@ import ./point { Point }
 import ./rosette { ring_radius }
 
 // The children are marks to draw over the animal.
-pub view Star(animal: Int, arms: [ArmPaths], is_paired: Bool, children: view()) {
+pub view Star(
+  animal: Int,
+  arms: [ArmPaths],
+  children: view(),
+  is_paired: Bool = false,
+  shaded: [Int] = [],
+) {
   <svg class="star" class.paired={is_paired} viewBox="-1080 -1080 2160 2160" aria-hidden="true">
     for i, arm in arms key i {
-      <g class="arm arm-{i}">
+      <g class="arm arm-{i}" class.shaded={shaded.has(i)}>
         <radialGradient
           id="skin-{animal}-{i}"
           gradientUnits="userSpaceOnUse"

@@ -49,6 +49,6 @@ view LastStranger() {
   live adrift = motion.stopwatch(not motion.is_still)
 
   <div class="trophy">
-    <Star animal={0} arms={@figure.paths(@adrift.seconds, 0.0)} is_paired={false}/>
+    <Star animal={0} arms={@figure.paths(@adrift.seconds, 0.0)}/>
   </div>
 }

@@ -1,0 +1,49 @@
+import test_tabs { BrowserTab, css }
+import ./playing { drawn_arm, open_game, pick, study }
+import ./tracing { traced_arms }
+
+with test_tabs
+
+fn worth(tab: BrowserTab) -> Text? { tab.attribute(css("footer .pearls"), "aria-label") }
+
+test "the lamp costs a pearl, and shades just the arms that are the same on every animal" {
+  tab = open_game()
+  lineup = study(tab)
+  expect worth(tab) == "3 pearls" and tab.count(css(".shaded")) == 0
+  tab.double_click("Lamp (1 pearl)")
+  expect worth(tab) == "2 pearls"
+  for arm in 0..5 {
+    usual = traced_arms(drawn_arm(tab, lineup.companions[0], arm))
+    is_same = usual == traced_arms(drawn_arm(tab, lineup.stranger, arm))
+    expect tab.count(css(".arm-{arm}.shaded")) == if is_same { 3 } else { 0 }
+  }
+
+  pick(tab, lineup.companions[0])
+  expect worth(tab) == "1 pearl"
+  pick(tab, lineup.stranger)
+  expect tab.is_visible("Found it! You win 1 pearl.") and tab.count(css(".shaded")) == 0
+}
+
+test "setting an animal aside is free, can be undone and lasts for one round" {
+  tab = open_game()
+  stranger = study(tab).stranger
+  for times in 1..=3 {
+    tab.click("Set aside number {stranger}")
+    expect tab.count(css(".set-aside")) == times % 2
+  }
+
+  pick(tab, stranger)
+  expect tab.is_visible("Found it! You win 3 pearls.") and tab.count(css(".set-aside")) == 0
+  tab.click("Next round")
+  expect tab.count(css(".set-aside")) == 0
+}
+
+test "the lamp doesn't appear under a pointer that has just moved on" {
+  tab = open_game()
+  tab.resize(each(360, 1280), 800)
+  pick(tab, study(tab).stranger)
+  onward = tab.bounding_box("Next round")
+  tab.click("Next round")
+  lamp = tab.bounding_box("Lamp (1 pearl)")
+  expect lamp.x + lamp.width <= onward.x
+}
