@@ -62,3 +62,7 @@ main { display: grid; place-items: center; }
 }
 
 .pearl.lost { background: none; box-shadow: inset 0 0 0 1px #ffffff55; }
+
+.aquarium dialog { border: 1px solid var(--line); border-radius: 1.1rem; background: #071d2b; }
+.panel { width: min(36rem, 100vw - 1.5rem); }
+.panel h2 { font-size: 1.7rem; font-weight: 500; outline: none; }

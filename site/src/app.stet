@@ -1,6 +1,9 @@
 import site
+import widgets/shortcuts
 import widgets/tooltips
 import ./game
+import ./help { Help }
+import ./keys
 import ./motion
 import ./placard { Placard }
 import ./school { School }
@@ -10,14 +13,33 @@ import ./top_bar { TopBar }
 const config = site.Config { base: "./" }
 
 view Page() {
-  <div class="aquarium dark in-{game.current.tank.name}" class.still={motion.is_still}>
-    <TopBar/>
+  var listener = shortcuts.Listener()
+  var shows_help = false
+
+  fn press(key: KeyEvent) {
+    shortcut = @listener.press(key, keys.commands) else return
+    match shortcut {
+      :pick(animal) => game.play(:pick(animal))
+      :light_lamp => game.play(:light_lamp)
+      :move_on => game.move_on()
+      :still_water => motion.toggle()
+      :show_help => @shows_help = true
+    }
+  }
+
+  <div
+    class="aquarium dark in-{game.current.tank.name}"
+    class.still={motion.is_still}
+    on.keydown={press(event)}
+  >
+    <TopBar on.help={@shows_help = true}/>
     if game.progress.has_surfaced {
       <main><Summary/></main>
     } else {
       <main class="tank"><School key={game.current.seed}/></main>
       <Placard/>
     }
+    if @shows_help { <Help on.close={@shows_help = false}/> }
     <tooltips.Tooltips/>
   </div>
 }

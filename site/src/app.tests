@@ -42,3 +42,24 @@ test "the animals move until the water is stilled" {
   wait(1s)
   expect drawn_lines(tab, 1) == stilled
 }
+
+test "a round can be played from the keyboard" {
+  tab = open_game()
+  for key in ["n", "5", "l", "l"] { tab.press(key) }
+
+  tab.press("{study(tab).stranger}")
+  expect headline(tab) == "Found it! You win 2 pearls." and tab.is_focused("Next round")
+  tab.press("n")
+  tab.press("{study(tab).stranger}")
+  expect tab.texts(css(".score")) == ["5 pearls"]
+}
+
+test "keys pick nothing while the help is open" {
+  tab = open_game()
+  tab.click("How to play")
+  tab.press("1")
+  tab.click("Back to the tank")
+  expect headline(tab) == "Which one branches differently?"
+  tab.press("?")
+  expect tab.is_visible("Back to the tank")
+}

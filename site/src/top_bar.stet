@@ -4,7 +4,7 @@ import ./game
 import ./motion
 import ./round { Round }
 
-pub view TopBar() {
+pub view TopBar(on.help) {
   <header>
     <h1>"The " <em>"Odd"</em> " Basket Star"</h1>
     <Progress/>
@@ -16,7 +16,15 @@ pub view TopBar() {
         aria-pressed={motion.is_still}
         on.click={motion.toggle()}
       >
-        <Icon name={icons.pause}/>
+        <Icon name={if motion.is_still { icons.play } else { icons.pause }}/>
+      </button>
+      <button
+        class="ghost icon"
+        aria-label="How to play"
+        data-tip="How to play"
+        on.click={on.help()}
+      >
+        <Icon name={icons.circle_question_mark}/>
       </button>
     </div>
   </header>
