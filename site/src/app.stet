@@ -33,7 +33,7 @@ view Page() {
     on.keydown={press(event)}
   >
     <TopBar on.help={@shows_help = true}/>
-    if game.progress.has_surfaced {
+    if game.progress.has_surfaced and not game.is_practicing {
       <main><Summary/></main>
     } else {
       <main class="tank"><School key={game.current.seed}/></main>

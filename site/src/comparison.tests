@@ -1,5 +1,6 @@
 import test_tabs { BrowserTab, css }
-import ./playing { drawn_arm, open_game, pick, study }
+import ./playing { drawn_arm, open_game, pick, practice_in, study }
+import ./tanks { Tank }
 import ./tracing { Trace, far_end, traced_arms, traces }
 
 with test_tabs
@@ -17,7 +18,9 @@ fn check_half(tab: BrowserTab, arm: Int, role: Str, number: Int) -> Int {
 }
 
 test "the chart shows the animals' own arms, counts their tips and threads those that match" {
+  tank = each(Tank.all)
   tab = open_game()
+  practice_in(tab, tank)
   lineup = study(tab)
   expect tab.count(css(".pair")) == 0
   pick(tab, lineup.stranger)

@@ -6,6 +6,7 @@ import ./pearls { Pearls }
 import ./wording { advice, headline }
 
 fn onward_label() -> Text {
+  if game.is_practicing { return "Another" }
   next = game.progress.earlier.size + 1
   if next == round_count { return "Surface" }
   if tank_for(next) == game.current.tank { "Next round" } else { "Dive deeper" }

@@ -1,5 +1,5 @@
 import test_tabs { BrowserTab, css }
-import ./playing { drawn_arm, open_game, pick, study }
+import ./playing { drawn_arm, open_game, pick, practice_in, study }
 import ./tracing { traced_arms }
 
 with test_tabs
@@ -46,4 +46,21 @@ test "the lamp doesn't appear under a pointer that has just moved on" {
   tab.click("Next round")
   lamp = tab.bounding_box("Lamp (1 pearl)")
   expect lamp.x + lamp.width <= onward.x
+}
+
+test "the advice names the fork and the arms of the tank that it's in" {
+  tab = open_game()
+  practice_in(tab, :kelp_forest)
+  expect tab.is_visible("One twig has moved to another arm. Look 3 forks from the center.")
+  pick(tab, study(tab).stranger)
+  expect tab.has_text(
+    css("footer p"),
+    "3 forks from the center. The stranger grows it on another arm.",
+  )
+  practice_in(tab, :abyss)
+  tab.click("Lamp (1 pearl)")
+  expect tab.has_text(css("footer p"), "the one arm that matters on each animal. Look 6 forks")
+  expect tab.count(css(".arm:not(.shaded)")) == 5
+  pick(tab, study(tab).stranger)
+  expect tab.has_text(css("footer p"), "elsewhere on the same arm")
 }

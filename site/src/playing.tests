@@ -1,5 +1,6 @@
 // Helpers for the page's tests, which find the stranger by reading the drawings.
 import test_tabs { BrowserTab, css, open_blank_tab }
+import ./tanks { Tank }
 import ./tracing { Trace, traced_arms, traces }
 
 pub fn open_game(address: Str = "/") -> BrowserTab {
@@ -36,3 +37,8 @@ pub fn study(tab: BrowserTab) -> Lineup {
 pub fn pick(tab: BrowserTab, number: Int) { tab.click("Basket star {number}") }
 
 pub fn headline(tab: BrowserTab) -> Text { tab.texts(css("footer h2")).join("") }
+
+pub fn practice_in(tab: BrowserTab, tank: Tank) {
+  tab.click("Practice")
+  tab.click(css(".tanks .in-{tank.name}"))
+}

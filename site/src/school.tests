@@ -1,6 +1,7 @@
 import test_tabs { BrowserTab, css, open_blank_tab, wait }
-import ./playing { drawn_lines, open_game, pick, study }
+import ./playing { drawn_lines, open_game, pick, practice_in, study }
 import ./point { Point }
+import ./tanks { Tank }
 import ./tracing { Trace, far_end, traces }
 
 with test_tabs
@@ -29,7 +30,9 @@ fn differs_by(tab: BrowserTab, number: Int, other: Int, twig: Trace) -> Bool {
 }
 
 test "the diagrams match limb for limb, apart from the twig that's lit" {
+  tank = each(Tank.all)
   tab = open_game()
+  practice_in(tab, tank)
   lineup = study(tab)
   pick(tab, lineup.stranger)
   wait(3s)

@@ -3,12 +3,16 @@ import ./dive { round_count }
 import ./game
 import ./motion
 import ./round { Round }
+import ./tank_picker { TankPicker }
 
 pub view TopBar(on.help) {
+  var is_picking_tank = false
+
   <header>
     <h1>"The " <em>"Odd"</em> " Basket Star"</h1>
-    <Progress/>
+    if game.is_practicing { <PracticeNotice/> } else { <Progress/> }
     <div class="tools">
+      <button class="ghost" on.click={@is_picking_tank = true}>"Practice"</button>
       <button
         class="ghost icon"
         aria-label="Still the water"
@@ -28,6 +32,14 @@ pub view TopBar(on.help) {
       </button>
     </div>
   </header>
+  if @is_picking_tank { <TankPicker on.close={@is_picking_tank = false}/> }
+}
+
+view PracticeNotice() {
+  <div class="progress">
+    <p class="place"><b>{game.current.tank.title}</b> " · Practice"</p>
+    <button class="link" on.click={game.end_practice()}>"Back to the dive"</button>
+  </div>
 }
 
 view Progress() {

@@ -1,0 +1,38 @@
+import test_tabs { css }
+import ./playing { drawn_lines, headline, open_game, pick, practice_in, study }
+import ./tanks { Tank }
+import ./tracing { traced_arms }
+
+with test_tabs
+
+test "each tank has the animals and tips that it's listed with" {
+  tank = each(Tank.all)
+  tab = open_game()
+  practice_in(tab, tank)
+  animals = tab.count(css(".animal"))
+  tab.click("Practice")
+  for number in 1..=animals {
+    tips = traced_arms(drawn_lines(tab, number)).join("").bytes.count(c => c == '.')
+    listing = "{animals} animals · {tips} tips · twig {Int(tank) + 2} forks from the center"
+    expect tab.texts(css(".tanks small"))[Int(tank)] == listing
+  }
+}
+
+test "practice leaves a half-played dive as it was" {
+  tab = open_game()
+  lineup = study(tab)
+  pick(tab, lineup.companions[0])
+  practice_in(tab, :abyss)
+  for _ in 0..2 {
+    practiced = study(tab)
+    tab.press("n")
+    pick(tab, practiced.stranger)
+    expect headline(tab) == "Found it! You win 3 pearls."
+    tab.click("Another")
+  }
+
+  expect tab.texts(css(".place")) == ["The Abyss · Practice"]
+  tab.click("Back to the dive")
+  pick(tab, lineup.stranger)
+  expect tab.texts(css(".score")) == ["2 pearls"]
+}
