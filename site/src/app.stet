@@ -1,6 +1,8 @@
 import site
 import widgets/shortcuts
+import widgets/toasts
 import widgets/tooltips
+import ./challenge { Invitation }
 import ./game
 import ./help { Help }
 import ./keys
@@ -40,6 +42,8 @@ view Page() {
       <Placard/>
     }
     if @shows_help { <Help on.close={@shows_help = false}/> }
+    <Invitation/>
+    <toasts.ToastList/>
     <tooltips.Tooltips/>
   </div>
 }

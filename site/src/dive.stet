@@ -38,6 +38,8 @@ pub fn Dive.rounds(self) -> List<Round> { @earlier + [@current] }
 
 pub fn Dive.pearls(self) -> Int { @earlier.sum(round => round.pearls()) + @current.pearls() }
 
+pub fn Dive.is_under_way(self) -> Bool { not @has_surfaced and self != Dive(@number) }
+
 pub fn Dive.play(edit self, move: Move) {
   // A pearl that's been won is never taken away.
   claim @pearls() >= old @pearls()

@@ -37,10 +37,9 @@ pub fn move_on() {
   })
 }
 
-pub fn dive_again() {
-  number = random_number()
-  @logbook.change(it => it.dive = Dive(number))
-}
+pub fn start_dive(number: DiveNumber) { @logbook.change(it => it.dive = Dive(number)) }
+
+pub fn dive_again() { start_dive(random_number()) }
 
 // The seed is negative so that it's never one of a dive's.
 pub fn practice_in(tank: Tank) { @practice = Round(tank, -1 - Random.below(1_000_000_000)) }

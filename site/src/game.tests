@@ -16,7 +16,7 @@ fn play_round(tab: BrowserTab, misses: Int) {
 
 test "a whole dive goes through the tanks, adds up its pearls and keeps the best score" {
   set_time_limit(2m)
-  tab = open_game()
+  tab = open_game("/?dive=7")
   titles = ["Tide Pool", "Kelp Forest", "Twilight Reef", "Midnight Slope", "The Abyss"]
   for i, misses in [0, 1, 2, 0, 0, 0, 1, 2, 0, 1] {
     expect place(tab) == "{titles[i / 2]} · Round {i + 1} of 10"
@@ -29,6 +29,9 @@ test "a whole dive goes through the tanks, adds up its pearls and keeps the best
   expect [1, 2, 3, 4, 5].map(row => Int(tab.count(css("li:nth-child({row}) .lost"))))
     == [1, 3, 0, 4, 1]
   expect tab.count(css(".step.won")) == 8 and tab.count(css(".step.missed")) == 2
+  tab.click("Challenge a friend")
+  copied = tab.copied() else panic("nothing was copied")
+  expect copied.starts_with("I won 21 of 30 pearls") and copied.ends_with("/?dive=7")
 
   tab.click("Dive again")
   expect place(tab) == "Tide Pool · Round 1 of 10" and score(tab) == "0 pearls"

@@ -1,4 +1,5 @@
 // What the player sees on surfacing.
+import ./challenge
 import ./dive { perfect_score, round_count }
 import ./figure { Figure }
 import ./game
@@ -39,6 +40,7 @@ pub view Summary() {
       </ol>
       <div class="row">
         <button class="primary" on.click={game.dive_again()}>"Dive again"</button>
+        <button on.click={challenge.copy_link()}>"Challenge a friend"</button>
       </div>
     </section>
   </div>

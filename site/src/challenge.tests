@@ -1,0 +1,33 @@
+import test_tabs { BrowserTab, css, open_tab }
+import ./playing { drawn_lines, open_game, pick, study }
+import ./round { puzzle_for }
+import ./spelling { spellings }
+import ./tracing { traced_arms }
+
+with test_tabs
+
+fn saved_dive(tab: BrowserTab) -> Text { tab.stored(:local, "odd-basket-star") else "" }
+
+test "a link gives two people the same dive" {
+  (mine, yours) = (open_game("/?dive=42"), open_tab("/?dive=42", browser: "friend"))
+  expect saved_dive(mine).contains(`"number":42,`) and saved_dive(mine) == saved_dive(yours)
+  stranger = spellings(puzzle_for(:tide_pool, 420).arms(:stranger))
+  expect traced_arms(drawn_lines(yours, study(mine).stranger)) == stranger
+}
+
+test "a link asks before it replaces a dive that's under way, and asks only once" {
+  (answer, score) = each(("Keep mine", "3 pearls"), ("Start it", "0 pearls"))
+  tab = open_game()
+  pick(tab, study(tab).stranger)
+  tab.visit("/?dive=42")
+  tab.click(answer)
+  tab.reload()
+  expect not tab.is_visible(answer) and tab.texts(css(".score")) == [score]
+}
+
+test "a link to no dive, or to the one in hand, changes nothing" {
+  tab = open_game("/?dive=42")
+  pick(tab, study(tab).stranger)
+  tab.visit("/?dive={each("42", "-1", "100000", "squid", "")}")
+  expect not tab.is_visible("Keep mine") and tab.texts(css(".score")) == ["3 pearls"]
+}
