@@ -15,10 +15,10 @@
 @property --shallows { syntax: "<color>"; inherits: false; initial-value: #0d5560; }
 @property --depths { syntax: "<color>"; inherits: false; initial-value: #052536; }
 
-.in-kelp_forest { --shallows: #0e4a40; --depths: #041f26; }
-.in-twilight_reef { --shallows: #1d3468; --depths: #0b1232; }
-.in-midnight_slope { --shallows: #1c1a48; --depths: #07071c; }
-.in-abyss { --shallows: #0a1020; --depths: #010207; }
+.in-kelp_forest { --shallows: #0e4a40; --depths: #041f26; --daylight: 0.7; }
+.in-twilight_reef { --shallows: #1d3468; --depths: #0b1232; --daylight: 0.35; }
+.in-midnight_slope { --shallows: #1c1a48; --depths: #07071c; --daylight: 0.12; }
+.in-abyss { --shallows: #0a1020; --depths: #010207; --daylight: 0; }
 
 .aquarium {
   --motion: running;

@@ -8,6 +8,7 @@ import ./help { Help }
 import ./keys
 import ./motion
 import ./placard { Placard }
+import ./scenery { Scenery }
 import ./school { School }
 import ./summary { Summary }
 import ./top_bar { TopBar }
@@ -34,6 +35,7 @@ view Page() {
     class.still={motion.is_still}
     on.keydown={press(event)}
   >
+    <Scenery/>
     <TopBar on.help={@shows_help = true}/>
     if game.progress.has_surfaced and not game.is_practicing {
       <main><Summary/></main>
