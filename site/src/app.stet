@@ -20,6 +20,8 @@ view Page() {
   var shows_help = false
 
   fn press(key: KeyEvent) {
+    // A held Enter would pick an animal, and then skip its diagram.
+    if key.repeat and key.key == "Enter" { key.prevent_default() }
     shortcut = @listener.press(key, keys.commands) else return
     match shortcut {
       :pick(animal) => game.play(:pick(animal))

@@ -63,3 +63,27 @@ test "keys pick nothing while the help is open" {
   tab.press("?")
   expect tab.is_visible("Back to the tank")
 }
+
+test "a double click that closes a dialog doesn't pick the animal behind it" {
+  tab = open_game()
+  tab.resize(1366, 768)
+  middle = tab.bounding_box("Basket star 2")
+  tab.click("Practice")
+  choice = tab.bounding_box(css(".tanks .in-tide_pool"))
+  expect middle.y < choice.y
+  tab.double_click(css(".tanks .in-tide_pool"))
+  expect tab.is_visible("Back to the dive") and headline(tab) == "Which one branches differently?"
+}
+
+test "a miss by the keyboard keeps the focus" {
+  tab = open_game()
+  companion = "Basket star {study(tab).companions[0]}"
+  tab.press_in(companion, "enter")
+  tab.press("enter")
+  expect tab.is_focused(companion) and headline(tab).ends_with("One more try.")
+}
+
+test "the page survives random use" {
+  set_time_limit(2m)
+  open_game().run_random_steps(60)
+}

@@ -29,16 +29,16 @@
   border-radius: 50%;
   opacity: 1;
   background: radial-gradient(closest-side, oklch(70% 0.13 var(--hue) / 0.17), transparent);
+  cursor: pointer;
   pointer-events: auto;
   transition: box-shadow 0.25s, opacity 0.4s;
   animation: drift calc(9s + var(--place) * 1.3s) calc(var(--place) * -3s) ease-in-out infinite alternate var(--motion);
 }
 
-.pick:enabled { cursor: pointer; }
-.pick:disabled { cursor: default; }
+.pick[aria-disabled="true"] { cursor: default; }
 
 @media (hover: hover) {
-  .pick:enabled:hover { box-shadow: inset 0 0 0 1px #ffffff40, inset 0 0 50px #ffffff14; }
+  .pick:not([aria-disabled="true"]):hover { box-shadow: inset 0 0 0 1px #ffffff40, inset 0 0 50px #ffffff14; }
 }
 
 .tag {
