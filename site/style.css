@@ -33,10 +33,12 @@
   transition: --shallows 1.5s, --depths 1.5s;
 }
 
+h2 { font-family: var(--font-heading); }
+
 .aquarium.still { --motion: paused; }
 
 main { display: grid; place-items: center; }
-.tank { min-height: 20rem; container-type: size; }
+.tank { min-height: 23rem; container-type: size; }
 
 @media (orientation: portrait) {
   .tank { container-type: inline-size; }

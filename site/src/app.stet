@@ -12,12 +12,15 @@ import ./scenery { Scenery }
 import ./school { School }
 import ./summary { Summary }
 import ./top_bar { TopBar }
+import ./tanks { Tank }
 
 const config = site.Config { base: "./" }
 
 view Page() {
   var listener = shortcuts.Listener()
   var shows_help = false
+  live shows_summary = game.progress.has_surfaced and not game.is_practicing
+  live water = if @shows_summary { Tank.tide_pool } else { game.current.tank }
 
   fn press(key: KeyEvent) {
     // A held Enter would pick an animal, and then skip its diagram.
@@ -33,13 +36,13 @@ view Page() {
   }
 
   <div
-    class="aquarium dark in-{game.current.tank.name}"
+    class="aquarium dark in-{@water.name}"
     class.still={motion.is_still}
     on.keydown={press(event)}
   >
     <Scenery/>
     <TopBar on.help={@shows_help = true}/>
-    if game.progress.has_surfaced and not game.is_practicing {
+    if @shows_summary {
       <main><Summary/></main>
     } else {
       <main class="tank"><School key={game.current.seed}/></main>

@@ -14,7 +14,7 @@
 }
 
 .sides { display: grid; grid-template-rows: 1fr 1fr; place-items: center; color: var(--mist); }
-.sides span { writing-mode: vertical-rl; rotate: 180deg; font-size: 0.72rem; letter-spacing: 0.1em; text-transform: uppercase; }
+.sides span { writing-mode: vertical-rl; rotate: 180deg; font-size: min(0.72rem, 2.3cqh); letter-spacing: 0.1em; text-transform: uppercase; }
 .sides span:last-child { color: var(--gold); }
 
 .pair {

@@ -6,6 +6,9 @@ pub fn prefers_stillness() -> Bool { Window.matches_media("(prefers-reduced-moti
 
 pub fn toggle() { @is_still = not @is_still }
 
+// The animals sway slowly, so about 30 frames a second is smooth, and spares a battery.
+const shortest_sway_frame = 30.0
+
 // Counts the seconds for which `is_running` has been true.
 pub helper stopwatch(is_running: Bool) {
   pub var seconds = 0.0
@@ -16,6 +19,7 @@ pub helper stopwatch(is_running: Bool) {
     var last_frame = await Window.next_frame()
     loop {
       now = await Window.next_frame()
+      if now - last_frame < shortest_sway_frame { continue }
 
       // A hidden tab gets no frames, so a long gap counts as a short one.
       @seconds += min(now - last_frame, 250.0) / 1000.0

@@ -12,7 +12,7 @@ footer {
 }
 
 [role="status"] { flex: 1; }
-h2 { margin: 0; font-size: 1.45rem; font-weight: 500; }
+h2 { margin: 0; font-size: 1.6rem; font-weight: 500; }
 p { margin: 0.15rem 0 0; color: var(--mist); font-size: 0.92rem; line-height: 1.35; }
 .corner { display: flex; flex: none; align-items: center; justify-content: center; gap: 0.5em; width: 8rem; margin-left: auto; color: var(--mist); }
 .primary { flex: 1; }
@@ -21,6 +21,6 @@ p { margin: 0.15rem 0 0; color: var(--mist); font-size: 0.92rem; line-height: 1.
 @media (max-width: 40rem) {
   footer { position: sticky; bottom: 0.5rem; flex-wrap: wrap; margin-bottom: 0.5rem; padding: 0.7rem 0.9rem; }
   [role="status"] { flex-basis: 100%; }
-  h2 { font-size: 1.15rem; }
+  h2 { font-size: 1.25rem; }
   p { font-size: 0.82rem; }
 }

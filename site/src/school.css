@@ -7,7 +7,7 @@
   animation: fade-in 0.9s;
 }
 
-.of-3 { --size: 35cqw; }
+.of-3 { --size: 34.8cqw; }
 .of-4 { --size: 29.5cqw; }
 .of-5 { --size: 27.2cqw; }
 
@@ -25,7 +25,7 @@
   display: block;
   width: 100%;
   height: 100%;
-  padding: 0;
+  padding: 1.5%;
   border-radius: 50%;
   opacity: 1;
   background: radial-gradient(closest-side, oklch(70% 0.13 var(--hue) / 0.17), transparent);
@@ -80,7 +80,7 @@
 }
 
 @media (orientation: portrait) {
-  .school { width: min(98cqw, max(22rem, (100dvh - 14rem) / 1.68)); aspect-ratio: 1 / 1.68; }
+  .school { width: min(98cqw, max(20rem, (100dvh - 16.5rem) / 1.68)); margin-top: 0.8rem; aspect-ratio: 1 / 1.68; }
   .of-3 { --size: 63cqw; }
   .of-4 { --size: 57cqw; }
   .of-5 { --size: 54cqw; }
@@ -90,9 +90,13 @@
     top: calc((100cqh - var(--size)) * var(--along));
   }
 
-  .tag { top: 88%; left: calc(2% + var(--zigzag) * 96%); translate: calc(var(--zigzag) * -100%) 0; }
+  /* A tag sits in the notch between two circles, where it can't cover a limb. */
+  .tag { top: 0; left: calc(var(--zigzag) * 100%); translate: calc(var(--zigzag) * -100%) -50%; height: 1.4rem; font-size: 0.72rem; }
+  .of-3 .tag { top: 6%; }
+  .school:not(.lined-up) .tag span { display: none; }
+  .aside { width: 1.8rem; }
 
   .lined-up { --size: min(42cqw, 200cqw / (var(--count) + 1)); --chart-top: calc(var(--size) * 2 + 15cqw); }
   .lined-up .animal { left: calc((100cqw - var(--size)) * var(--along)); top: calc((var(--size) + 6cqw) * var(--zigzag)); }
-  .lined-up .tag { height: 1.4rem; font-size: 0.72rem; }
+  .lined-up .tag { top: 99%; }
 }

@@ -65,3 +65,19 @@ test "with reduced motion, the water starts still and the diagrams come at once"
   pick(tab, study(tab).stranger)
   expect is_straight(tab, 1) and tab.count(css(".animal .twig")) == 3
 }
+
+test "the animals fit a phone and a laptop, and keep clear of each other" {
+  set_time_limit(2m)
+  (width, height) = each((360, 740), (1366, 768))
+  tab = open_game()
+  tab.resize(width, height)
+  for tank in [Tank.tide_pool, :kelp_forest, :abyss] {
+    practice_in(tab, tank)
+    boxes = List.filled_by(tank.animals, i => tab.bounding_box(css(".animal:nth-child({i + 1})")))
+    expect not tab.overflows_horizontally(css("html"))
+    for i, box in boxes {
+      expect box.x >= 0.0 and box.x + box.width <= F64(width)
+      expect boxes[..i].all(other => (box.x - other.x).hypot(box.y - other.y) >= box.width - 1.0)
+    }
+  }
+}

@@ -46,7 +46,13 @@ view Progress() {
   live rounds = game.progress.rounds()
 
   <div class="progress">
-    <p class="place"><b>{game.current.tank.title}</b> " · Round {@rounds.size} of {round_count}"</p>
+    <p class="place">
+      if game.progress.has_surfaced {
+        <b>"Back at the surface"</b>
+      } else {
+        <b>{game.current.tank.title}</b> " · Round {@rounds.size} of {round_count}"
+      }
+    </p>
     <div class="track" aria-hidden="true">
       for i in 0..round_count { <i class="step {outcome(@rounds.get(i))}"></i> }
     </div>
