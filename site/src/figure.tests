@@ -12,7 +12,7 @@ test "a swaying animal shows its pattern, inside its frame, with no limbs touchi
     .flat_map(arm => traces(arm.spine))
   expect traced_arms(lines) == spellings(puzzle.arms(:companion))
   expect lines.all(line => line.all(point => point.length() <= 1080.0))
-  expect narrowest_gap(lines) > 35.0
+  expect narrowest_gap(lines) > 40.0
 }
 
 test "an animal keeps its pattern all the way to its diagram" {
@@ -21,4 +21,25 @@ test "an animal keeps its pattern all the way to its diagram" {
   lines =
     Figure(puzzle, :stranger, 7, 0).paths(30.0, straightness).flat_map(arm => traces(arm.spine))
   expect traced_arms(lines) == spellings(puzzle.arms(:stranger))
+}
+
+test "the tightest of 7,500 poses that were measured still keep their limbs apart" {
+  (tank, seed) = each((Tank.abyss, 1226), (Tank.abyss, 1233), (Tank.midnight_slope, 1434))
+  arms = Figure(puzzle_for(tank, seed), :stranger, seed, 1).paths(F64(seed) * 1.7, 0.0)
+  expect narrowest_gap(arms.flat_map(arm => traces(arm.spine))) > 40.0
+}
+
+// The other tests read the spines, but it's the skin that a player sees.
+test "the skin runs along both sides of every spine" {
+  for arm in Figure(puzzle_for(:abyss, 3), :stranger, 3, 0).paths(5.0, each(0.0, 1.0)) {
+    (skins, spines) = (traces(arm.skin), traces(arm.spine))
+    expect skins.size == spines.size
+    for limb, skin in skins {
+      for i, point in spines[limb] {
+        (left, right) = (skin[i], skin[skin.size - 1 - i])
+        expect (left.toward(right, 0.5) - point).length() < 1.5
+        expect 4.0 < (left - right).length() < 70.0
+      }
+    }
+  }
 }

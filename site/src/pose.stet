@@ -10,8 +10,8 @@ import ./twig { Side, Site }
 // Every pose is scaled to reach this far from its center.
 pub const reach = 100.0
 
-const clearance = 8.0
-const shortest_limb = 13.0
+const clearance = 9.0
+const shortest_limb = 14.0
 const shortest_trunk = 19.0  // The body covers the start of an arm.
 const tries_per_limb = 30
 
@@ -31,7 +31,7 @@ pub fn strike_pose(arms: [Limb], edit rng: Rng) -> List<PosedLimb> {
     if grow(arms, radius, edit rng) is some(limbs) { return scaled(limbs, reach / radius) }
 
     // A limb was boxed in, so start again with more room.
-    radius += 1.5
+    radius += 0.5
   }
 }
 

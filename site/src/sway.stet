@@ -11,7 +11,7 @@ pub fn random_sway(edit rng: Rng) -> Sway {
   Sway {
     phase: 10.0 * tau * rng.float(),
     pace: mix(0.8, 1.2, rng.float()),
-    twist: mix(-0.35, 0.35, rng.float()),
+    twist: mix(-0.2, 0.2, rng.float()),
     spin: mix(-0.03, 0.03, rng.float()),
   }
 }
@@ -23,7 +23,7 @@ pub fn Sway.turn(self, seconds: F64) -> F64 { @spin * seconds }
 
 // How tightly a tip is wound, where 1 is as it was posed. Each limb keeps its own time.
 pub fn Sway.tightness(self, seconds: F64, limb: Int) -> F64 {
-  1.02 + 0.1 * (1.1 * @beat(seconds) + 2.4 * F64(limb)).sin()
+  1.0 + 0.07 * (1.1 * @beat(seconds) + 2.4 * F64(limb)).sin()
 }
 
 pub fn Sway.carry(self, point: Point, seconds: F64) -> Point {
