@@ -23,11 +23,6 @@ const hues = [32, 178, 345, 68, 300]
 live is_lamp_shining = game.current.is_lamp_lit and not game.current.is_over()
 live shaded_arms: List<Int> = if @is_lamp_shining { game.puzzle.unchanged_arms() } else { [] }
 
-// The second half of a double click was meant for whatever was here before, such as a dialog.
-fn choose(animal: Int, click: PointerEvent) {
-  if click.click_count <= 1 { game.play(:pick(animal)) }
-}
-
 view Animal(animal: Int) {
   var figure = Figure(game.puzzle, game.current.role(animal), game.current.seed, animal)
   var is_set_aside = false
@@ -48,7 +43,7 @@ view Animal(animal: Int) {
       class="plain pick"
       aria-label="Basket star {animal + 1}"
       aria-disabled={@is_known}
-      on.click={choose(animal, event)}
+      on.click={game.play(:pick(animal))}
     >
       <Star
         animal={animal}
