@@ -72,6 +72,8 @@ pub proof fn inner_rings_agree(stem: [Limb], one: Site, other: Site, arm: Size) 
   rings = one.route.size
   agrees_with_itself(rings, stem[arm])
   if arm == one.arm { sprout_keeps_inner_rings(stem[arm], one.route) }
+
+  // The other twig leaves the inner rings alone too, so both animals agree with the stem there.
   if arm == other.arm { sprout_keeps_inner_rings(stem[arm], other.route) }
   agree_through(rings, stem[arm], with_twig(stem, one)[arm], with_twig(stem, other)[arm])
 }
