@@ -2,6 +2,7 @@ import test_tabs { BrowserTab, css }
 import ./playing { drawn_arm, open_game, pick, practice_in, study }
 import ./tanks { Tank }
 import ./tracing { Trace, far_end, traced_arms, traces }
+import ./point
 
 with test_tabs
 
@@ -43,4 +44,23 @@ test "the chart shows the animals' own arms, counts their tips and threads those
 
   // The twig's two tips have no partners, and nor has the tip that it moved to.
   expect threads == tips - 3
+}
+
+test "the chart shows and says where the stranger's twig came from, and where it went" {
+  tab = open_game()
+  pick(tab, study(tab).stranger)
+  for arm in 0..5 {
+    (usual, moved) =
+      (charted(tab, arm, ".of-companion .twig"), charted(tab, arm, ".of-stranger .twig"))
+    mirrored = usual.map(line => line.map(point => point.Point { x: point.x, y: 1000.0 - point.y }))
+    missing = charted(tab, arm, ".missing-twig")
+    expect missing.size == mirrored.size
+    for i, line in missing {
+      expect (far_end(line) - far_end(mirrored[i])).length() <= 1.0
+    }
+
+    label = tab.attribute(css(".pair.arm-{arm} svg"), "aria-label") else panic("it has no label")
+    expect label.contains("lost") == (usual.size > 0)
+      and label.contains("gained") == (moved.size > 0)
+  }
 }
