@@ -2,7 +2,7 @@ import test_tabs { BrowserTab, css }
 import ./playing { drawn_arm, open_game, pick, practice_in, study }
 import ./tanks { Tank }
 import ./tracing { Trace, far_end, traced_arms, traces }
-import ./point
+import ./point { Point }
 
 with test_tabs
 
@@ -52,7 +52,7 @@ test "the chart shows and says where the stranger's twig came from, and where it
   for arm in 0..5 {
     (usual, moved) =
       (charted(tab, arm, ".of-companion .twig"), charted(tab, arm, ".of-stranger .twig"))
-    mirrored = usual.map(line => line.map(point => point.Point { x: point.x, y: 1000.0 - point.y }))
+    mirrored = usual.map(line => line.map(point => Point { x: point.x, y: 1000.0 - point.y }))
     missing = charted(tab, arm, ".missing-twig")
     expect missing.size == mirrored.size
     for i, line in missing {
