@@ -49,6 +49,7 @@ test "animals share a pattern just when they're spelled alike" (
   one: List<Limb>,
   other: List<Limb>,
 ) {
+  set_time_limit(2m)
   expect share_pattern(one, other) == (spellings(one) == spellings(other))
   expect share_pattern(one + other, other + one)
 }

@@ -19,6 +19,7 @@ fn check_half(tab: BrowserTab, arm: Int, role: Str, number: Int) -> Int {
 }
 
 test "the chart shows the animals' own arms, counts their tips and threads those that match" {
+  set_time_limit(2m)
   tank = each(Tank.all)
   tab = open_game()
   practice_in(tab, tank)

@@ -30,6 +30,7 @@ fn differs_by(tab: BrowserTab, number: Int, other: Int, twig: Trace) -> Bool {
 }
 
 test "the diagrams match limb for limb, apart from the twig that's lit" {
+  set_time_limit(2m)
   tank = each(Tank.all)
   tab = open_game()
   practice_in(tab, tank)

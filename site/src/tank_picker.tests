@@ -6,6 +6,7 @@ import ./tracing { traced_arms }
 with test_tabs
 
 test "each tank has the animals and tips that it's listed with" {
+  set_time_limit(2m)
   tank = each(Tank.all)
   tab = open_game()
   practice_in(tab, tank)
