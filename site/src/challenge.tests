@@ -1,5 +1,6 @@
 import test_tabs { BrowserTab, css, open_tab }
 import ./playing { drawn_lines, open_game, pick, study }
+import ./recorded { RecordedRound, dive_42 }
 import ./round { puzzle_for }
 import ./spelling { spellings }
 import ./tracing { traced_arms }
@@ -13,6 +14,24 @@ test "a link gives two people the same dive" {
   expect saved_dive(mine).contains(`"number":42,`) and saved_dive(mine) == saved_dive(yours)
   stranger = spellings(puzzle_for(:tide_pool, 420).arms(:stranger))
   expect traced_arms(drawn_lines(yours, study(mine).stranger)) == stranger
+}
+
+test "a link that was shared long ago still draws the same ten puzzles" {
+  set_time_limit(2m)
+  tab = open_game("/?dive=42")
+  for recorded in dive_42 {
+    lineup = study(tab)
+    expect recorded == RecordedRound {
+      stranger: lineup.stranger,
+      companion_arms: traced_arms(drawn_lines(tab, lineup.companions[0])).join(" "),
+      stranger_arms: traced_arms(drawn_lines(tab, lineup.stranger)).join(" "),
+    }
+
+    pick(tab, recorded.stranger)
+    tab.press("n")
+  }
+
+  expect tab.is_visible("30 of 30 pearls") and tab.is_visible("Keeper of the Gorgon's Head")
 }
 
 test "a link asks before it replaces a dive that's under way, and asks only once" {
