@@ -1,6 +1,6 @@
 // A whole game: two rounds in each of the five tanks. A dive's number decides all of its puzzles.
 import json { Json }
-import ./round { Move, Round, most_pearls }
+import ./round { Move, Round, after_move, most_pearls }
 import ./tanks { Tank }
 
 pub const round_count = 10
@@ -31,7 +31,11 @@ fn deal(number: DiveNumber, index: Int) -> Round {
   Round(tank_for(index), number * round_count + index)
 }
 
-pub fn Dive.new(number: DiveNumber) -> Dive { Dive { number, current: deal(number, 0) } }
+pub fn Dive.new(number: DiveNumber) -> Dive {
+  claim result.number == number and result.earlier.is_empty() and result.pearls() == 0
+
+  Dive { number, current: deal(number, 0) }
+}
 
 // The rounds so far, with the current one last.
 pub fn Dive.rounds(self) -> List<Round> { @earlier + [@current] }
@@ -44,6 +48,10 @@ pub fn Dive.play(edit self, move: Move) {
   // A pearl that's been won is never taken away.
   claim @pearls() >= old @pearls()
 
+  // The move is played in the current round alone, and the score grows by what that round pays.
+  claim @current == after_move(old @current, move) and @earlier == old @earlier
+  claim @pearls() - old @pearls() == @current.pearls() - old @current.pearls()
+
   @current.play(move)
 }
 
@@ -51,6 +59,17 @@ pub fn Dive.move_on(edit self) {
   claim if not old @current.is_over() { identical(self, old self) }
   claim @pearls() == old @pearls()
   claim @current.tank.ring >= old @current.tank.ring
+
+  // A finished round leads to one fresh round, or to the surface if it was the tenth.
+  claim if old @current.is_over() {
+    if old @earlier.size == 9 {
+      @has_surfaced and @earlier == old @earlier and @current == old @current
+    } else {
+      @earlier == old @earlier + [old @current]
+        and not @current.is_over()
+        and @current.at_stake() == 3
+    }
+  }
 
   if not @current.is_over() { return }
   if @earlier.size + 1 == round_count {

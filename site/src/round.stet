@@ -27,6 +27,7 @@ pub Round is Json
 
 pub fn Round.new(tank: Tank, seed: Int) -> Round {
   claim result.tank == tank and not result.is_over() and result.at_stake() == 3
+  claim result.misses.is_empty() and not result.is_lamp_lit
 
   var rng = random.stream(seed, 0)
   Round { tank, seed, stranger: rng.below(tank.animals) }
@@ -55,9 +56,13 @@ pub fn Round.at_stake(self) -> Int {
 }
 
 pub fn Round.pearls(self) -> Int {
-  claim if @is_won { 1 <= result <= 3 } else { result == 0 }
+  claim if @is_won { 1 <= result <= 3 and result == @at_stake() } else { result == 0 }
 
   if @is_won { @at_stake() } else { 0 }
+}
+
+spec fn is_new_mistake(round: Round, animal: Int) -> Bool {
+  0 <= animal < round.tank.animals and animal != round.stranger and not round.misses.has(animal)
 }
 
 pub fn Round.play(edit self, move: Move) {
@@ -73,10 +78,38 @@ pub fn Round.play(edit self, move: Move) {
   claim if move is :pick(animal) and (old @misses).has(animal) { identical(self, old self) }
   claim if move == :light_lamp and old @is_lamp_lit { identical(self, old self) }
 
+  // A new mistake costs one pearl, and ends the round just if it's the second.
+  claim if not old @is_over() and move is :pick(animal) and is_new_mistake(old self, animal) {
+    @misses == old @misses + [animal]
+      and @is_lamp_lit == old @is_lamp_lit
+      and @at_stake() == old @at_stake() - 1
+      and @is_over() == (old @misses.size == 1)
+  }
+
+  // The lamp costs one pearl, and doesn't use up a pick.
+  claim if not old @is_over() and move == :light_lamp and not old @is_lamp_lit {
+    @is_lamp_lit
+      and @misses == old @misses
+      and @at_stake() == old @at_stake() - 1
+      and not @is_over()
+  }
+
+  // The right pick ends the round and pays all that was at stake.
+  claim if not old @is_over() and @is_won { @is_over() and @pearls() == old @at_stake() }
+
+  // The keys go up to 5, even in a tank of three.
+  claim if move is :pick(animal) and not (0 <= animal < @tank.animals) { identical(self, old self) }
+
   if @is_over() { return }
   match move {
     :light_lamp => @is_lamp_lit = true
     :pick(animal) if animal == @stranger => @is_won = true
     :pick(animal) => if @can_pick(animal) { @misses.push(animal) }
   }
+}
+
+pub spec fn after_move(round: Round, move: Move) -> Round {
+  var played = copy round
+  played.play(move)
+  played
 }
