@@ -23,7 +23,11 @@ pub fn Limb.rings(self) -> Int {
   if self is :fork(left, right) { 1 + max(left.rings(), right.rings()) } else { 0 }
 }
 
-pub fn total_tips(arms: [Limb]) -> Int { arms.sum(arm => arm.tips()) }
+pub fn total_tips(arms: [Limb]) -> Int {
+  claim result == arms.sum(tip_count)
+
+  arms.sum(arm => arm.tips())
+}
 
 // Whether two limbs branch in the same way, whichever branch comes first at each fork.
 pub fn are_alike(one: Limb, other: Limb) -> Bool {

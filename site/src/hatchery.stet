@@ -1,14 +1,21 @@
 // Invents puzzles. The code here only proposes them, and `Puzzle.checked` decides if one is fair.
 import random { Rng }
-import ./branching { Limb, share_pattern, total_tips }
+import ./branching { Limb, share_pattern, tip_count, total_tips }
 import ./puzzle { Puzzle, Role }
 import ./tanks { Tank }
 import ./twig { Side, Site, is_tip_at, sprout, with_twig }
 
 pub const arm_count = 5
 
+// What the page says of a tank's puzzles, in the list of tanks and on the sign.
+pub spec fn is_as_listed(puzzle: Puzzle, tank: Tank) -> Bool {
+  puzzle.stem.size == 5
+    and puzzle.arms(:companion).sum(tip_count) == tank.tips
+    and (puzzle.usual.arm != puzzle.moved.arm) == tank.changes_arm
+}
+
 pub fn hatch(tank: Tank, edit rng: Rng) -> Puzzle {
-  claim result.ring() == tank.ring
+  claim result.ring() == tank.ring and is_as_listed(result, tank)
 
   loop {
     puzzle = propose(tank, edit rng) else continue
@@ -17,6 +24,8 @@ pub fn hatch(tank: Tank, edit rng: Rng) -> Puzzle {
 }
 
 fn propose(tank: Tank, edit rng: Rng) -> Puzzle? {
+  claim if result is some(puzzle) { is_as_listed(puzzle, tank) }
+
   usual = Site { arm: rng.below(arm_count), route: random_route(tank.ring, edit rng) }
   moved = Site {
     arm: if tank.changes_arm { (usual.arm + 1) % arm_count } else { usual.arm },
@@ -25,12 +34,16 @@ fn propose(tank: Tank, edit rng: Rng) -> Puzzle? {
 
   // Every arm forks at least once, and the stem reaches just as far as each of the two sites.
   var stem = List.filled(arm_count, Limb.fork(:tip, :tip))
-  for site in [usual, moved] {
+  for i, site in [usual, moved] {
+    invariant stem.size == arm_count and stem.sum(tip_count) <= 2 * arm_count + i * (tank.ring - 1)
+
     stem[site.arm] = sprout(stem[site.arm], site.route[..site.route.size - 1])
   }
 
   // The other forks go anywhere else, but favor the thinner arms. The twig adds the last tip.
   while total_tips(stem) < tank.tips - 1 {
+    invariant stem.size == arm_count and stem.sum(tip_count) < tank.tips
+
     (one, other) = (rng.below(arm_count), rng.below(arm_count))
     arm = if stem[one].tips() < stem[other].tips() { one } else { other }
     site = Site { arm, route: random_route(rng.between(2, tank.ring + 1), edit rng) }

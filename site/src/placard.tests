@@ -1,5 +1,6 @@
 import test_tabs { BrowserTab, css }
 import ./playing { drawn_arm, open_game, pick, practice_in, study }
+import ./tanks { Tank }
 import ./tracing { traced_arms }
 
 with test_tabs
@@ -22,6 +23,25 @@ test "the lamp costs a pearl, and shades just the arms that are the same on ever
   expect worth(tab) == "1 pearl"
   pick(tab, lineup.stranger)
   expect tab.is_visible("Found it! You win 1 pearl.") and tab.count(css(".shaded")) == 0
+}
+
+test "in every tank, the lamp leaves lit just the arms that differ, and the sign counts them" {
+  set_time_limit(2m)
+  tank = each(Tank.all)
+  tab = open_game()
+  practice_in(tab, tank)
+  lineup = study(tab)
+  tab.click("Lamp (1 pearl)")
+  differing = [0, 1, 2, 3, 4].filter(arm => {
+    usual = traced_arms(drawn_arm(tab, lineup.companions[0], arm))
+    usual != traced_arms(drawn_arm(tab, lineup.stranger, arm))
+  })
+
+  for arm in 0..5 {
+    expect tab.count(css(".arm-{arm}.shaded")) == if differing.has(arm) { 0 } else { tank.animals }
+  }
+
+  expect tab.has_text(css("footer p"), "shows the {["one arm", "two arms"][differing.size - 1]} ")
 }
 
 test "setting an animal aside is free, can be undone and lasts for one round" {

@@ -20,6 +20,10 @@ pub type Puzzle {
 // A move can turn out to be a mere reordering, as when a twig hops to the tip beside it. That gives
 // none.
 pub fn Puzzle.checked(stem: [Limb], usual: Site, moved: Site) -> Puzzle? {
+  claim if result is some(puzzle) {
+    puzzle.stem == stem and puzzle.usual == usual and puzzle.moved == moved
+  }
+
   if not is_tip_at(stem, usual) or not is_tip_at(stem, moved) { return none }
   if usual.ring() != moved.ring() { return none }
   if share_pattern(with_twig(stem, usual), with_twig(stem, moved)) { return none }
@@ -41,7 +45,17 @@ pub fn Puzzle.unchanged_arms(self) -> List<Int> {
   // The lamp shades these, and must never hide the difference.
   claim every arm in result { @arms(:companion).get(arm) == @arms(:stranger).get(arm) }
 
-  List.filled_by(@stem.size, arm => Int(arm)).filter(arm => not @changes(arm))
+  // It costs a pearl, so it mustn't leave a matching arm lit either.
+  claim every arm in 0..@stem.size {
+    result.has(arm) == (@arms(:companion)[arm] == @arms(:stranger)[arm])
+  }
+
+  claim result.size == @stem.size - (if @usual.arm == @moved.arm { 1 } else { 2 })
+
+  arms = List.filled_by(@stem.size, arm => Int(arm))
+  proof count_differs_at(arms, @usual.arm, _ => true, arm => arm != @usual.arm)
+  proof count_differs_at(arms, @moved.arm, arm => arm != @usual.arm, arm => not @changes(arm))
+  arms.filter(arm => not @changes(arm))
 }
 
 // The harm would be a round with no right answer, whose stranger is a companion in another pose.

@@ -1,7 +1,7 @@
 // One round: which animal is the stranger, what the player has tried, and what that earns.
 import json { Json }
 import random
-import ./hatchery { hatch }
+import ./hatchery { hatch, is_as_listed }
 import ./puzzle { Puzzle, Role }
 import ./tanks { Tank }
 
@@ -34,7 +34,10 @@ pub fn Round.new(tank: Tank, seed: Int) -> Round {
 }
 
 pub fn puzzle_for(tank: Tank, seed: Int) -> Puzzle {
-  claim result.ring() == tank.ring
+  claim result.ring() == tank.ring and is_as_listed(result, tank)
+
+  // The lamp always has arms to shade, and leaves as many lit as the sign says.
+  claim result.unchanged_arms().size == if tank.changes_arm { 3 } else { 4 }
 
   var rng = random.stream(seed, 1)
   hatch(tank, edit rng)

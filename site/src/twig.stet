@@ -50,6 +50,7 @@ pub fn with_twig(stem: [Limb], site: Site) -> List<Limb> {
 // way.
 pub fn sprout(limb: Limb, route: [Side]) -> Limb {
   claim if leads_to_tip(limb, route) { tip_count(result) == tip_count(limb) + 1 }
+  claim tip_count(result) <= tip_count(limb) + route.size + 1
 
   (left, right) = branches(limb)
   match route.first() {
