@@ -16,6 +16,11 @@ pub type Dive {
   pub readonly has_surfaced: Bool = false,
 }
   claim @earlier.size < round_count and @current.tank == tank_for(@earlier.size)
+  claim @current.seed == @number * round_count + @earlier.size
+  claim every i, round in @earlier {
+    round.is_over() and round.tank == tank_for(i) and round.seed == @number * round_count + i
+  }
+  claim if @has_surfaced { @earlier.size + 1 == round_count and @current.is_over() }
 
 pub Dive is Json
 
@@ -40,7 +45,11 @@ pub fn Dive.new(number: DiveNumber) -> Dive {
 // The rounds so far, with the current one last.
 pub fn Dive.rounds(self) -> List<Round> { @earlier + [@current] }
 
-pub fn Dive.pearls(self) -> Int { @earlier.sum(round => round.pearls()) + @current.pearls() }
+pub fn Dive.pearls(self) -> Int {
+  claim 0 <= result <= 30
+
+  @earlier.sum(round => round.pearls()) + @current.pearls()
+}
 
 pub fn Dive.is_under_way(self) -> Bool { not @has_surfaced and self != Dive(@number) }
 

@@ -1,16 +1,13 @@
 // The state of the game. A dive is saved after every move, and a practice round never is.
-import json { Json }
 import storage
-import ./dive { Dive, DiveNumber, dive_numbers }
+import ./dive { DiveNumber, dive_numbers }
+import ./logbook { Logbook }
 import ./round { Move, Round, puzzle_for }
 import ./tanks { Tank }
 
-data Logbook { dive: Dive, best: Int = 0 }
-Logbook is Json
-
 var first_number = random_number()
 var practice: Round? = none
-live logbook = storage.slot("odd-basket-star", Logbook { dive: Dive(@first_number) })
+live logbook = storage.slot("odd-basket-star", Logbook(@first_number))
 
 pub live progress = @logbook.value.dive
 pub live best = @logbook.value.best
@@ -24,20 +21,17 @@ pub fn play(move: Move) {
   if edit @practice is some(round) {
     round.play(move)
   } else {
-    @logbook.change(it => it.dive.play(move))
+    @logbook.change(it => it.play(move))
   }
 }
 
 pub fn move_on() {
   if not @current.is_over() { return }
   if @is_practicing { return practice_in(@current.tank) }
-  @logbook.change(it => {
-    it.dive.move_on()
-    if it.dive.has_surfaced { it.best = max(it.best, it.dive.pearls()) }
-  })
+  @logbook.change(it => it.move_on())
 }
 
-pub fn start_dive(number: DiveNumber) { @logbook.change(it => it.dive = Dive(number)) }
+pub fn start_dive(number: DiveNumber) { @logbook.change(it => it.start_dive(number)) }
 
 pub fn dive_again() { start_dive(random_number()) }
 

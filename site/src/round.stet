@@ -20,8 +20,11 @@ pub type Round {
   pub readonly is_lamp_lit: Bool = false,
 }
   claim 0 <= @stranger < @tank.animals
+  claim @stranger == stranger_for(@tank, @seed)
   claim not @misses.has(@stranger)
+  claim every miss in @misses { 0 <= miss < @tank.animals }
   claim @misses.size <= if @is_won { 1 } else { 2 }
+  claim if @misses.size == 2 { @misses[0] != @misses[1] }
 
 pub Round is Json
 
@@ -29,8 +32,14 @@ pub fn Round.new(tank: Tank, seed: Int) -> Round {
   claim result.tank == tank and not result.is_over() and result.at_stake() == 3
   claim result.misses.is_empty() and not result.is_lamp_lit
 
+  Round { tank, seed, stranger: stranger_for(tank, seed) }
+}
+
+fn stranger_for(tank: Tank, seed: Int) -> Int {
+  claim 0 <= result < tank.animals
+
   var rng = random.stream(seed, 0)
-  Round { tank, seed, stranger: rng.below(tank.animals) }
+  rng.below(tank.animals)
 }
 
 pub fn puzzle_for(tank: Tank, seed: Int) -> Puzzle {
