@@ -5,7 +5,7 @@ import random { Rng }
 import ./branching { Limb, total_tips }
 import ./curve { Curve }
 import ./point { Point, mix, polar }
-import ./twig { Side, Site }
+import ./twig { Side, Site, forks_lead_to_limb, has_limb, limb_at }
 
 // Every pose is scaled to reach this far from its center.
 pub const reach = 100.0
@@ -25,7 +25,16 @@ data Wedge { middle: F64, width: F64 }
 // The round patch that the animal grows in, and the points in it that limbs have taken.
 data Water { radius: F64, taken: List<Point> = [] }
 
+// Whether the pose has each limb of the pattern just once, and no others.
+pub spec fn is_pose_of(arms: [Limb], pose: [PosedLimb]) -> Bool {
+  every site: Site {
+    pose.count(limb => limb.site == site) == Int(has_limb(arms, site.arm, site.route))
+  }
+}
+
 pub fn strike_pose(arms: [Limb], edit rng: Rng) -> List<PosedLimb> {
+  claim is_pose_of(arms, result)
+
   var radius = 58.0 + 2.0 * F64(total_tips(arms))
   loop {
     if grow(arms, radius, edit rng) is some(limbs) { return scaled(limbs, reach / radius) }
@@ -36,6 +45,8 @@ pub fn strike_pose(arms: [Limb], edit rng: Rng) -> List<PosedLimb> {
 }
 
 fn scaled(take limbs: List<PosedLimb>, scale: F64) -> List<PosedLimb> {
+  claim result.size == limbs.size and every i, limb in result { limb.site == limbs[i].site }
+
   for edit limb in limbs {
     limb.curve.start *= scale
     limb.curve.length *= scale
@@ -46,22 +57,48 @@ fn scaled(take limbs: List<PosedLimb>, scale: F64) -> List<PosedLimb> {
 
 // The limbs that carry the most go first, and the tips fill whatever room is left.
 fn grow(arms: [Limb], radius: F64, edit rng: Rng) -> List<PosedLimb>? {
+  claim if result is some(pose) { is_pose_of(arms, pose) }
+
   var water = Water { radius }, buds = arm_buds(arms, edit rng), limbs = List<PosedLimb>()
+  proof trunks_will_grow_all(arms, buds)
   loop {
+    invariant every bud in buds { is_part_of(arms, bud) }
+    invariant every site: Site {
+      limbs.count(limb => limb.site == site) + buds.count(bud => will_grow(arms, bud, site))
+        == Int(has_limb(arms, site.arm, site.route))
+    }
+
     buds.sort_by(bud => (bud.limb.tips(), bud.site.ring()))
     bud = buds.pop() else return limbs
     curve = try best_curve(bud, water, edit rng)
     water.taken.extend(curve.points())
     limbs.push(PosedLimb { site: bud.site, curve })
-    buds.append(next_buds(bud, curve, edit rng))
+    branches = next_buds(bud, curve, edit rng)
+    proof branches_take_over(arms, bud, branches)
+    buds.append(branches)
   }
 }
 
 fn arm_buds(arms: [Limb], edit rng: Rng) -> List<Bud> {
+  claim every bud in result {
+    bud.site.route.is_empty() and arms.get(bud.site.arm) == bud.limb
+  }
+
+  claim every arm in 0..arms.size { result.count(bud => bud.site.arm == arm) == 1 }
+
   var order = List.filled_by(arms.size, arm => arm)
+  prove every arm in 0..arms.size { order.count(other => other == arm) == 1 } by {
+    count_differs_at(order, arm, other => other == arm, _ => false)
+  }
+
   rng.shuffle(edit order)
+  prove every arm in 0..arms.size { order.count(other => other == arm) == 1 }
   var angle = rng.float() * tau, buds = List<Bud>()
-  for arm in order {
+  for done, arm in order {
+    invariant every one in 0..arms.size {
+      buds.count(bud => bud.site.arm == one) == order[..done].count(other => other == one)
+    }
+
     width = tau * F64(arms[arm].tips() + 2) / F64(total_tips(arms) + 2 * arms.size)
     heading = angle + width / 2.0
     (site, wedge) = (Site { arm, route: [] }, Wedge { middle: heading, width })
@@ -74,6 +111,8 @@ fn arm_buds(arms: [Limb], edit rng: Rng) -> List<Bud> {
 
 // The two branches at the end of a limb, in a random order. They divide its wedge by their tips.
 fn next_buds(parent: Bud, curve: Curve, edit rng: Rng) -> List<Bud> {
+  claim are_branches_of(parent, result)
+
   :fork(left, right) = parent.limb else return []
   hand = either_hand(edit rng)
   [branch_bud(parent, curve, left, :left, hand), branch_bud(parent, curve, right, :right, -hand)]
@@ -133,4 +172,58 @@ fn Water.has_room_for(self, curve: Curve) -> Bool {
 
 fn either_hand(edit rng: Rng) -> F64 {
   if rng.chance(0.5) { 1.0 } else { -1.0 }
+}
+
+// The rest is the proof that every limb is either placed or still to grow from just one bud.
+
+spec fn is_part_of(arms: [Limb], bud: Bud) -> Bool {
+  bud.site.arm < arms.size and limb_at(arms[bud.site.arm], bud.site.route) == bud.limb
+}
+
+// Whether the pattern has a limb at this site, which is the bud or lies beyond it.
+spec fn will_grow(arms: [Limb], bud: Bud, site: Site) -> Bool {
+  has_limb(arms, site.arm, site.route)
+    and site.arm == bud.site.arm
+    and bud.site.route.size <= site.route.size
+    and site.route[..bud.site.route.size] == bud.site.route
+}
+
+spec fn are_branches_of(parent: Bud, buds: [Bud]) -> Bool {
+  :fork(left, right) = parent.limb else return buds.is_empty()
+  [one, other] = buds else return false
+  one.limb == left
+    and one.site.arm == parent.site.arm
+    and one.site.route == parent.site.route + [Side.left]
+    and other.limb == right
+    and other.site.arm == parent.site.arm
+    and other.site.route == parent.site.route + [Side.right]
+}
+
+proof fn trunks_will_grow_all(arms: [Limb], buds: [Bud]) {
+  require every bud in buds { bud.site.route.is_empty() }
+  require every arm: Size {
+    arm >= arms.size or buds.count(bud => bud.site.arm == arm) == 1
+  }
+
+  claim every site: Site {
+    buds.count(bud => will_grow(arms, bud, site)) == Int(has_limb(arms, site.arm, site.route))
+  } by {
+    if has_limb(arms, site.arm, site.route) {
+      count_same(buds, bud => will_grow(arms, bud, site), bud => bud.site.arm == site.arm)
+    }
+  }
+}
+
+proof fn branches_take_over(arms: [Limb], parent: Bud, branches: [Bud]) {
+  require is_part_of(arms, parent) and are_branches_of(parent, branches)
+  claim every site: Site {
+    Int(will_grow(arms, parent, site))
+      == Int(parent.site == site) + branches.count(branch => will_grow(arms, branch, site))
+  } by {
+    steps = parent.site.route.size
+    if has_limb(arms, site.arm, site.route) and steps < site.route.size {
+      forks_lead_to_limb(arms[site.arm], site.route, steps)
+      prove site.route[..steps + 1] == site.route[..steps] + [site.route[steps]]
+    }
+  }
 }

@@ -27,6 +27,24 @@ fn leads_to_tip(limb: Limb, route: [Side]) -> Bool {
   if side == :left { leads_to_tip(left, route[1..]) } else { leads_to_tip(right, route[1..]) }
 }
 
+// The part of a limb that lies at the end of a route, if the limb reaches that far.
+pub spec fn limb_at(limb: Limb, route: [Side]) -> Limb? {
+  side = route.last() else return limb
+  some(:fork(left, right)) = limb_at(limb, route[..route.size - 1]) else return none
+  if side == :left { left } else { right }
+}
+
+pub spec fn has_limb(arms: [Limb], arm: Int, route: [Side]) -> Bool {
+  0 <= arm < arms.size and limb_at(arms[arm], route) is not none
+}
+
+pub proof fn forks_lead_to_limb(limb: Limb, route: [Side], steps: Int) {
+  require limb_at(limb, route) is not none and 0 <= steps < route.size
+  claim limb_at(limb, route[..steps]) is some(:fork(_, _))
+
+  if steps < route.size - 1 { forks_lead_to_limb(limb, route[..route.size - 1], steps) }
+}
+
 // Whether two limbs have exactly the same forks on their first few rings.
 pub spec fn agree_for(rings: Int, one: Limb, other: Limb) -> Bool {
   if rings <= 0 { return true }
