@@ -1,12 +1,15 @@
 // One animal as it's seen, and the paths that draw it at any moment, from adrift to fully straight.
 import math { pi, tau }
 import random
-import ./hatchery { arm_count }
+import ./branching { share_pattern, tip_count }
+import ./hatchery { arm_count, is_as_listed }
 import ./paths { line_through, tapered_outline }
 import ./point { Point, mix }
-import ./pose { PosedLimb, strike_pose }
+import ./pose { PosedLimb, is_pose_of, strike_pose }
 import ./puzzle { Puzzle, Role }
+import ./readback { a_pose_keeps_its_pattern, pattern_of }
 import ./rosette { Rosette }
+import ./round { Round, after_move }
 import ./sway { Sway, random_sway }
 
 pub type Figure { limbs: List<PosedLimb>, sway: Sway, pub readonly rosette: Rosette }
@@ -15,10 +18,37 @@ pub type Figure { limbs: List<PosedLimb>, sway: Sway, pub readonly rosette: Rose
 pub data ArmPaths { skin: Text = "", spine: Text = "" }
 
 pub fn Figure.new(puzzle: Puzzle, role: Role, seed: Int, animal: Int) -> Figure {
+  claim is_pose_of(puzzle.arms(role), result.limbs)
+
   // The round itself has used streams 0 and 1 of the seed.
   var rng = random.stream(seed, 2 + animal)
   limbs = strike_pose(puzzle.arms(role), edit rng)
   Figure { limbs, sway: random_sway(edit rng), rosette: Rosette(puzzle) }
+}
+
+// `puzzle` is the round's own, which is hatched once for all of its animals.
+pub fn figure_of(round: Round, puzzle: Puzzle, animal: Int) -> Figure {
+  // Just one animal is posed with another pattern, and counting tips doesn't give it away.
+  claim if is_as_listed(puzzle, round.tank) {
+    looks_odd(result, puzzle) == (animal == round.stranger)
+      and pattern_of(result.limbs).sum(tip_count) == round.tank.tips
+  }
+
+  // The harm would be to spot the odd animal, and be told that it's a companion.
+  claim if is_as_listed(puzzle, round.tank) and not round.is_over() {
+    after_move(round, :pick(animal)).is_won == looks_odd(result, puzzle)
+  }
+
+  figure = Figure(puzzle, round.role(animal), round.seed, animal)
+  proof if is_as_listed(puzzle, round.tank) {
+    a_pose_keeps_its_pattern(puzzle.arms(round.role(animal)), figure.limbs)
+  }
+
+  figure
+}
+
+spec fn looks_odd(figure: Figure, puzzle: Puzzle) -> Bool {
+  not share_pattern(puzzle.arms(:companion), pattern_of(figure.limbs))
 }
 
 // `straightness` goes from 0, for the pose, to 1, for the diagram.

@@ -43,3 +43,11 @@ test "the skin runs along both sides of every spine" {
     }
   }
 }
+
+// If the companions shared a pose, the stranger would stand out without a look at its forks.
+test "no two animals of a round have the same pose" {
+  tank = each(Tank.all)
+  (round, puzzle) = (Round(tank, 7), puzzle_for(tank, 7))
+  poses = List.filled_by(tank.animals, animal => figure_of(round, puzzle, animal).limbs)
+  for i, pose in poses { expect not poses[..i].has(pose) }
+}

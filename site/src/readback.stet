@@ -1,8 +1,8 @@
 // The proof that the shuffle which a pose makes is only a reordering. It reads the pattern back
 // from the pose, taking the arms and each fork's branches clockwise. Nothing here is compiled.
-import ./branching { Limb, tip_count }
+import ./branching { Limb, count_alike, tip_count }
 import ./pose { PosedLimb, is_pose_of }
-import ./reordering { Swaps, reorders_into, swaps_into }
+import ./reordering { Swaps, reordering_is_no_difference, reorders_into, swaps_into }
 import ./twig { Side, Site, has_limb, limb_at }
 
 // The proof needs some limit, so that every route fits in a list. No tank comes near it.
@@ -15,9 +15,7 @@ pub spec fn pattern_of(pose: [PosedLimb]) -> [Limb] {
 pub proof fn a_pose_only_reorders(arms: [Limb], pose: [PosedLimb]) {
   require is_pose_of(arms, pose) and arms.sum(tip_count) <= most_tips
 
-  spec shuffled = arms_clockwise(pose).map(arm => arms.get(arm) else Limb.tip)
-  spec swaps = arms_clockwise(pose).map(arm => swaps_from(pose, arm, []))
-  claim reorders_into(arms, shuffled, swaps, pattern_of(pose))
+  claim reorders_into(arms, shuffled_by(pose, arms), swaps_of(pose), pattern_of(pose))
 
   each_arm_comes_once(arms, pose)
   permutation_map(
@@ -32,6 +30,26 @@ pub proof fn a_pose_only_reorders(arms: [Limb], pose: [PosedLimb]) {
   } by {
     limbs_are_only_swapped(arms, pose, Site { arm, route: [] }, arms[arm])
   }
+}
+
+pub proof fn a_pose_keeps_its_pattern(arms: [Limb], pose: [PosedLimb]) {
+  require is_pose_of(arms, pose) and arms.sum(tip_count) <= most_tips
+  claim pattern_of(pose).size == arms.size
+    and pattern_of(pose).sum(tip_count) == arms.sum(tip_count)
+  claim every kind: Limb {
+    count_alike(arms, kind) == count_alike(pattern_of(pose), kind)
+  }
+
+  a_pose_only_reorders(arms, pose)
+  reordering_is_no_difference(arms, shuffled_by(pose, arms), swaps_of(pose), pattern_of(pose))
+}
+
+spec fn shuffled_by(pose: [PosedLimb], arms: [Limb]) -> [Limb] {
+  arms_clockwise(pose).map(arm => arms.get(arm) else Limb.tip)
+}
+
+spec fn swaps_of(pose: [PosedLimb]) -> [Swaps] {
+  arms_clockwise(pose).map(arm => swaps_from(pose, arm, []))
 }
 
 spec fn arms_clockwise(pose: [PosedLimb]) -> [Int] {

@@ -53,6 +53,8 @@ pub fn puzzle_for(tank: Tank, seed: Int) -> Puzzle {
 }
 
 pub fn Round.role(self, animal: Int) -> Role {
+  claim (result == :stranger) == (animal == @stranger)
+
   if animal == @stranger { :stranger } else { :companion }
 }
 
@@ -124,4 +126,15 @@ pub spec fn after_move(round: Round, move: Move) -> Round {
   var played = copy round
   played.play(move)
   played
+}
+
+pub proof fn one_animal_is_the_stranger(round: Round) {
+  claim range_list(0, round.tank.animals).count(animal => round.role(animal) == :stranger) == 1
+
+  count_differs_at(
+    range_list(0, round.tank.animals),
+    round.stranger,
+    animal => round.role(animal) == :stranger,
+    _ => false,
+  )
 }

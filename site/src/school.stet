@@ -1,7 +1,7 @@
 // The animals of one round, adrift in their tank.
 import icons { Icon }
 import ./comparison { Comparison }
-import ./figure { Figure }
+import ./figure { figure_of }
 import ./game
 import ./motion
 import ./puzzle { Role }
@@ -24,7 +24,7 @@ live is_lamp_shining = game.current.is_lamp_lit and not game.current.is_over()
 live shaded_arms: List<Int> = if @is_lamp_shining { game.puzzle.unchanged_arms() } else { [] }
 
 view Animal(animal: Int) {
-  var figure = Figure(game.puzzle, game.current.role(animal), game.current.seed, animal)
+  var figure = figure_of(game.current, game.puzzle, animal)
   var is_set_aside = false
   live role = game.current.role(animal)
   live is_known = not game.current.can_pick(animal)

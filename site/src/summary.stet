@@ -1,7 +1,7 @@
 // What the player sees on surfacing.
 import ./challenge
 import ./dive { perfect_score, round_count }
-import ./figure { Figure }
+import ./figure { figure_of }
 import ./game
 import ./motion
 import ./pearls { Pearls }
@@ -47,7 +47,7 @@ pub view Summary() {
 }
 
 view LastStranger() {
-  var figure = Figure(game.puzzle, :stranger, game.current.seed, game.current.stranger)
+  var figure = figure_of(game.current, game.puzzle, game.current.stranger)
   live adrift = motion.stopwatch(not motion.is_still)
 
   <div class="trophy">
