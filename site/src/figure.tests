@@ -51,3 +51,29 @@ test "no two animals of a round have the same pose" {
   poses = List.filled_by(tank.animals, animal => figure_of(round, puzzle, animal).limbs)
   for i, pose in poses { expect not poses[..i].has(pose) }
 }
+
+// The proofs go by each limb's site, and a player goes by where the lines meet.
+test "at any moment of any round, an animal is drawn with the pattern of its role" (
+  tank: Tank,
+  seed: i32,
+  place: u8,
+  seconds: u16,
+) {
+  set_time_limit(2m)
+  (round, puzzle, animal) = (Round(tank, seed), puzzle_for(tank, seed), Int(place) % tank.animals)
+  lines =
+    figure_of(round, puzzle, animal).paths(F64(seconds), 0.0).flat_map(arm => traces(arm.spine))
+  role = if animal == round.stranger { Role.stranger } else { Role.companion }
+  expect traced_arms(lines) == spellings(puzzle.arms(role))
+  expect lines.all(line => line.all(point => point.length() <= 1080.0))
+  expect narrowest_gap(lines) > 40.0
+}
+
+test "a tip that unwinds while the animal is spread wide stays in the frame" {
+  (tank, seed, animal, seconds) =
+    each((Tank.kelp_forest, 22, 2, 10.0), (Tank.tide_pool, 2980, 1, 5.0))
+  arms = figure_of(Round(tank, seed), puzzle_for(tank, seed), animal).paths(seconds, 0.0)
+  expect arms
+    .flat_map(arm => traces(arm.spine))
+    .all(line => line.all(point => point.length() <= 1080.0))
+}

@@ -32,6 +32,8 @@ pub fn Sway.carry(self, point: Point, seconds: F64) -> Point {
   outward = radius / reach
   twist = (@twist + 0.22 * (0.45 * beat).sin()) * outward
   ripple = 0.04 * (6.0 * outward - 0.9 * beat).sin()
-  spread = 0.03 * (0.6 * beat).sin() + 0.04 * (2.0 * angle + 0.5 * beat).sin()
+
+  // The frame is 8% wider than a pose, and a tip that unwinds can use 2% of that.
+  spread = 0.02 * (0.6 * beat).sin() + 0.035 * (2.0 * angle + 0.5 * beat).sin()
   polar(radius * (1.0 + spread), angle + twist + ripple + @turn(seconds))
 }
