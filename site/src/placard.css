@@ -19,8 +19,13 @@ p { margin: 0.15rem 0 0; color: var(--mist); font-size: 0.92rem; line-height: 1.
 .lamp { flex: none; border-color: var(--line); background: #ffffff10; }
 
 @media (max-width: 40rem) {
-  footer { position: sticky; bottom: 0.5rem; flex-wrap: wrap; margin-bottom: 0.5rem; padding: 0.7rem 0.9rem; }
+  footer { flex-wrap: wrap; margin-bottom: 0.5rem; padding: 0.7rem 0.9rem; }
   [role="status"] { flex-basis: 100%; }
   h2 { font-size: 1.25rem; }
   p { font-size: 0.82rem; }
+}
+
+/* On its side, a small phone has no room for a whole animal above a sign that stays put. */
+@media (max-width: 40rem) and (orientation: portrait) {
+  footer { position: sticky; bottom: 0.5rem; }
 }
