@@ -44,6 +44,13 @@ main { display: grid; place-items: center; }
   .tank { container-type: inline-size; }
 }
 
+/* On a phone that's on its side, the sign goes beside the tank. */
+@media (min-width: 48rem) and (max-height: 35rem) {
+  .aquarium:has(.tank) { grid-template: auto 1fr / minmax(0, 1fr) 12rem; }
+  .aquarium > header { grid-column: 1 / -1; }
+  .tank { min-height: 17rem; }
+}
+
 .arm-0 { --arm-hue: 28; }
 .arm-1 { --arm-hue: 225; }
 .arm-2 { --arm-hue: 345; }

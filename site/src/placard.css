@@ -29,3 +29,16 @@ p { margin: 0.15rem 0 0; color: var(--mist); font-size: 0.92rem; line-height: 1.
 @media (max-width: 40rem) and (orientation: portrait) {
   footer { position: sticky; bottom: 0.5rem; }
 }
+
+@media (max-width: 40rem) and (max-height: 50rem) {
+  footer { row-gap: 0.3rem; padding-block: 0.4rem; }
+  h2 { font-size: 1.1rem; }
+}
+
+/* style.css puts the sign beside the tank here. */
+@media (min-width: 48rem) and (max-height: 35rem) {
+  footer { flex-direction: column; align-items: stretch; width: auto; margin: 0 0.5rem 0.5rem 0; padding: 0.6rem 0.7rem; }
+  h2 { font-size: 1.1rem; }
+  p { font-size: 0.82rem; }
+  .corner { width: auto; margin-left: 0; min-height: 2.5rem; }
+}

@@ -60,12 +60,17 @@ test "setting an animal aside is free, can be undone and lasts for one round" {
 
 test "the lamp doesn't appear under a pointer that has just moved on" {
   tab = open_game()
-  tab.resize(each(360, 1280), 800)
+  (width, height) = each((360, 800), (1280, 800), (844, 390))
+  tab.resize(width, height)
   pick(tab, study(tab).stranger)
   onward = tab.bounding_box("Next round")
   tab.click("Next round")
   lamp = tab.bounding_box("Lamp (1 pearl)")
-  expect lamp.x + lamp.width <= onward.x
+  if height == 800 {
+    expect lamp.x + lamp.width <= onward.x
+  } else {
+    expect lamp.y + lamp.height <= onward.y
+  }
 }
 
 test "the advice names the fork and the arms of the tank that it's in" {

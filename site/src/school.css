@@ -79,10 +79,14 @@
   to { translate: -0.5% -2%; }
 }
 
+@media (min-width: 48rem) and (max-height: 35rem) {
+  .lined-up { --chart-top: calc(var(--size) + 2.1rem); }
+}
+
 @media (orientation: portrait) {
   .school { width: min(98cqw, max(20rem, (100dvh - 16.5rem) / 1.68)); margin-top: 0.8rem; aspect-ratio: 1 / 1.68; }
   .of-3 { --size: 63cqw; }
-  .of-4 { --size: 57cqw; }
+  .of-4 { --size: 56.8cqw; }
   .of-5 { --size: 54cqw; }
 
   .animal {
@@ -99,4 +103,25 @@
   .lined-up { --size: min(42cqw, 200cqw / (var(--count) + 1)); --chart-top: calc(var(--size) * 2 + 15cqw); }
   .lined-up .animal { left: calc((100cqw - var(--size)) * var(--along)); top: calc((var(--size) + 6cqw) * var(--zigzag)); }
   .lined-up .tag { top: 99%; }
+}
+
+/* A short phone has no room for the zigzag above the sign, so four or five animals sit as on a die. */
+@media (orientation: portrait) and (max-width: 40rem) and (max-height: 50rem) {
+  .school { align-self: start; width: min(98cqw, 22rem); }
+  .school:not(.lined-up) { height: max(min(108cqw, 24.2rem), 100dvh - 16.5rem); aspect-ratio: auto; }
+  .of-3:not(.lined-up) { --size: calc(35cqw + 16cqh); }
+  .of-4:not(.lined-up) { --size: 49cqw; }
+  .of-5:not(.lined-up) { --size: min(49cqw, 20.6cqw + 20.6cqh); }
+
+  .school:not(.lined-up, .of-3) .animal {
+    left: calc((100cqw - var(--size)) * var(--across));
+    top: calc((100cqh - var(--size)) * var(--down));
+  }
+
+  .school:not(.lined-up, .of-3) .tag { left: calc(var(--across) * 100%); translate: calc(var(--across) * -100%) -50%; }
+  .animal { --across: 0; --down: 0; }
+  .animal:nth-child(2), .animal:last-child { --across: 1; }
+  .animal:nth-child(n + 3) { --down: 1; }
+  .of-5 .animal:nth-child(3) { --across: 0.5; --down: 0.5; }
+  .of-5:not(.lined-up) .animal:nth-child(3) .tag { left: 0; top: 42%; translate: -100% -50%; }
 }

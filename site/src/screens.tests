@@ -1,6 +1,7 @@
 // Whether a player can see all of each animal, on screens of many sizes.
 import test_tabs { BoundingBox, BrowserTab, css, open_blank_tab }
 import ./playing { pick, practice_in, study }
+import ./recorded { dive_42 }
 import ./tanks { Tank }
 
 with test_tabs
@@ -16,10 +17,14 @@ fn open_screen(width: Int, height: Int) -> Screen {
   Screen { tab, width: F64(width), height: F64(height) }
 }
 
+fn overlap(a: BoundingBox, b: BoundingBox) -> Bool {
+  a.x < b.x + b.width and b.x < a.x + a.width and a.y < b.y + b.height and b.y < a.y + a.height
+}
+
 fn Screen.shows_all_of(self, box: BoundingBox) -> Bool {
-  (bar, sign) = (@tab.bounding_box(css("header")), @tab.bounding_box(css("footer")))
-  (top, bottom) = (max(0.0, bar.y + bar.height), min(@height, sign.y))
-  0.0 <= box.x and box.x + box.width <= @width and top <= box.y and box.y + box.height <= bottom
+  0.0 <= box.x <= @width - box.width
+    and 0.0 <= box.y <= @height - box.height
+    and not @tab.bounding_boxes(css("header, footer")).any(cover => overlap(cover, box))
 }
 
 fn Screen.can_scroll_to(self, target: Str) -> Bool {
@@ -46,5 +51,34 @@ test "each animal, and the chart, can be brought wholly into view at every stage
     expect screen.unreachable_animals() == []
     pick(tab, lineup.stranger)
     expect screen.unreachable_animals() == [] and screen.can_scroll_to(css(".comparison"))
+  }
+}
+
+fn Screen.hidden(self, selector: Str) -> List<BoundingBox> {
+  @tab.bounding_boxes(css(selector)).filter(box => not @shows_all_of(box))
+}
+
+fn are_apart(circles: [BoundingBox]) -> Bool {
+  for i, one in circles {
+    if circles[..i].any(other => (one.x - other.x).hypot(one.y - other.y) < one.width - 1.0) {
+      return false
+    }
+  }
+
+  true
+}
+
+test "each round of a dive starts with all of its animals, their tags and the sign in view" {
+  set_time_limit(5m)
+  (width, height) = each((360, 640), (360, 740), (390, 844), (844, 390), (768, 1024), (1366, 768))
+  screen = open_screen(width, height)
+  tab = screen.tab
+  for round in dive_42 {
+    expect screen.hidden(".animal, .tag") == []
+    expect are_apart(tab.bounding_boxes(css(".animal")))
+    sign = tab.bounding_box(css("footer"))
+    expect sign.y + sign.height <= screen.height and not tab.overflows_horizontally(css("footer"))
+    pick(tab, round.stranger)
+    tab.click(css("footer .primary"))
   }
 }
