@@ -1,8 +1,10 @@
 import site
+import widgets/dialog
 import widgets/shortcuts
 import widgets/toasts
 import widgets/tooltips
 import ./challenge { Invitation }
+import ./dive { Dive }
 import ./game
 import ./help { Help }
 import ./keys
@@ -15,6 +17,13 @@ import ./top_bar { TopBar }
 import ./tanks { Tank }
 
 const config = site.Config { base: "./" }
+
+// No handler replaces a dive that's under way unless the player has said yes.
+claim before game.start_dive(_) {
+  Dive.is_under_way returned false or dialog.confirm returned true
+}
+
+claim never uses Storage.set except [game.play, game.move_on, game.start_dive]
 
 view Page() {
   var listener = shortcuts.Listener()

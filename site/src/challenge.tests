@@ -44,6 +44,16 @@ test "a link asks before it replaces a dive that's under way, and asks only once
   expect not tab.is_visible(answer) and tab.texts(css(".score")) == [score]
 }
 
+test "a link asks even if the only move so far was a miss or the lamp, and Escape means no" {
+  tab = open_game("/?dive=42")
+  tab.press(each("2", "l"))
+  saved = saved_dive(tab)
+  tab.visit("/?dive=43")
+  expect tab.is_visible("Keep mine")
+  tab.press("escape")
+  expect not tab.is_visible("Keep mine") and saved_dive(tab) == saved
+}
+
 test "a link to no dive, or to the one in hand, changes nothing" {
   tab = open_game("/?dive=42")
   pick(tab, study(tab).stranger)

@@ -51,7 +51,13 @@ pub fn Dive.pearls(self) -> Int {
   @earlier.sum(round => round.pearls()) + @current.pearls()
 }
 
-pub fn Dive.is_under_way(self) -> Bool { not @has_surfaced and self != Dive(@number) }
+pub fn Dive.is_under_way(self) -> Bool {
+  // A link asks before it replaces such a dive, so any move at all has to count.
+  claim result
+    == (not @has_surfaced and (@earlier.size > 0 or @current.is_won or @current.at_stake() < 3))
+
+  not @has_surfaced and self != Dive(@number)
+}
 
 pub fn Dive.play(edit self, move: Move) {
   // A pearl that's been won is never taken away.

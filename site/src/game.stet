@@ -33,7 +33,9 @@ pub fn move_on() {
 
 pub fn start_dive(number: DiveNumber) { @logbook.change(it => it.start_dive(number)) }
 
-pub fn dive_again() { start_dive(random_number()) }
+pub fn dive_again() {
+  if not @progress.is_under_way() { start_dive(random_number()) }
+}
 
 // The seed is negative so that it's never one of a dive's.
 pub fn practice_in(tank: Tank) { @practice = Round(tank, -1 - Random.below(1_000_000_000)) }
