@@ -207,10 +207,6 @@ proof fn trunks_will_grow_all(arms: [Limb], buds: [Bud]) {
 
   claim every site: Site {
     buds.count(bud => will_grow(arms, bud, site)) == Int(has_limb(arms, site.arm, site.route))
-  } by {
-    if has_limb(arms, site.arm, site.route) {
-      count_same(buds, bud => will_grow(arms, bud, site), bud => bud.site.arm == site.arm)
-    }
   }
 }
 
@@ -223,7 +219,6 @@ proof fn branches_take_over(arms: [Limb], parent: Bud, branches: [Bud]) {
     steps = parent.site.route.size
     if has_limb(arms, site.arm, site.route) and steps < site.route.size {
       forks_lead_to_limb(arms[site.arm], site.route, steps)
-      prove site.route[..steps + 1] == site.route[..steps] + [site.route[steps]]
     }
   }
 }

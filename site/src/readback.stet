@@ -24,7 +24,6 @@ pub proof fn a_pose_only_reorders(arms: [Limb], pose: [PosedLimb]) {
     arm => arms.get(arm) else Limb.tip,
   )
   prove range_list(0, arms.size).map(arm => arms.get(arm) else Limb.tip) == arms
-  prove every arm in arms_clockwise(pose) { 0 <= arm < arms.size }
   prove every arm in arms_clockwise(pose) {
     swaps_into(arms[arm], swaps_from(pose, arm, []), limb_from(pose, arm, []))
   } by {
@@ -119,8 +118,6 @@ proof fn range_has_each_once(size: Int, number: Int) {
 proof fn limb_is_found(arms: [Limb], pose: [PosedLimb], site: Site) {
   require is_pose_of(arms, pose)
   claim (posed_at(pose, site.arm, site.route) is not none) == has_limb(arms, site.arm, site.route)
-
-  prove pose.count(limb => limb.site == site) == Int(has_limb(arms, site.arm, site.route))
 }
 
 proof fn limbs_are_only_swapped(arms: [Limb], pose: [PosedLimb], site: Site, limb: Limb) {

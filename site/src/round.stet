@@ -130,11 +130,4 @@ pub spec fn after_move(round: Round, move: Move) -> Round {
 
 pub proof fn one_animal_is_the_stranger(round: Round) {
   claim range_list(0, round.tank.animals).count(animal => round.role(animal) == :stranger) == 1
-
-  count_differs_at(
-    range_list(0, round.tank.animals),
-    round.stranger,
-    animal => round.role(animal) == :stranger,
-    _ => false,
-  )
 }
