@@ -1,5 +1,5 @@
 import test_tabs { css, wait }
-import ./playing { drawn_lines, headline, open_game, pick, study }
+import ./playing { drawn_lines, headline, open_game, pick, practice_in, study }
 
 with test_tabs
 
@@ -52,6 +52,30 @@ test "a round can be played from the keyboard" {
   tab.press("n")
   tab.press("{study(tab).stranger}")
   expect tab.texts(css(".score")) == ["5 pearls"]
+}
+
+test "each number key picks the animal with that number" {
+  number = each(1..=5)
+  tab = open_game()
+  practice_in(tab, :abyss)
+  is_stranger = study(tab).stranger == number
+  tab.press("{number}")
+  expect headline(tab)
+    == if is_stranger {
+      "Found it! You win 3 pearls."
+    } else {
+      "Number {number} is a companion. One more try."
+    }
+}
+
+test "a held Enter picks an animal, and doesn't go on to skip its diagram" {
+  tab = open_game()
+  tab.focus("Basket star {study(tab).stranger}")
+  tab.key_down("enter")
+  wait(1s)
+  tab.key_repeat("enter")
+  tab.key_up("enter")
+  expect headline(tab) == "Found it! You win 3 pearls." and tab.is_focused("Next round")
 }
 
 test "keys pick nothing while the help is open" {

@@ -19,7 +19,7 @@ test "a link gives two people the same dive" {
 test "a link that was shared long ago still draws the same ten puzzles" {
   set_time_limit(2m)
   tab = open_game("/?dive=42")
-  for recorded in dive_42 {
+  for i, recorded in dive_42 {
     lineup = study(tab)
     expect recorded == RecordedRound {
       stranger: lineup.stranger,
@@ -28,7 +28,7 @@ test "a link that was shared long ago still draws the same ten puzzles" {
     }
 
     pick(tab, recorded.stranger)
-    tab.press("n")
+    tab.click(if i == 9 { "Surface" } else if i % 2 == 0 { "Next round" } else { "Dive deeper" })
   }
 
   expect tab.is_visible("30 of 30 pearls") and tab.is_visible("Keeper of the Gorgon's Head")

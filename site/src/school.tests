@@ -82,3 +82,36 @@ test "the animals fit a phone and a laptop, and keep clear of each other" {
     }
   }
 }
+
+// All that's shown of an animal, apart from its arms' shapes.
+fn trappings(tab: BrowserTab, number: Int) -> List<Text> {
+  animal = ".animal:nth-child({number})"
+  var found = tab.texts(css(animal))
+  for part in ["", " .pick", " .star", " .tag", " .aside", " .disc ellipse:last-child"] {
+    for name in ["class", "style", "aria-label", "aria-disabled", "transform"] {
+      if tab.attribute(css("{animal}{part}"), name) is some(value) { found.push(value) }
+    }
+  }
+
+  found
+}
+
+test "no color, label or class gives the stranger away" {
+  tab = open_game("/?dive=42")
+  expect study(tab).stranger == 1
+  first = [1, 2, 3].map(number => trappings(tab, number))
+  expect first.all(found => found.any(value => value.contains("--hue")))
+  pick(tab, 1)
+  tab.click("Next round")
+  expect study(tab).stranger == 3 and [1, 2, 3].map(number => trappings(tab, number)) == first
+}
+
+test "a tag names an animal once it's known, and arms are colored in pairs only at the end" {
+  tab = open_game("/?dive=42")
+  expect tab.count(css(".tag span")) == 0
+  pick(tab, 2)
+  expect tab.texts(css(".tag span")) == ["companion"] and tab.count(css(".paired")) == 0
+  pick(tab, each(1, 3))
+  expect tab.texts(css(".tag span")) == ["stranger", "companion", "companion"]
+  expect tab.count(css(".paired")) == 3
+}
