@@ -18,26 +18,58 @@ It's written in Stet, whose pages are experimental. It has been tried only in Ch
 
 Where the brief is silent, these are the choices made. An animal has five arms, and each fork splits in two. The center counts as a fork, so the order of the arms is no difference either. A *twig* is a fork with two bare tips, and it moves to a tip that's the same number of forks from the center: two in the first tank, and six in the last. In the first three tanks it moves to another arm. In the last two it stays on its arm, so counting each arm's tips doesn't find it.
 
+A save and a link hold only a dive's number, and not its patterns, so a number has to go on standing for the same ten puzzles. A save that no play could produce gives a fresh dive and no best score, and its text is kept under `odd-basket-star.unread` at the next move.
+
 ### Proved
 
-These are about the patterns and the score, for calls that return. No proof covers what's drawn.
+These hold for calls that return. No proof covers what's drawn.
 
-- The stranger's pattern has as many tips as its companions'.
+**Puzzles**
+
 - Reordering the arms, and the branches at any forks, never counts as a difference.
 - Every puzzle is checked as it's made, and no reordering of a companion gives the stranger.
+- Both patterns have five arms, and as many tips as their tank says. The twig changes arm just in the tanks that say so.
 - A puzzle's twig is as far out as its tank says, each tank's is farther than the one before, and the patterns are identical nearer the center. Moving on in a dive never brings the twig nearer.
-- The arms that are chosen for the lamp to shade are the same in both patterns.
-- A round in play is won just when the stranger is picked. It then pays one to three pearls, and no move changes a round that's over. Repeating a wrong pick or the lamp costs nothing.
-- A round of a dive can't be skipped, and neither a move nor moving on takes away a pearl that's been won.
+
+**Poses**
+
+- A pose has each limb of its pattern once, and no others. Read back in the order of its limbs' headings, it's a reordering of that pattern.
+- Exactly one animal of a round is posed with a pattern that isn't the companions', and it's the one whose pick wins. All are posed with the same number of tips.
+
+These proofs know a limb by its place in the pattern. That its curve starts where its parent's ends, and that the page draws each pose on the right button, are only tested.
+
+**The lamp and the score**
+
+- The arms that are chosen for the lamp to shade are just those that are the same in both patterns: three where the twig changes arm, and otherwise four.
+- A round starts at three pearls. A new wrong pick costs exactly one, a second ends the round with none, and the lamp costs exactly one. The right pick pays what's left, which is at least one.
+- Repeating a wrong pick or the lamp, or picking an animal that isn't there, changes nothing. Nor does any move in a round that's over.
+- A round of a dive can't be skipped. A finished one leads to one fresh round, or to the surface after the tenth. Neither a move nor moving on takes away a pearl that's been won.
+- The best score changes only to that of a finished dive which beats it, and is never below that of the dive just finished.
+
+That each control makes the right move, and that the page shows these figures and shades those arms, are only tested.
+
+**Saves**
+
+- Play only produces saves that meet the checks below, and any dive that meets them can be reached by playing. Writing it as JSON and reading it back are only tested.
+- No handler starts a new dive unless it has found a dive not to be under way, or a dialog has been answered yes. A dive is under way from its first pick or lamp until it surfaces. That it's the saved dive that was looked at, and the right question that was asked, are only tested. This proof rests on Stet's experimental model of a page.
+
+### Checked at run time
+
+- Each proposed puzzle is thrown away unless the stranger really differs, and its twig is on the tank's ring.
+- A save is checked as it's read. Each round has to have the tank, seed and stranger that the dive's number gives it, and its misses have to be different companions. Earlier rounds have to be over, only a finished tenth round can surface, and the best score has to be possible. This doesn't stop someone from writing a save that they could have earned.
 
 ### Only tested
 
 - A puzzle and a pose are always found. Both come from trying at random until one passes.
 - Patterns that differ are told apart, which is compared with a second method and with the known counts of such trees. The difference can be seen without looking beyond the twig.
-- The drawings show the patterns. The page's tests trace the SVG's lines, expect exactly one animal to differ, and play by what they find.
-- Limbs stay apart as they sway. That's measured between their middle lines, on a sample of poses.
+- Dives keep their puzzles. Dive 42 is written out in recorded.tests and compared with the page's drawings, and 101 others are fixed by a digest. Poses aren't fixed.
+- The drawings show the patterns. The page's tests trace the SVG's lines, expect exactly one animal to differ, and play by what they find. No two animals share a pose, and no color or label marks the stranger.
+- Limbs stay apart, and inside their frame, as they sway. That's measured along their middle lines, on fixed and generated poses.
 - The diagrams match limb for limb but for the lit twig, and the chart's pairs and counts are right.
-- The exact scores, the advice, saving, two tabs, links, practice, keys, reduced motion and a phone's layout.
+- Each round starts with all its animals and the sign in view at 360×640, 360×740, 390×844, 844×390, 768×1024 and 1366×768. Each animal, and the chart, can be scrolled wholly into view on five screens, down to 320×568 and 568×320.
+- The advice, ranks, saving, two tabs, links, keys, reduced motion, and that practice leaves a dive alone.
+
+Nothing checks how the style sheets color or dim things. The test of a held Enter passes even without the page's guard against it. If two tabs save within a few milliseconds, one move can be lost, since browsers have no lock on this storage.
 
 ## The code
 
@@ -47,11 +79,11 @@ It's all in site/src.
 |-|-|
 | branching, reordering, twig, puzzle | Patterns, when two are the same, and what makes a puzzle fair |
 | tanks, hatchery, round, dive | The levels, the making of puzzles, and the score |
+| logbook, replay | What's saved, and the proof that it could have been played |
 | point, curve, pose, sway, figure, paths | An animal's pose and motion |
+| readback | The proof that a pose only reorders its pattern |
 | layout, rosette, pairing | The tidy diagrams |
 | game, motion, challenge, keys, wording | The page's state, links, keys and words |
 | app, and the files that have a style sheet | The views |
-
-A save and a link hold only a dive's seed, and not its patterns, so a change to hatchery changes the puzzles that they stand for.
 
 Of Stet's parts, the page uses the look, icons, dialog, toasts, tooltips and shortcuts. It leaves extra/zoomable, because its double click and drag would compete with the click that picks an animal, and the browser's own zoom still works. The help lists the keys in one line, where the shortcuts' sheet would take a row for each animal.
