@@ -1,7 +1,7 @@
 import ./round { puzzle_for }
 import ./spelling { spellings }
 import ./tanks { Tank }
-import ./tracing { narrowest_gap, traced_arms, traces }
+import ./tracing { gap_to_body, narrowest_gap, traced_arms, traces }
 
 test "a swaying animal shows its pattern, inside its frame, with no limbs touching" {
   set_time_limit(2m)
@@ -76,4 +76,10 @@ test "a tip that unwinds while the animal is spread wide stays in the frame" {
   expect arms
     .flat_map(arm => traces(arm.spine))
     .all(line => line.all(point => point.length() <= 1080.0))
+}
+
+test "a tip that curls back toward the body doesn't touch it" {
+  (seed, animal) = each((128, 4), (250_389, 1), (390_849, 0), (751_009, 0))
+  arms = figure_of(Round(:abyss, seed), puzzle_for(:abyss, seed), animal).paths(0.0, 0.0)
+  expect gap_to_body(arms.flat_map(arm => traces(arm.spine))) > 25.0
 }

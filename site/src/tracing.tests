@@ -19,8 +19,11 @@ pub fn far_end(line: Trace) -> Point { line[line.size - 1] }
 
 // The pattern of each arm that these lines draw, in the form that `spellings` gives.
 pub fn traced_arms(lines: [Trace]) -> List<Text> {
-  roots = lines.filter(line => not lines.any(other => far_end(other) == line[0]))
-  roots.map(root => traced_limb(root, lines)).sorted()
+  lines.filter(line => is_trunk(line, lines)).map(root => traced_limb(root, lines)).sorted()
+}
+
+fn is_trunk(line: Trace, lines: [Trace]) -> Bool {
+  not lines.any(other => far_end(other) == line[0])
 }
 
 fn traced_limb(line: Trace, lines: [Trace]) -> Text {
@@ -37,6 +40,16 @@ pub fn narrowest_gap(lines: [Trace]) -> F64 {
       forks = [line[0], far_end(line)].filter(end => end == other[0] or end == far_end(other))
       gap = min(gap, min(gap_from(line, other, forks), gap_from(other, line, forks)))
     }
+  }
+
+  gap
+}
+
+// How near any line but a trunk comes to the body, whose edge is 118 from the center.
+pub fn gap_to_body(lines: [Trace]) -> F64 {
+  var gap = F64.infinity()
+  for line in lines.filter(line => not is_trunk(line, lines)) {
+    for point in line { gap = min(gap, point.length() - 118.0) }
   }
 
   gap
