@@ -12,7 +12,7 @@ test "a swaying animal shows its pattern, inside its frame, with no limbs touchi
     .flat_map(arm => traces(arm.spine))
   expect traced_arms(lines) == spellings(puzzle.arms(:companion))
   expect lines.all(line => line.all(point => point.length() <= 1080.0))
-  expect narrowest_gap(lines) > 40.0
+  expect narrowest_gap(lines) > 40.0 and gap_to_body(lines) > 25.0
 }
 
 test "an animal keeps its pattern all the way to its diagram" {
@@ -66,7 +66,7 @@ test "at any moment of any round, an animal is drawn with the pattern of its rol
   role = if animal == round.stranger { Role.stranger } else { Role.companion }
   expect traced_arms(lines) == spellings(puzzle.arms(role))
   expect lines.all(line => line.all(point => point.length() <= 1080.0))
-  expect narrowest_gap(lines) > 40.0
+  expect narrowest_gap(lines) > 40.0 and gap_to_body(lines) > 25.0
 }
 
 test "a tip that unwinds while the animal is spread wide stays in the frame" {

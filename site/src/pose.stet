@@ -35,6 +35,13 @@ pub spec fn is_pose_of(arms: [Limb], pose: [PosedLimb]) -> Bool {
 pub fn strike_pose(arms: [Limb], edit rng: Rng) -> List<PosedLimb> {
   claim is_pose_of(arms, result)
 
+  // A limb that touched the body would look like another arm, so one that's near it only leads out.
+  claim every limb in result {
+    every point in limb.curve.points() {
+      point.length() >= 18.0 or point.length() >= limb.curve.start.length()
+    }
+  }
+
   var radius = 58.0 + 2.0 * F64(total_tips(arms))
   loop {
     if grow(arms, radius, edit rng) is some(limbs) { return scaled(limbs, reach / radius) }
