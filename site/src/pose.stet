@@ -15,6 +15,9 @@ const shortest_limb = 14.0
 const shortest_trunk = 19.0  // The body covers the start of an arm.
 const tries_per_limb = 30
 
+// The body is drawn 11.8 from the center, and the rest leaves a tip room to sway and unwind.
+const body_room = 18.0
+
 pub data PosedLimb { site: Site, curve: Curve }
 
 // A limb that's waiting to be placed. It turns off from `heading` to the left or the right, as
@@ -44,11 +47,18 @@ pub fn strike_pose(arms: [Limb], edit rng: Rng) -> List<PosedLimb> {
 
   var radius = 58.0 + 2.0 * F64(total_tips(arms))
   loop {
-    if grow(arms, radius, edit rng) is some(limbs) { return scaled(limbs, reach / radius) }
+    if grow(arms, radius, edit rng) is some(limbs) {
+      pose = scaled(limbs, reach / radius)
+      if pose.all(limb => keeps_off_body(limb.curve)) { return pose }
+    }
 
-    // A limb was boxed in, so start again with more room.
+    // A limb was boxed in, or turned back to the body, so start again with more room.
     radius += 0.5
   }
+}
+
+fn keeps_off_body(curve: Curve) -> Bool {
+  curve.points().all(point => point.length() >= body_room or point.length() >= curve.start.length())
 }
 
 fn scaled(take limbs: List<PosedLimb>, scale: F64) -> List<PosedLimb> {
