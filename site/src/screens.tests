@@ -82,3 +82,22 @@ test "each round of a dive starts with all of its animals, their tags and the si
     tab.click(css("footer .primary"))
   }
 }
+
+// The page clips what's beyond its sides, so no scrolling brings these into view.
+fn Screen.cut_off(self, selector: Str) -> List<BoundingBox> {
+  @tab.bounding_boxes(css(selector)).filter(box => box.x < -1.0 or box.x + box.width > @width + 1.0)
+}
+
+fn finish_dive(tab: BrowserTab) {
+  for round in dive_42 {
+    tab.press("{round.stranger}")
+    tab.press("n")
+  }
+}
+
+test "a phone on its side shows the whole width of a dive's summary" {
+  set_time_limit(2m)
+  screen = open_screen(667, 375)
+  finish_dive(screen.tab)
+  expect screen.cut_off(".tally, .pearls, .summary button") == []
+}
