@@ -101,3 +101,34 @@ test "a phone on its side shows the whole width of a dive's summary" {
   finish_dive(screen.tab)
   expect screen.cut_off(".tally, .pearls, .summary button") == []
 }
+
+fn sizes_that_cut_off(tab: BrowserTab) -> List<(Int, Int)> {
+  var sizes = List<(Int, Int)>()
+  for width in [320, 480, 568, 667, 800, 900, 1366] {
+    for height in [320, 600, 1000] {
+      tab.resize(width, height)
+      screen = Screen { tab, width: F64(width), height: F64(height) }
+      cut_off = screen.cut_off("h1, h2, p, button, figure, section, .trophy")
+      if not cut_off.is_empty() { sizes.push((width, height)) }
+    }
+  }
+
+  sizes
+}
+
+test "nothing is cut off at the sides, on any screen and in a window of any shape" {
+  set_time_limit(5m)
+  tab = open_screen(1366, 768).tab
+  expect sizes_that_cut_off(tab) == []
+  for (opener, closer) in [("How to play", "Back to the tank"), ("Practice", "Cancel")] {
+    tab.click(opener)
+    expect sizes_that_cut_off(tab) == []
+    tab.click(closer)
+  }
+
+  finish_dive(tab)
+  expect sizes_that_cut_off(tab) == []
+  practice_in(tab, :abyss)
+  pick(tab, study(tab).stranger)
+  expect sizes_that_cut_off(tab) == []
+}
