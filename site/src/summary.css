@@ -1,5 +1,5 @@
-.summary { display: flex; align-items: center; gap: 0.5rem 4vw; padding: 0 0.75rem 1.5rem; animation: fade-in 0.9s; }
-.trophy { --hue: 62; width: min(42vw, 76dvh); aspect-ratio: 1; }
+.summary { display: flex; align-items: center; max-width: 100vw; gap: 0.5rem 4vw; padding: 0 0.75rem 1.5rem; animation: fade-in 0.9s; }
+.trophy { --hue: 62; flex-shrink: 4; width: min(42vw, 76dvh); aspect-ratio: 1; }
 
 section {
   width: min(27rem, 100vw - 1.5rem);
