@@ -132,3 +132,12 @@ test "nothing is cut off at the sides, on any screen and in a window of any shap
   pick(tab, study(tab).stranger)
   expect sizes_that_cut_off(tab) == []
 }
+
+test "a phone on its side shows the animals straighten, and then those of the next round" {
+  set_time_limit(2m)
+  screen = open_screen(667, 375)
+  screen.tab.press("1")
+  expect screen.hidden(".animal") == []
+  screen.tab.click("Next round")
+  expect screen.hidden(".animal") == []
+}
