@@ -141,3 +141,23 @@ test "a phone on its side shows the animals straighten, and then those of the ne
   screen.tab.click("Next round")
   expect screen.hidden(".animal") == []
 }
+
+test "on a phone's side, every round starts and ends with its animals in view, and a legible chart" {
+  set_time_limit(5m)
+  (width, height) = each((568, 320), (667, 375), (750, 340), (800, 280), (844, 390))
+  screen = open_screen(width, height)
+  tab = screen.tab
+  for round in dive_42 {
+    expect screen.hidden(".animal") == []
+    tab.press("{round.stranger}")
+    expect screen.hidden(".animal, .tag, .comparison") == []
+
+    // It has up to 14 rows of forks, whose lines are 3 thick.
+    expect tab.bounding_boxes(css(".pair svg")).all(chart => chart.height >= 70.0)
+    tab.press("n")
+  }
+
+  // The summary has to be scrolled to reach this button.
+  tab.click("Dive again")
+  expect screen.hidden(".animal") == []
+}
