@@ -44,10 +44,15 @@ main { display: grid; place-items: center; }
   .tank { container-type: inline-size; }
 }
 
-/* On a phone that's on its side, the sign goes beside the tank. */
+/* On a phone that's on its side, the sign goes beside the tank. A narrow one needs its whole width for the animals until the round is over. */
+@media (min-width: 35rem) and (max-height: 35rem) {
+  .aquarium:has(.lined-up) { grid-template: auto 1fr / minmax(0, 1fr) 12rem; }
+  .aquarium > header { grid-column: 1 / -1; }
+  .tank { min-height: clamp(15rem, 100dvh - 6rem, 23rem); }
+}
+
 @media (min-width: 48rem) and (max-height: 35rem) {
   .aquarium:has(.tank) { grid-template: auto 1fr / minmax(0, 1fr) 12rem; }
-  .aquarium > header { grid-column: 1 / -1; }
   .tank { min-height: 17rem; }
 }
 

@@ -35,7 +35,14 @@ p { margin: 0.15rem 0 0; color: var(--mist); font-size: 0.92rem; line-height: 1.
   h2 { font-size: 1.1rem; }
 }
 
-/* style.css puts the sign beside the tank here. */
+/* style.css puts the sign beside the tank in these two cases. */
+@media (min-width: 35rem) and (max-height: 35rem) {
+  .over { flex-flow: column; align-items: stretch; width: auto; margin: 0 0.5rem 0.5rem 0; padding: 0.6rem 0.7rem; }
+  .over h2 { font-size: 1.1rem; }
+  .over p { font-size: 0.82rem; }
+  .over .corner { width: auto; margin-left: 0; min-height: 2.5rem; }
+}
+
 @media (min-width: 48rem) and (max-height: 35rem) {
   footer { flex-direction: column; align-items: stretch; width: auto; margin: 0 0.5rem 0.5rem 0; padding: 0.6rem 0.7rem; }
   h2 { font-size: 1.1rem; }

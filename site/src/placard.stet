@@ -14,7 +14,7 @@ fn onward_label() -> Text {
 
 // The lamp is never where the onward button was, so a double click can't spend a pearl.
 pub view Placard() {
-  <footer>
+  <footer class.over={game.current.is_over()}>
     <div role="status">
       <h2>{headline(game.current)}</h2>
       <p>{advice(game.current, game.puzzle)}</p>

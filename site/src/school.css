@@ -4,6 +4,7 @@
   width: min(96cqw, 208cqh);
   aspect-ratio: 2.1;
   container-type: size;
+  scroll-margin-block: 0.25rem;
   animation: fade-in 0.9s;
 }
 
@@ -79,8 +80,13 @@
   to { translate: -0.5% -2%; }
 }
 
-@media (min-width: 48rem) and (max-height: 35rem) {
-  .lined-up { --chart-top: calc(var(--size) + 2.1rem); }
+@media (min-width: 35rem) and (max-height: 35rem) {
+  .lined-up { --size: min(46cqh, 100cqh - 11rem, 92cqw / var(--count)); --chart-top: calc(var(--size) + 2.1rem); min-height: min(98cqh, 19rem); }
+  .lined-up .animal { left: calc(100cqw * (var(--place) + 0.5) / var(--count) - var(--size) / 2); }
+
+  @container (max-width: 34rem) {
+    .lined-up .animal:not(.stranger) .tag span { display: none; }
+  }
 }
 
 @media (orientation: portrait) {

@@ -11,7 +11,19 @@ import ./star { LitTwig, MissingTwig, Rings, Star }
 pub view School() {
   live count = game.current.tank.animals
 
-  <div class="school of-{@count}" class.lined-up={game.current.is_over()} style.--count={@count}>
+  // The page may have been scrolled down, to the last round's chart or to the summary.
+  task come_into_view {
+    run while not game.current.is_over()
+
+    Window.scroll_into_view("school")
+  }
+
+  <div
+    id="school"
+    class="school of-{@count}"
+    class.lined-up={game.current.is_over()}
+    style.--count={@count}
+  >
     for animal in 0..@count { <Animal animal={animal}/> }
     if game.current.is_over() { <Comparison puzzle={game.puzzle}/> }
   </div>
