@@ -161,3 +161,24 @@ test "on a phone's side, every round starts and ends with its animals in view, a
   tab.click("Dive again")
   expect screen.hidden(".animal") == []
 }
+
+// A tag has round ends, and an animal's limbs fill a circle that's 86% as wide as its box.
+fn covers(tag: BoundingBox, animal: BoundingBox) -> Bool {
+  (x, y, end) = (animal.x + animal.width / 2.0, animal.y + animal.height / 2.0, tag.height / 2.0)
+  nearest = x.clamp(tag.x + end, tag.x + max(end, tag.width - end))
+  (x - nearest).hypot(y - tag.y - end) - end < 0.43 * animal.width
+}
+
+fn are_tags_clear(tab: BrowserTab) -> Bool {
+  (tags, animals) = (tab.bounding_boxes(css(".tag")), tab.bounding_boxes(css(".animal")))
+  tags.all(tag => {
+    tags.count(other => overlap(tag, other)) == 1 and not animals.any(animal => covers(tag, animal))
+  })
+}
+
+test "the tag of a miss doesn't cover the animals that are left to study" {
+  tab = open_screen(768, 360).tab
+  practice_in(tab, :abyss)
+  pick(tab, study(tab).companions[1])
+  expect are_tags_clear(tab)
+}
