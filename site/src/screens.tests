@@ -182,3 +182,27 @@ test "the tag of a miss doesn't cover the animals that are left to study" {
   pick(tab, study(tab).companions[1])
   expect are_tags_clear(tab)
 }
+
+fn sizes_with_tags_in_the_way(tab: BrowserTab) -> List<(Int, Int)> {
+  var sizes = List<(Int, Int)>()
+  upright = [(320, 568), (390, 844), (768, 1024)]
+  sideways = [(568, 320), (750, 340), (800, 280), (844, 390), (700, 650), (800, 600), (1366, 768)]
+  for (width, height) in upright[..] + sideways {
+    tab.resize(width, height)
+    if not are_tags_clear(tab) { sizes.push((width, height)) }
+  }
+
+  sizes
+}
+
+test "no tag covers an animal or another tag, at any stage of a round" {
+  set_time_limit(5m)
+  tab = open_screen(1366, 768).tab
+  practice_in(tab, each(Tank.tide_pool, Tank.kelp_forest, Tank.abyss))
+  lineup = study(tab)
+  expect sizes_with_tags_in_the_way(tab) == []
+  for number in [lineup.companions[1], lineup.stranger] {
+    pick(tab, number)
+    expect sizes_with_tags_in_the_way(tab) == []
+  }
+}
