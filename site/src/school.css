@@ -65,6 +65,11 @@
 
 .stranger .tag { border-color: var(--gold); background: var(--gold); color: #2a1d00; }
 
+/* Between small animals, a tag with a word in it would cover their limbs. */
+@container (max-width: 48rem) {
+  .school:not(.lined-up) .tag span { display: none; }
+}
+
 /* When the round is over, the animals rise into a row, and leave room for the chart. */
 .lined-up { --size: min(46cqh, 92cqw / var(--count)); --chart-top: calc(46cqh + 2.4rem); }
 .lined-up .animal { left: calc(50cqw + (var(--place) - var(--count) / 2 + 0.04) * var(--size) * 1.08); top: 0; }
