@@ -1,4 +1,4 @@
-import test_tabs { BrowserTab, css }
+import test_tabs { BrowserTab, css, open_tab }
 import ./playing { headline, open_game, pick, study }
 
 with test_tabs
@@ -68,4 +68,31 @@ test "a save that can't be read gives a fresh dive" {
   tab.reload()
   pick(tab, study(tab).stranger)
   expect headline(tab) == "Found it! You win 3 pearls." and score(tab) == "3 pearls"
+}
+
+fn saved(tab: BrowserTab) -> Text? { tab.stored(:local, "odd-basket-star") }
+
+// Gives a tab the save that was made elsewhere, without telling it, as if it had been frozen.
+fn leave_behind(tab: BrowserTab, ahead: BrowserTab) {
+  tab.store(:local, "odd-basket-star", saved(ahead), is_heard: false)
+}
+
+test "a tab that has fallen behind doesn't pick in a round that it hasn't shown" {
+  (tab, ahead) = (open_game("/?dive=42"), open_tab("/?dive=42", browser: "other"))
+  play_round(ahead, 0)
+  leave_behind(tab, ahead)
+  pick(tab, study(tab).stranger)
+  expect place(tab) == "Tide Pool · Round 2 of 10"
+  expect headline(tab) == "Which one branches differently?"
+}
+
+test "an old summary doesn't replace a dive that has since begun" {
+  set_time_limit(2m)
+  (tab, ahead) = (open_game("/?dive=42"), open_tab("/?dive=7", browser: "other"))
+  for _ in 0..10 { play_round(tab, 0) }
+
+  play_round(ahead, 0)
+  leave_behind(tab, ahead)
+  tab.click("Dive again")
+  expect place(tab) == "Tide Pool · Round 2 of 10" and saved(tab) == saved(ahead)
 }
