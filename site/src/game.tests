@@ -96,3 +96,16 @@ test "an old summary doesn't replace a dive that has since begun" {
   tab.click("Dive again")
   expect place(tab) == "Tide Pool · Round 2 of 10" and saved(tab) == saved(ahead)
 }
+
+test "no key in a tab that has fallen behind changes a round that it hasn't shown" {
+  set_time_limit(2m)
+  (behind, further) = each(("", "1n"), ("1", "1n3"), ("", "l1n2"))
+  (tab, ahead) = (open_game("/?dive=42"), open_tab("/?dive={each(42, 43)}", browser: "other"))
+  for key in behind.chars { tab.press("{key}") }
+
+  for key in further.chars { ahead.press("{key}") }
+
+  leave_behind(tab, ahead)
+  tab.press(each("1", "3", "l", "n"))
+  expect saved(tab) == saved(ahead)
+}

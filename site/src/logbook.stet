@@ -11,6 +11,14 @@ pub type Logbook { pub readonly dive: Dive, pub readonly best: Int = 0 }
   claim every method {
     @best == old @best or (@best > old @best and @dive.has_surfaced and @best == @dive.pearls())
   }
+  // A dive that's under way is only ever carried on, with all of its pearls.
+  claim every method {
+    if old @dive.is_under_way() {
+      @dive.number == old @dive.number
+        and @dive.pearls() >= old @dive.pearls()
+        and (@dive.is_under_way() or @dive.has_surfaced)
+    }
+  }
 
 pub Logbook is Json
 
