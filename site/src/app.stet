@@ -4,10 +4,10 @@ import widgets/shortcuts
 import widgets/toasts
 import widgets/tooltips
 import ./challenge { Invitation }
-import ./dive { Dive }
 import ./game
 import ./help { Help }
 import ./keys
+import ./logbook { Logbook }
 import ./motion
 import ./placard { Placard }
 import ./scenery { Scenery }
@@ -19,11 +19,14 @@ import ./tanks { Tank }
 const config = site.Config { base: "./" }
 
 // No handler replaces a dive that's under way unless the player has said yes.
-claim before game.start_dive(_) {
-  Dive.is_under_way returned false or dialog.confirm returned true
-}
+claim before Logbook.abandon_dive_for(_, _) { dialog.confirm returned true }
 
-claim never uses Storage.set except [game.play, game.move_on, game.start_dive]
+claim never uses Storage.set except [
+  game.play,
+  game.move_on,
+  game.start_dive,
+  game.abandon_dive_for,
+]
 
 view Page() {
   var listener = shortcuts.Listener()

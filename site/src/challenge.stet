@@ -24,7 +24,7 @@ pub action copy_link() {
 pub view Invitation() {
   task follow_link {
     number = linked_dive() else return
-    if number != game.progress.number and await may_replace_dive() { game.start_dive(number) }
+    if number != game.progress.number { await take_up(number) }
 
     // Otherwise a reload would follow the link again.
     router.replace("?")
@@ -38,12 +38,14 @@ fn linked_dive() -> DiveNumber? {
   DiveNumber.of(try text.to_int())
 }
 
-fn may_replace_dive() -> Bool {
-  if not game.progress.is_under_way() { return true }
-  await dialog.confirm(
+fn take_up(number: DiveNumber) {
+  if not game.progress.is_under_way() { return game.start_dive(number) }
+  is_accepted = await dialog.confirm(
     "Start the dive from this link?",
     detail: "The dive that you've begun will be lost.",
     accept: "Start it",
     decline: "Keep mine",
   )
+
+  if is_accepted { game.abandon_dive_for(number) }
 }

@@ -21,21 +21,23 @@ pub fn play(move: Move) {
   if edit @practice is some(round) {
     round.play(move)
   } else {
-    @logbook.change(it => it.play(move))
+    shown_seed = @current.seed
+    @logbook.change(it => it.play(shown_seed, move))
   }
 }
 
 pub fn move_on() {
   if not @current.is_over() { return }
   if @is_practicing { return practice_in(@current.tank) }
-  @logbook.change(it => it.move_on())
+  shown_seed = @current.seed
+  @logbook.change(it => it.move_on(shown_seed))
 }
 
 pub fn start_dive(number: DiveNumber) { @logbook.change(it => it.start_dive(number)) }
 
-pub fn dive_again() {
-  if not @progress.is_under_way() { start_dive(random_number()) }
-}
+pub fn abandon_dive_for(number: DiveNumber) { @logbook.change(it => it.abandon_dive_for(number)) }
+
+pub fn dive_again() { start_dive(random_number()) }
 
 // The seed is negative so that it's never one of a dive's.
 pub fn practice_in(tank: Tank) { @practice = Round(tank, -1 - Random.below(1_000_000_000)) }

@@ -109,3 +109,12 @@ test "no key in a tab that has fallen behind changes a round that it hasn't show
   tab.press(each("1", "3", "l", "n"))
   expect saved(tab) == saved(ahead)
 }
+
+test "a dive goes on in a browser that can't save it, and the page says so" {
+  tab = open_game("/?dive=42")
+  tab.set_storage_full(true)
+  for _ in 0..2 { play_round(tab, 0) }
+
+  expect score(tab) == "6 pearls" and place(tab) == "Kelp Forest · Round 3 of 10"
+  expect tab.has_text(css("body"), "couldn't be saved")
+}
