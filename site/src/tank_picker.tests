@@ -37,3 +37,12 @@ test "practice leaves a half-played dive as it was" {
   pick(tab, lineup.stranger)
   expect tab.texts(css(".score")) == ["2 pearls"]
 }
+
+test "an animal that was set aside in the dive still is after some practice" {
+  tab = open_game()
+  tab.click("Set aside number 2")
+  practice_in(tab, :tide_pool)
+  expect tab.count(css(".set-aside")) == 0
+  tab.click("Back to the dive")
+  expect tab.texts(css(".set-aside b")) == ["2"]
+}
