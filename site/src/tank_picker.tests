@@ -1,4 +1,4 @@
-import test_tabs { css }
+import test_tabs { BrowserTab, css }
 import ./playing { drawn_lines, headline, open_game, pick, practice_in, study }
 import ./tanks { Tank }
 import ./tracing { traced_arms }
@@ -45,4 +45,40 @@ test "an animal that was set aside in the dive still is after some practice" {
   expect tab.count(css(".set-aside")) == 0
   tab.click("Back to the dive")
   expect tab.texts(css(".set-aside b")) == ["2"]
+}
+
+type Place = Int where 1 <= it <= 3
+type Step = set_aside(Place) | choose(Place) | light_lamp | move_on
+
+fn take_step(tab: BrowserTab, step: Step) {
+  match step {
+    :set_aside(number) => {
+      if tab.is_visible("Set aside number {number}") { tab.click("Set aside number {number}") }
+    }
+    :choose(number) => tab.press("{number}")
+    :light_lamp => tab.press("l")
+    :move_on => tab.press("n")
+  }
+}
+
+// The score and the sign, how each animal is marked, and the save.
+fn dive_as_left(tab: BrowserTab) -> (List<Text>, List<Text?>, Text?) {
+  marks = [1, 2, 3].map(number => tab.attribute(css(".animal:nth-child({number})"), "class"))
+  (tab.texts(css("header, footer")), marks, tab.stored(:local, "odd-basket-star"))
+}
+
+test "whatever is done in practice, the dive looks the same afterward, and its save is untouched" (
+  in_dive: [Step; 3],
+  in_practice: [Step; 3],
+) {
+  set_time_limit(2m)
+  tab = open_game("/?dive=42")
+  for step in in_dive { take_step(tab, step) }
+
+  before = dive_as_left(tab)
+  practice_in(tab, :tide_pool)
+  for step in in_practice { take_step(tab, step) }
+
+  tab.click("Back to the dive")
+  expect dive_as_left(tab) == before
 }
