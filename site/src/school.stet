@@ -35,9 +35,17 @@ const hues = [32, 178, 345, 68, 300]
 live is_lamp_shining = game.current.is_lamp_lit and not game.current.is_over()
 live shaded_arms: List<Int> = if @is_lamp_shining { game.puzzle.unchanged_arms() } else { [] }
 
+// The seed of the round, and the animal. These outlast the views, which practice replaces.
+var set_aside = Set<(Int, Int)>()
+
+fn toggle_aside(animal: Int) {
+  mark = (game.current.seed, animal)
+  if @set_aside.has(mark) { _ = @set_aside.swap_remove(mark) } else { @set_aside.add(mark) }
+}
+
 view Animal(animal: Int) {
   var figure = figure_of(game.current, game.puzzle, animal)
-  var is_set_aside = false
+  live is_set_aside = @set_aside.has((game.current.seed, animal))
   live role = game.current.role(animal)
   live is_known = not game.current.can_pick(animal)
   live adrift = motion.stopwatch(not motion.is_still and not @is_known)
@@ -71,7 +79,7 @@ view Animal(animal: Int) {
       if @is_known {
         <span>{@role.name}</span>
       } else {
-        <SetAside animal={animal} is_on={edit @is_set_aside}/>
+        <SetAside animal={animal} is_on={@is_set_aside}/>
       }
     </p>
   </div>
@@ -86,14 +94,14 @@ view Marks(rosette: Rosette, role: Role) {
 }
 
 // Setting an animal aside is only a note to oneself. It's free, and the animal can still be picked.
-view SetAside(animal: Int, edit is_on: Bool) {
+view SetAside(animal: Int, is_on: Bool) {
   <button
     class="plain aside"
     aria-label="Set aside number {animal + 1}"
-    aria-pressed={@is_on}
-    data-tip={if @is_on { "Bring back" } else { "Set aside" }}
-    on.click={@is_on = not @is_on}
+    aria-pressed={is_on}
+    data-tip={if is_on { "Bring back" } else { "Set aside" }}
+    on.click={toggle_aside(animal)}
   >
-    <Icon name={if @is_on { icons.eye_off } else { icons.eye }}/>
+    <Icon name={if is_on { icons.eye_off } else { icons.eye }}/>
   </button>
 }

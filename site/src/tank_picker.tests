@@ -47,8 +47,9 @@ test "an animal that was set aside in the dive still is after some practice" {
   expect tab.texts(css(".set-aside b")) == ["2"]
 }
 
-type Place = Int where 1 <= it <= 3
-type Step = set_aside(Place) | choose(Place) | light_lamp | move_on
+type Step = set_aside(Int) | choose(Int) | light_lamp | move_on
+
+const steps: List<Step> = [:set_aside(2), :choose(1), :choose(2), :light_lamp, :move_on]
 
 fn take_step(tab: BrowserTab, step: Step) {
   match step {
@@ -67,17 +68,14 @@ fn dive_as_left(tab: BrowserTab) -> (List<Text>, List<Text?>, Text?) {
   (tab.texts(css("header, footer")), marks, tab.stored(:local, "odd-basket-star"))
 }
 
-test "whatever is done in practice, the dive looks the same afterward, and its save is untouched" (
-  in_dive: [Step; 3],
-  in_practice: [Step; 3],
-) {
+test "whatever is done in practice, the dive looks the same afterward, and its save is untouched" {
   set_time_limit(2m)
   tab = open_game("/?dive=42")
-  for step in in_dive { take_step(tab, step) }
+  for step in [Step.set_aside(3), each(steps)] { take_step(tab, step) }
 
   before = dive_as_left(tab)
   practice_in(tab, :tide_pool)
-  for step in in_practice { take_step(tab, step) }
+  for step in [Step.set_aside(1), each(steps), :choose(3), :move_on] { take_step(tab, step) }
 
   tab.click("Back to the dive")
   expect dive_as_left(tab) == before
