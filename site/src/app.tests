@@ -112,3 +112,11 @@ test "the page survives random use" {
   set_time_limit(2m)
   open_game().run_random_steps(60)
 }
+
+test "holding S stills the water once" {
+  tab = open_game()
+  tab.key_down("s")
+  tab.key_repeat("s")
+  tab.key_up("s")
+  expect tab.attribute("Still the water", "aria-pressed") == "true"
+}
