@@ -1,4 +1,5 @@
 import test_tabs { css, wait }
+import ./keys
 import ./playing { drawn_lines, headline, open_game, pick, practice_in, study }
 
 with test_tabs
@@ -119,4 +120,16 @@ test "holding S stills the water once" {
   tab.key_repeat("s")
   tab.key_up("s")
   expect tab.attribute("Still the water", "aria-pressed") == "true"
+}
+
+test "no shortcut acts again while its key is held, even in the next round" {
+  set_time_limit(2m)
+  key = each(keys.commands.map(command => Text(command.keys)).filter(key => key != "?"))
+  tab = open_game("/?dive=42")
+  tab.key_down(key)
+  pick(tab, 1)
+  if key != "n" { tab.click("Next round") }
+  before = (tab.stored(:local, "odd-basket-star"), tab.count(css(".still")))
+  tab.key_repeat(key)
+  expect (tab.stored(:local, "odd-basket-star"), tab.count(css(".still"))) == before
 }
