@@ -38,6 +38,7 @@ view Page() {
     // A held Enter would pick an animal, and then skip its diagram.
     if key.repeat and key.key == "Enter" { key.prevent_default() }
     shortcut = @listener.press(key, keys.commands) else return
+    if key.repeat { return }
     match shortcut {
       :pick(animal) => game.play(:pick(animal))
       :light_lamp => game.play(:light_lamp)
