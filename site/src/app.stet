@@ -35,8 +35,6 @@ view Page() {
   live water = if @shows_summary { Tank.tide_pool } else { game.current.tank }
 
   fn press(key: KeyEvent) {
-    // A held Enter would pick an animal, and then skip its diagram.
-    if key.repeat and key.key == "Enter" { key.prevent_default() }
     shortcut = @listener.press(key, keys.commands) else return
     if key.repeat { return }
     match shortcut {

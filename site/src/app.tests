@@ -69,7 +69,6 @@ test "each number key picks the animal with that number" {
     }
 }
 
-// This also passes without the guard in `press`, so it isn't a reason to keep or drop that guard.
 test "a held Enter picks an animal, and doesn't go on to skip its diagram" {
   tab = open_game()
   tab.focus("Basket star {study(tab).stranger}")
