@@ -1,4 +1,6 @@
 // Invents puzzles. The code here only proposes them, and `Puzzle.checked` decides if one is fair.
+// A seed has to keep its puzzle, so this only uses the draws that `stet doc random` says won't
+// change between releases.
 import random { Rng }
 import ./branching { Limb, share_pattern, tip_count, total_tips }
 import ./puzzle { Puzzle, Role }
@@ -46,7 +48,7 @@ fn propose(tank: Tank, edit rng: Rng) -> Puzzle? {
 
     (one, other) = (rng.below(arm_count), rng.below(arm_count))
     arm = if stem[one].tips() < stem[other].tips() { one } else { other }
-    site = Site { arm, route: random_route(rng.between(2, tank.ring + 1), edit rng) }
+    site = Site { arm, route: random_route(2 + rng.below(tank.ring), edit rng) }
     if is_tip_at(stem, site) and site != usual and site != moved { stem = with_twig(stem, site) }
   }
 
@@ -54,7 +56,7 @@ fn propose(tank: Tank, edit rng: Rng) -> Puzzle? {
 }
 
 fn random_route(ring: Int, edit rng: Rng) -> List<Side> {
-  List.filled_by(ring - 1, _ => if rng.chance(0.5) { Side.left } else { Side.right })
+  List.filled_by(ring - 1, _ => if rng.float() < 0.5 { Side.left } else { Side.right })
 }
 
 fn suits(puzzle: Puzzle, tank: Tank) -> Bool {
