@@ -94,6 +94,11 @@
   }
 }
 
+/* Here the sign moves in beside the tank as the round ends, so the animals make way at once. */
+@media (35rem <= width < 48rem) and (max-height: 35rem) and (prefers-reduced-motion: no-preference) {
+  .lined-up :is(.animal, .tag) { transition-duration: 0.3s; transition-delay: 0s; }
+}
+
 @media (orientation: portrait) {
   .school { width: min(98cqw, max(20rem, (100dvh - 16.5rem) / 1.68)); margin-top: 0.8rem; aspect-ratio: 1 / 1.68; }
   .of-3 { --size: 63cqw; }
