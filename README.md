@@ -14,6 +14,15 @@ It's written in Stet, whose pages are experimental. It has been tried only in Ch
     stet test           # runs the tests, some of them in Chromium
     stet release        # writes the site to site/dist
 
+## Open questions
+
+The brief doesn't settle these, so each says what the page does now.
+
+- **Should a reload keep more?** It clears the animals that were set aside, and the pause. On a first visit it also deals a new dive, until the first move has been saved.
+- **Should the best score outlive a save that can't be read?** It's in the same save, so it goes too. It could have a key of its own.
+- **Is some scrolling acceptable on a small phone?** Upright, the closing chart needs it. Sideways and under 768 wide, the sign is below the first screen until the round ends, since beside the tank it would shrink the animals. Under 560 wide, it stays there, and the chart is too flat to read.
+- **Is a narrow gap acceptable in a rare, crowded pose?** In a sweep of 55,000 poses no two limbs touched, but five came closer than the tests allow, with as little as 0.75% of the animal's radius between them. Ruling that out would take another way of posing, or thinner arms, which would change the dives' puzzles.
+
 ## The rules
 
 Where the brief is silent, these are the choices made. An animal has five arms, and each fork splits in two. The center counts as a fork, so the order of the arms is no difference either. A *twig* is a fork with two bare tips, and it moves to a tip that's the same number of forks from the center: two in the first tank, and six in the last. In the first three tanks it moves to another arm. In the last two it stays on its arm, so counting each arm's tips doesn't find it.
@@ -51,11 +60,15 @@ That each control makes the right move, and that the page shows these figures an
 **Saves**
 
 - Play only produces saves that meet the checks below, and any dive that meets them can be reached by playing. Writing it as JSON and reading it back are only tested.
-- No handler starts a new dive unless it has found a dive not to be under way, or a dialog has been answered yes. A dive is under way from its first pick or lamp until it surfaces. That it's the saved dive that was looked at, and the right question that was asked, are only tested. This proof rests on Stet's experimental model of a page.
+- A pick, the lamp or moving on changes the save only if it names the saved round, so a tab that has fallen behind can't play a round that it hasn't shown. That the page names the round that it shows is only tested.
+- A dive is under way from its first pick or lamp until it surfaces. Of the logbook's methods, only `abandon_dive_for` replaces such a dive, and no handler calls that unless a dialog has been answered yes. That it was the right question is only tested. The proof about handlers rests on Stet's experimental model of a page.
+
+The proofs about a dive under way and the best score cover the logbook's methods. They wouldn't stop game.stet from saving a whole new logbook, which only the tests would notice.
 
 ### Checked at run time
 
 - Each proposed puzzle is thrown away unless the stranger really differs, and its twig is on the tank's ring.
+- Each pose is thrown away if a limb turns back toward the body, and it's proved that none skips this check. That it leaves enough room as the animal sways is only tested.
 - A save is checked as it's read. Each round has to have the tank, seed and stranger that the dive's number gives it, and its misses have to be different companions. Earlier rounds have to be over, only a finished tenth round can surface, and the best score has to be possible. This doesn't stop someone from writing a save that they could have earned.
 
 ### Only tested
@@ -64,12 +77,13 @@ That each control makes the right move, and that the page shows these figures an
 - Patterns that differ are told apart, which is compared with a second method and with the known counts of such trees. The difference can be seen without looking beyond the twig.
 - Dives keep their puzzles. Dive 42 is written out in recorded.tests and compared with the page's drawings, and 101 others are fixed by a digest. Poses aren't fixed.
 - The drawings show the patterns. The page's tests trace the SVG's lines, expect exactly one animal to differ, and play by what they find. No two animals share a pose, and no color or label marks the stranger.
-- Limbs stay apart, and inside their frame, as they sway. That's measured along their middle lines, on fixed and generated poses.
+- Limbs stay apart, off the body and inside their frame, as they sway. That's measured along their middle lines, on fixed and generated poses.
 - The diagrams match limb for limb but for the lit twig, and the chart's pairs and counts are right.
 - Each round starts with all its animals and the sign in view at 360×640, 360×740, 390×844, 844×390, 768×1024 and 1366×768. Each animal, and the chart, can be scrolled wholly into view on five screens, down to 320×568 and 568×320.
-- The advice, ranks, saving, two tabs, links, keys, reduced motion, and that practice leaves a dive alone.
+- On five sideways phones, down to 568×320, each round starts and ends with all its animals in view, and its chart is at least 70 pixels tall. No screen is cut off at the sides in 21 windows, and no tag covers an animal in ten. These tests use reduced motion, so they don't see the animals on their way.
+- The advice, ranks, saving, full storage, two tabs, links, keys, reduced motion, and that practice leaves a dive alone, with the animals that were set aside. A held key acts once.
 
-Nothing checks how the style sheets color or dim things. The test of a held Enter passes even without the page's guard against it. If two tabs save within a few milliseconds, one move can be lost, since browsers have no lock on this storage.
+Nothing checks how the style sheets color or dim things. If two tabs save within a few milliseconds, one move can be lost, since browsers have no lock on this storage.
 
 ## The code
 
