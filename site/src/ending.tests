@@ -1,8 +1,10 @@
 // How a round ends on a screen that's upright: all of it in view, and the animals in order.
 import test_tabs { BoundingBox, BrowserTab, css, open_blank_tab, wait }
 import ./dive { tank_for }
-import ./playing { headline, pick }
+import ./playing { headline, pick, practice_in, study }
+import ./recorded { dive_42 }
 import ./round { Round }
+import ./tanks { Tank }
 
 with test_tabs
 
@@ -76,4 +78,55 @@ test "a small phone shows a lost round's five animals in order, with the chart a
   expect headline(tab) == "The stranger was number 4."
   expect faults_of_ending(tab, width, height) == []
   expect tab.texts(css(".tag b")) == ["1", "2", "3", "4", "5"]
+}
+
+// Five common phones, one on each side of where the layout changes, and a tablet.
+const upright_screens = [
+  (360, 640), (360, 740), (375, 667), (390, 664), (390, 844), (360, 800), (360, 801), (768, 1024),
+]
+
+fn faults_on_any_screen(tab: BrowserTab) -> List<Text> {
+  var faults = List<Text>()
+  for (width, height) in upright_screens {
+    tab.resize(width, height)
+    faults.append(faults_of_ending(tab, width, height))
+  }
+
+  faults
+}
+
+// With reduced motion, everything is in its final place at once.
+fn open_without_motion() -> BrowserTab {
+  tab = open_blank_tab()
+  tab.set_reduced_motion(true)
+  tab.visit("/?dive=42")
+  tab
+}
+
+fn end_round(tab: BrowserTab, stranger: Int, is_won: Bool) {
+  picks = if is_won { [stranger][..] } else { [1, 2, 3].filter(number => number != stranger)[..2] }
+  for number in picks { tab.press("{number}") }
+}
+
+test "a dive's rounds end wholly in view and in order, won or lost, in every tank" {
+  set_time_limit(5m)
+  tab = open_without_motion()
+  for i, round in dive_42 {
+    end_round(tab, round.stranger, i % 2 == 0)
+    expect faults_on_any_screen(tab) == []
+    tab.press("n")
+  }
+}
+
+test "practice rounds end wholly in view and in order, won or lost, in every tank" {
+  set_time_limit(5m)
+  tab = open_without_motion()
+  for tank in Tank.all {
+    practice_in(tab, tank)
+    for is_won in [true, false] {
+      end_round(tab, study(tab).stranger, is_won)
+      expect faults_on_any_screen(tab) == []
+      tab.press("n")
+    }
+  }
 }
