@@ -20,7 +20,7 @@ The brief doesn't settle these, so each says what the page does now.
 
 - **Should a reload keep more?** It clears the animals that were set aside, and the pause. On a first visit it also deals a new dive, until the first move has been saved.
 - **Should the best score outlive a save that can't be read?** It's in the same save, so it goes too. It could have a key of its own.
-- **Is some scrolling acceptable on a small phone?** Upright, the closing chart needs it. Sideways and under 768 wide, the sign is below the first screen until the round ends, since beside the tank it would shrink the animals. Under 560 wide, it stays there, and the chart is too flat to read.
+- **Is some scrolling acceptable on a small phone?** Upright and smaller than 360×640, the closing chart needs it. Sideways and under 768 wide, the sign is below the first screen until the round ends, since beside the tank it would shrink the animals. Under 560 wide, it stays there, and the chart is too flat to read.
 - **Is a narrow gap acceptable in a rare, crowded pose?** In a sweep of 55,000 poses no two limbs touched, but five came closer than the tests allow, with as little as 0.75% of the animal's radius between them. Ruling that out would take another way of posing, or thinner arms, which would change the dives' puzzles.
 
 ## The rules
@@ -80,6 +80,7 @@ The proofs about a dive under way and the best score cover the logbook's methods
 - Limbs stay apart, off the body and inside their frame, as they sway. That's measured along their middle lines, on fixed and generated poses.
 - The diagrams match limb for limb but for the lit twig, and the chart's pairs and counts are right.
 - Each round starts with all its animals and the sign in view at 360×640, 360×740, 390×844, 844×390, 768×1024 and 1366×768. Each animal, and the chart, can be scrolled wholly into view on five screens, down to 320×568 and 568×320.
+- On an upright phone of 360×640 or more, a round ends with its animals, their tags, the chart and the sign all in view, and none covering another. The animals read in order, row by row, and are at least 80 pixels wide, and the chart is at least 150 tall. That's measured in every tank, won and lost, in a dive and in practice, on seven phones and a tablet.
 - On five sideways phones, down to 568×320, each round starts and ends with all its animals in view, and its chart is at least 70 pixels tall. No screen is cut off at the sides in 21 windows, and no tag covers an animal in ten. These tests use reduced motion, so they don't see the animals on their way.
 - The advice, ranks, saving, full storage, two tabs, links, keys, reduced motion, and that practice leaves a dive alone, with the animals that were set aside. A held key acts once.
 

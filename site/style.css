@@ -44,6 +44,11 @@ main { display: grid; place-items: center; }
   .tank { container-type: inline-size; }
 }
 
+/* On a short phone, a round's ending has just the room that's left. If that's too little to read it in, the page scrolls. */
+@media (orientation: portrait) and (max-width: 40rem) and (max-height: 50rem) {
+  .tank:has(.lined-up) { min-height: 24.8rem; container-type: size; }
+}
+
 /* On a phone that's on its side, the sign goes beside the tank. A narrow one needs its whole width for the animals until the round is over. */
 @media (min-width: 35rem) and (max-height: 35rem) {
   .aquarium:has(.lined-up) { grid-template: auto 1fr / minmax(0, 1fr) 12rem; }

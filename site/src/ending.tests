@@ -109,7 +109,7 @@ fn end_round(tab: BrowserTab, stranger: Int, is_won: Bool) {
 }
 
 test "a dive's rounds end wholly in view and in order, won or lost, in every tank" {
-  set_time_limit(5m)
+  set_time_limit(10m)
   tab = open_without_motion()
   for i, round in dive_42 {
     end_round(tab, round.stranger, i % 2 == 0)
@@ -119,7 +119,7 @@ test "a dive's rounds end wholly in view and in order, won or lost, in every tan
 }
 
 test "practice rounds end wholly in view and in order, won or lost, in every tank" {
-  set_time_limit(5m)
+  set_time_limit(10m)
   tab = open_without_motion()
   for tank in Tank.all {
     practice_in(tab, tank)

@@ -116,9 +116,25 @@
   .school:not(.lined-up) .tag span { display: none; }
   .aside { width: 1.8rem; }
 
-  .lined-up { --size: min(42cqw, 200cqw / (var(--count) + 1)); --chart-top: calc(var(--size) * 2 + 15cqw); }
-  .lined-up .animal { left: calc((100cqw - var(--size)) * var(--along)); top: calc((var(--size) + 6cqw) * var(--zigzag)); }
-  .lined-up .tag { top: 99%; }
+  /* They line up in reading order, in at most two rows, and the chart has the rest of the box. */
+  .lined-up {
+    --columns: 2;
+    --rows: 2;
+    --tag-room: 1.8rem;
+    --size: min(92cqw / var(--columns), (100cqh - max(9.75rem, 38cqh)) / var(--rows) - var(--tag-room));
+    --chart-top: calc((var(--size) + var(--tag-room)) * var(--rows));
+  }
+
+  .of-5.lined-up { --columns: 3; }
+
+  .lined-up .animal {
+    --row: clamp(0, var(--place) + 1 - var(--columns), 1);
+    --middle-place: calc((var(--columns) - 1 + var(--row) * var(--count)) / 2);
+    left: calc(50cqw + (var(--place) - var(--middle-place)) * 100cqw / var(--columns) - var(--size) / 2);
+    top: calc((var(--size) + var(--tag-room)) * var(--row));
+  }
+
+  .lined-up .tag { top: calc(100% + 2px); }
 }
 
 /* A short phone has no room for the zigzag above the sign, so four or five animals sit as on a die. */
@@ -140,4 +156,12 @@
   .animal:nth-child(n + 3) { --down: 1; }
   .of-5 .animal:nth-child(3) { --across: 0.5; --down: 0.5; }
   .of-5:not(.lined-up) .animal:nth-child(3) .tag { left: 0; top: 42%; translate: -100% -50%; }
+
+  /* The ending fills the tank, which style.css fits between the top bar and the sign. */
+  .lined-up { height: calc(100cqh - 0.8rem); aspect-ratio: auto; }
+}
+
+/* On the shortest phones, three animals are larger in one row than in two. */
+@media (orientation: portrait) and (max-width: 40rem) and (max-height: 42rem) {
+  .of-3.lined-up { --columns: 3; --rows: 1; }
 }
