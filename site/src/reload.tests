@@ -1,6 +1,6 @@
 // What a reload keeps.
 import test_tabs { BrowserTab, css, open_blank_tab, wait }
-import ./playing { drawn_lines, open_game, pick }
+import ./playing { drawn_lines, open_game, pick, practice_in }
 import ./tracing { traced_arms }
 
 with test_tabs
@@ -60,4 +60,97 @@ test "the wish for reduced motion decides about the water until the player has c
   tab.press("s")
   tab.reload()
   expect is_water_moving(tab)
+}
+
+type Number = Int where 1 <= it <= 3
+type LinkedDive = Int where 42 <= it <= 43
+
+type Step =
+  | mark(Number)
+  | choose(Number)
+  | light_lamp
+  | move_on
+  | toggle_water
+  | mark_in_practice(Number)
+  | follow_link(LinkedDive, is_accepted: Bool)
+
+type Steps = List<Step> where it.size <= 10
+
+// What the player has asked for so far. A first visit's dive has no link.
+data Wishes { marks: Set<Int> = Set(), is_still: Bool = false, link: Int? = none }
+
+fn can_mark(tab: BrowserTab, number: Int) -> Bool { tab.is_visible("Set aside number {number}") }
+
+fn take_step(tab: BrowserTab, step: Step, edit wishes: Wishes) {
+  match step {
+    :mark(number) => if can_mark(tab, number) {
+      tab.click("Set aside number {number}")
+      if wishes.marks.has(number) {
+        _ = wishes.marks.swap_remove(number)
+      } else {
+        wishes.marks.add(number)
+      }
+    }
+    :choose(number) => tab.press("{number}")
+    :light_lamp => tab.press("l")
+    :move_on => {
+      if tab.is_visible(css("footer .primary")) { wishes.marks = Set() }
+      tab.press("n")
+    }
+    :toggle_water => {
+      tab.press("s")
+      wishes.is_still = not wishes.is_still
+    }
+    :mark_in_practice(number) => {
+      practice_in(tab, :tide_pool)
+      tab.click("Set aside number {number}")
+      expect set_aside(tab) == ["{number}"]
+      tab.click("Back to the dive")
+    }
+    :follow_link(number, is_accepted) => {
+      tab.visit("/?dive={number}")
+      is_asked = tab.is_visible("Keep mine")
+      if is_asked {
+        tab.click(if is_accepted { "Start it" } else { "Keep mine" })
+      }
+
+      if wishes.link != some(Int(number)) and (is_accepted or not is_asked) {
+        wishes = Wishes { is_still: wishes.is_still, link: number }
+      }
+    }
+  }
+}
+
+fn check_reloads(steps: [Step]) {
+  tab = open_game()
+  var wishes = Wishes {}
+  for step in steps {
+    take_step(tab, step, edit wishes)
+    before = (tab.screen(), patterns(tab))
+    tab.reload()
+    expect (tab.screen(), patterns(tab)) == before
+    marked = [1, 2, 3].filter(number => wishes.marks.has(number) and can_mark(tab, number))
+    expect set_aside(tab) == marked.map(number => "{number}")
+    expect tab.is_visible(css(".still")) == wishes.is_still
+  }
+}
+
+test "whatever the player has done, a reload shows the same page" (steps: Steps) {
+  set_time_limit(5m)
+  check_reloads(steps)
+}
+
+test "marks last just as long as their round, even if its dive is begun again" {
+  set_time_limit(5m)
+  rest: List<Step> = each(
+    [:mark(3), :mark(2), :mark_in_practice(1), :follow_link(42, true)],
+    [:follow_link(43, true), :follow_link(42, true)],
+    [
+      :light_lamp, :follow_link(43, false), :follow_link(43, true), :light_lamp,
+      :follow_link(42, true),
+    ],
+    [:choose(3), :choose(1), :move_on, :mark(1), :toggle_water, :toggle_water],
+  )
+
+  check_reloads([Step.follow_link(42, true), :mark(2)] + rest)
 }
