@@ -2,7 +2,7 @@
 
 A puzzle in a web page. Several basket stars drift in a tank, each in its own pose, and all but one have the same arrangement of forks. Pick the stranger. The animals then straighten into diagrams, with matching limbs paired and the one moved twig lit up.
 
-- A **dive** is ten rounds, two in each of five tanks. It's saved in the browser after every move, and at the end you can copy a link that gives a friend the same dive.
+- A **dive** is ten rounds, two in each of five tanks. It's saved in the browser as it's dealt and after every move, and at the end you can copy a link that gives a friend the same dive.
 - A round is worth three **pearls**. A wrong pick costs one and straightens that animal, and a second ends the round with none. The **lamp** costs one, and shades the arms that don't matter.
 - The eye by an animal's number sets it aside, and the pause button stills the water. Both are free. **Practice** opens any tank without touching your dive.
 - The keys are 1 to 5 to pick, L for the lamp, S to still the water, N to move on and ? for help.
@@ -18,7 +18,7 @@ It's written in Stet, whose pages are experimental. It has been tried only in Ch
 
 The brief doesn't settle these, so each says what the page does now.
 
-- **Should a reload keep more?** It clears the animals that were set aside, and the pause. On a first visit it also deals a new dive, until the first move has been saved.
+- **Should a reload keep more?** It clears the animals that were set aside, and the pause.
 - **Should the best score outlive a save that can't be read?** It's in the same save, so it goes too. It could have a key of its own.
 - **Is some scrolling acceptable on a small phone?** Upright and smaller than 360×640, the closing chart needs it. Sideways and under 768 wide, the sign is below the first screen until the round ends, since beside the tank it would shrink the animals. Under 560 wide, it stays there, and the chart is too flat to read.
 - **Is a narrow gap acceptable in a rare, crowded pose?** In a sweep of 55,000 poses no two limbs touched, but five came closer than the tests allow, with as little as 0.75% of the animal's radius between them. Ruling that out would take another way of posing, or thinner arms, which would change the dives' puzzles.
@@ -27,7 +27,7 @@ The brief doesn't settle these, so each says what the page does now.
 
 Where the brief is silent, these are the choices made. An animal has five arms, and each fork splits in two. The center counts as a fork, so the order of the arms is no difference either. A *twig* is a fork with two bare tips, and it moves to a tip that's the same number of forks from the center: two in the first tank, and six in the last. In the first three tanks it moves to another arm. In the last two it stays on its arm, so counting each arm's tips doesn't find it.
 
-A save and a link hold only a dive's number, and not its patterns, so a number has to go on standing for the same ten puzzles. A save that no play could produce gives a fresh dive and no best score, and its text is kept under `odd-basket-star.unread` at the next move.
+A save and a link hold only a dive's number, and not its patterns, so a number has to go on standing for the same ten puzzles. A save that no play could produce gives a fresh dive and no best score, and its text is kept under `odd-basket-star.unread`.
 
 ### Proved
 

@@ -16,6 +16,11 @@ test "a link gives two people the same dive" {
   expect traced_arms(drawn_lines(yours, study(mine).stranger)) == stranger
 }
 
+test "on a first visit, a link wins over the dive that's dealt, even a link to dive 0" {
+  number = each(0, 1, 99_999)
+  expect saved_dive(open_game("/?dive={number}")).contains("\"number\":{number},")
+}
+
 test "a link that was shared long ago still draws the same ten puzzles" {
   set_time_limit(2m)
   tab = open_game("/?dive=42")

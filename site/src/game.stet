@@ -1,13 +1,12 @@
-// The state of the game. A dive is saved after every move, and a practice round never is.
+// The state of the game. A dive is saved as it's dealt and after every move. Practice never is.
 import storage
 import ./dive { DiveNumber, dive_numbers }
 import ./logbook { Logbook }
 import ./round { Move, Round, puzzle_for }
 import ./tanks { Tank }
 
-var first_number = random_number()
 var practice: Round? = none
-live logbook = storage.slot("odd-basket-star", Logbook(@first_number))
+live logbook = storage.slot("odd-basket-star", Logbook(0))
 
 pub live progress = @logbook.value.dive
 pub live best = @logbook.value.best
@@ -15,7 +14,13 @@ pub live is_practicing = @practice is not none
 pub live current = @practice else @progress.current
 pub live puzzle = puzzle_for(@current.tank, @current.seed)
 
-fn random_number() -> DiveNumber { Random.below(dive_numbers) }
+// Dive 0 stands in until this has dealt a first dive and saved it, so that a reload finds it.
+task deal_first_dive {
+  if @logbook.found is none { dive_again() }
+}
+
+// It's never 0, since a slot doesn't save its own default over a text that it can't read.
+fn random_number() -> DiveNumber { 1 + Random.below(dive_numbers - 1) }
 
 pub fn play(move: Move) {
   if edit @practice is some(round) {

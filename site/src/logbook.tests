@@ -74,7 +74,7 @@ test "a save that no play could produce gives a fresh dive" {
   expect tab.texts(css(".place, .score")) == ["Tide Pool · Round 1 of 10", "0 pearls"]
   expect headline(tab) == "Which one branches differently?"
 
-  // The next move saves the fresh dive, and the refused text is kept beside it.
+  // The refused text is kept beside the fresh dive, even after a move.
   tab.click("Lamp (1 pearl)")
   expect tab.stored(:local, "odd-basket-star.unread") == save
 }

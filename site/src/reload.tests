@@ -1,5 +1,5 @@
 // What a reload keeps.
-import test_tabs { BrowserTab, css, open_blank_tab, wait }
+import test_tabs { BrowserTab, css, open_blank_tab, open_tab, wait }
 import ./playing { drawn_lines, open_game, pick, practice_in }
 import ./tracing { traced_arms }
 
@@ -39,6 +39,21 @@ test "a first visit's dive outlasts a reload, and a mark doesn't put it under wa
   tab.click("Set aside number 1")
   tab.visit("/?dive=42")
   expect not tab.is_visible("Keep mine") and patterns(tab) != dealt and set_aside(tab) == []
+}
+
+test "the dive that replaces an unreadable save outlasts a reload, and a second tab shows it too" {
+  tab = open_blank_tab()
+  tab.store(:local, "odd-basket-star", "squid")
+  tab.visit("/")
+  dealt = patterns(tab)
+  tab.reload()
+  expect patterns(tab) == dealt and patterns(open_game()) == dealt
+  expect tab.stored(:local, "odd-basket-star.unread") == "squid"
+}
+
+test "two first visitors are dealt different dives" {
+  (mine, yours) = (open_game(), open_tab("/", browser: "friend"))
+  expect patterns(mine) != patterns(yours)
 }
 
 test "the wish for reduced motion decides about the water until the player has chosen" {
