@@ -26,6 +26,7 @@ claim never uses Storage.set except [
   game.move_on,
   game.start_dive,
   game.abandon_dive_for,
+  motion.toggle,
 ]
 
 view Page() {

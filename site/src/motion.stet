@@ -1,10 +1,15 @@
 // Whether the water is moving, and the clock that animations run by.
+import storage
 
-pub var is_still = prefers_stillness()
+// The choice has a key of its own, so that the dive doesn't depend on reading it back.
+live choice = storage.slot<Bool?>("odd-basket-star-still", none)
+var is_still_at_first = prefers_stillness()
+
+pub live is_still = @choice.value else @is_still_at_first
 
 pub fn prefers_stillness() -> Bool { Window.matches_media("(prefers-reduced-motion: reduce)") }
 
-pub fn toggle() { @is_still = not @is_still }
+pub fn toggle() { @choice.set(not @is_still) }
 
 // The animals sway slowly, so about 30 frames a second is smooth, and spares a battery.
 const shortest_sway_frame = 30.0

@@ -77,6 +77,21 @@ test "the wish for reduced motion decides about the water until the player has c
   expect is_water_moving(tab)
 }
 
+test "a choice of water that can't be read is forgotten, and the dive is kept" {
+  tab = open_game("/?dive=42")
+  for key in ["1", "n", "2", "s"] { tab.press(key) }
+
+  save = tab.stored(:local, "odd-basket-star")
+  expect tab.stored(:local, "odd-basket-star-still") == "true"
+  tab.store(:local, "odd-basket-star-still", each("", "tru", "7"))
+  tab.reload()
+  expect is_water_moving(tab) and tab.stored(:local, "odd-basket-star") == save
+  expect tab.texts(css(".place, .score")) == ["Tide Pool · Round 2 of 10", "3 pearls"]
+  tab.press("s")
+  tab.reload()
+  expect not is_water_moving(tab)
+}
+
 type Number = Int where 1 <= it <= 3
 type LinkedDive = Int where 42 <= it <= 43
 
