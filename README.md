@@ -18,7 +18,6 @@ It's written in Stet, whose pages are experimental. It has been tried only in Ch
 
 The brief doesn't settle these, so each says what the page does now.
 
-- **Should a reload keep more?** It clears the animals that were set aside.
 - **Should the best score outlive a save that can't be read?** It's in the same save, so it goes too. It could have a key of its own.
 - **Is some scrolling acceptable on a small phone?** Upright and smaller than 360×640, the closing chart needs it. Sideways and under 768 wide, the sign is below the first screen until the round ends, since beside the tank it would shrink the animals. Under 560 wide, it stays there, and the chart is too flat to read.
 - **Is a narrow gap acceptable in a rare, crowded pose?** In a sweep of 55,000 poses no two limbs touched, but five came closer than the tests allow, with as little as 0.75% of the animal's radius between them. Ruling that out would take another way of posing, or thinner arms, which would change the dives' puzzles.
@@ -27,7 +26,7 @@ The brief doesn't settle these, so each says what the page does now.
 
 Where the brief is silent, these are the choices made. An animal has five arms, and each fork splits in two. The center counts as a fork, so the order of the arms is no difference either. A *twig* is a fork with two bare tips, and it moves to a tip that's the same number of forks from the center: two in the first tank, and six in the last. In the first three tanks it moves to another arm. In the last two it stays on its arm, so counting each arm's tips doesn't find it.
 
-A reload keeps the player's last choice of still or moving water. Until they've chosen, the wish for reduced motion decides.
+A reload keeps the dive, even before its first move, and the animals that are set aside in its current round. A new round or a new dive starts with none, and setting one aside doesn't put a dive under way. Practice isn't kept, and nor are its marks. A reload also keeps the player's last choice of still or moving water, and until they've chosen, the wish for reduced motion decides. The marks and that choice each have a key of their own, so one that can't be read is forgotten and takes nothing with it. A browser's tabs share all of these.
 
 A save and a link hold only a dive's number, and not its patterns, so a number has to go on standing for the same ten puzzles. A save that no play could produce gives a fresh dive and no best score, and its text is kept under `odd-basket-star.unread`.
 

@@ -24,6 +24,7 @@ claim before Logbook.abandon_dive_for(_, _) { dialog.confirm returned true }
 claim never uses Storage.set except [
   game.play,
   game.move_on,
+  game.toggle_aside,
   game.start_dive,
   game.abandon_dive_for,
   motion.toggle,

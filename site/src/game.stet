@@ -1,18 +1,31 @@
 // The state of the game. A dive is saved as it's dealt and after every move. Practice never is.
+import json { Json }
 import storage
 import ./dive { DiveNumber, dive_numbers }
 import ./logbook { Logbook }
 import ./round { Move, Round, puzzle_for }
 import ./tanks { Tank }
 
+// An animal that's been set aside, in the round that has this seed.
+data Mark { seed: Int, animal: Int }
+Mark is Json
+
 var practice: Round? = none
+var practice_marks = List<Mark>()
 live logbook = storage.slot("odd-basket-star", Logbook(0))
+
+// The marks have a key of their own, so that the dive doesn't depend on reading them back.
+live dive_marks = storage.slot("odd-basket-star-marks", List<Mark>())
 
 pub live progress = @logbook.value.dive
 pub live best = @logbook.value.best
 pub live is_practicing = @practice is not none
 pub live current = @practice else @progress.current
 pub live puzzle = puzzle_for(@current.tank, @current.seed)
+
+pub live set_aside = (if @is_practicing { @practice_marks } else { @dive_marks.value })
+  .filter(mark => mark.seed == @current.seed)
+  .map(mark => mark.animal)
 
 // Dive 0 stands in until this has dealt a first dive and saved it, so that a reload finds it.
 task deal_first_dive {
@@ -38,9 +51,29 @@ pub fn move_on() {
   @logbook.change(it => it.move_on(shown_seed))
 }
 
-pub fn start_dive(number: DiveNumber) { @logbook.change(it => it.start_dive(number)) }
+pub fn toggle_aside(animal: Int) {
+  mark = Mark { seed: @current.seed, animal }
+  if @is_practicing {
+    toggle(edit @practice_marks, mark)
+  } else {
+    @dive_marks.change(it => toggle(edit it, mark))
+  }
+}
 
-pub fn abandon_dive_for(number: DiveNumber) { @logbook.change(it => it.abandon_dive_for(number)) }
+fn toggle(edit marks: List<Mark>, mark: Mark) {
+  if marks.has(mark) { marks.retain(other => other != mark) } else { marks.push(mark) }
+}
+
+// A new dive starts with no marks, even if one with the same number has had some.
+pub fn start_dive(number: DiveNumber) {
+  @logbook.change(it => it.start_dive(number))
+  if not @progress.is_under_way() { @dive_marks.set([]) }
+}
+
+pub fn abandon_dive_for(number: DiveNumber) {
+  @logbook.change(it => it.abandon_dive_for(number))
+  @dive_marks.set([])
+}
 
 pub fn dive_again() { start_dive(random_number()) }
 

@@ -92,9 +92,12 @@ test "an old summary doesn't replace a dive that has since begun" {
   for _ in 0..10 { play_round(tab, 0) }
 
   play_round(ahead, 0)
+  ahead.click("Set aside number 2")
   leave_behind(tab, ahead)
+  tab.store(:local, "odd-basket-star-marks", ahead.stored(:local, "odd-basket-star-marks"))
   tab.click("Dive again")
   expect place(tab) == "Tide Pool · Round 2 of 10" and saved(tab) == saved(ahead)
+  expect tab.texts(css(".set-aside b")) == ["2"]
 }
 
 test "no key in a tab that has fallen behind changes a round that it hasn't shown" {

@@ -1,4 +1,5 @@
 // What a reload keeps.
+import random
 import test_tabs { BrowserTab, css, open_blank_tab, open_tab, wait }
 import ./playing { drawn_lines, open_game, pick, practice_in }
 import ./tracing { traced_arms }
@@ -15,6 +16,10 @@ fn is_water_moving(tab: BrowserTab) -> Bool {
 
 fn patterns(tab: BrowserTab) -> List<List<Text>> {
   List.filled_by(tab.count(css(".animal")), i => traced_arms(drawn_lines(tab, i + 1)))
+}
+
+fn everything_saved(tab: BrowserTab) -> List<(Text, Text?)> {
+  tab.stored_keys(:local).map(key => (Text(key), tab.stored(:local, key)))
 }
 
 test "a reload keeps the round's marks and the still water, and the next round has no marks" {
@@ -92,19 +97,76 @@ test "a choice of water that can't be read is forgotten, and the dive is kept" {
   expect not is_water_moving(tab)
 }
 
-type Number = Int where 1 <= it <= 3
-type LinkedDive = Int where 42 <= it <= 43
+test "marks that can't be read are forgotten, and the dive is kept" {
+  tab = open_game("/?dive=42")
+  for key in ["1", "n", "2"] { tab.press(key) }
+
+  tab.click("Set aside number 1")
+  save = tab.stored(:local, "odd-basket-star")
+  marks = tab.stored(:local, "odd-basket-star-marks") else panic("no marks were saved")
+  tab.store(:local, "odd-basket-star-marks", each("", marks[..9], marks.replace("421", "true")))
+  tab.reload()
+  expect set_aside(tab) == [] and tab.stored(:local, "odd-basket-star") == save
+  expect tab.texts(css(".place, .score")) == ["Tide Pool · Round 2 of 10", "3 pearls"]
+  tab.click("Set aside number 3")
+  tab.reload()
+  expect set_aside(tab) == ["3"]
+}
+
+test "practice's marks aren't saved" {
+  tab = open_game("/?dive=42")
+  practice_in(tab, :tide_pool)
+  before = everything_saved(tab)
+  tab.click("Set aside number 1")
+  expect set_aside(tab) == ["1"] and everything_saved(tab) == before
+}
+
+test "two tabs share their marks" {
+  (first, second) = (open_game(), open_game())
+  first.click("Set aside number 1")
+  second.click("Set aside number 3")
+  expect set_aside(first) == ["1", "3"] and set_aside(second) == ["1", "3"]
+}
+
+test "a tab that has fallen behind doesn't disturb the marks of a round that it hasn't shown" {
+  tab = open_game("/?dive=42")
+  ahead = open_tab("/?dive={each(42, 43)}", browser: "other")
+  for key in ["1", "2", "n"] { ahead.press(key) }
+
+  ahead.click("Set aside number 2")
+  for (key, text) in everything_saved(ahead) { tab.store(:local, key, text, is_heard: false) }
+
+  tab.click("Set aside number 1")
+  tab.reload()
+  expect tab.texts(css(".place")) == ["Tide Pool · Round 2 of 10"] and set_aside(tab) == ["2"]
+}
+
+test "marks and the pause still work in a browser that can't save them" {
+  tab = open_blank_tab()
+  tab.set_storage_full(true)
+  tab.visit("/?dive=42")
+  for target in ["Set aside number 1", "Set aside number 3", "Still the water"] {
+    tab.click(target)
+  }
+
+  expect set_aside(tab) == ["1", "3"] and not is_water_moving(tab)
+  expect tab.has_text(css("body"), "couldn't be saved")
+}
 
 type Step =
-  | mark(Number)
-  | choose(Number)
+  | mark(Int)
+  | choose(Int)
   | light_lamp
   | move_on
   | toggle_water
-  | mark_in_practice(Number)
-  | follow_link(LinkedDive, is_accepted: Bool)
+  | mark_in_practice(Int)
+  | follow_link(Int, is_accepted: Bool)
 
-type Steps = List<Step> where it.size <= 10
+const every_step: List<Step> = [
+  :mark(1), :mark(2), :mark(3), :choose(1), :choose(2), :choose(3), :light_lamp, :move_on,
+  :toggle_water, :mark_in_practice(2), :follow_link(42, true), :follow_link(43, true),
+  :follow_link(42, false), :follow_link(43, false),
+]
 
 // What the player has asked for so far. A first visit's dive has no link.
 data Wishes { marks: Set<Int> = Set(), is_still: Bool = false, link: Int? = none }
@@ -144,7 +206,7 @@ fn take_step(tab: BrowserTab, step: Step, edit wishes: Wishes) {
         tab.click(if is_accepted { "Start it" } else { "Keep mine" })
       }
 
-      if wishes.link != some(Int(number)) and (is_accepted or not is_asked) {
+      if wishes.link != some(number) and (is_accepted or not is_asked) {
         wishes = Wishes { is_still: wishes.is_still, link: number }
       }
     }
@@ -165,8 +227,10 @@ fn check_reloads(steps: [Step]) {
   }
 }
 
-test "whatever the player has done, a reload shows the same page" (steps: Steps) {
+test "whatever the player has done, a reload shows the same page" {
   set_time_limit(5m)
+  var rng = random.new(each(1..=4)), steps = copy every_step
+  rng.shuffle(edit steps)
   check_reloads(steps)
 }
 

@@ -35,17 +35,9 @@ const hues = [32, 178, 345, 68, 300]
 live is_lamp_shining = game.current.is_lamp_lit and not game.current.is_over()
 live shaded_arms: List<Int> = if @is_lamp_shining { game.puzzle.unchanged_arms() } else { [] }
 
-// The seed of the round, and the animal. These outlast the views, which practice replaces.
-var set_aside = Set<(Int, Int)>()
-
-fn toggle_aside(animal: Int) {
-  mark = (game.current.seed, animal)
-  if @set_aside.has(mark) { _ = @set_aside.swap_remove(mark) } else { @set_aside.add(mark) }
-}
-
 view Animal(animal: Int) {
   var figure = figure_of(game.current, game.puzzle, animal)
-  live is_set_aside = @set_aside.has((game.current.seed, animal))
+  live is_set_aside = game.set_aside.has(animal)
   live role = game.current.role(animal)
   live is_known = not game.current.can_pick(animal)
   live adrift = motion.stopwatch(not motion.is_still and not @is_known)
@@ -100,7 +92,7 @@ view SetAside(animal: Int, is_on: Bool) {
     aria-label="Set aside number {animal + 1}"
     aria-pressed={is_on}
     data-tip={if is_on { "Bring back" } else { "Set aside" }}
-    on.click={toggle_aside(animal)}
+    on.click={game.toggle_aside(animal)}
   >
     <Icon name={if is_on { icons.eye_off } else { icons.eye }}/>
   </button>
