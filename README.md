@@ -64,7 +64,7 @@ That each control makes the right move, and that the page shows these figures an
 - A pick, the lamp or moving on changes the save only if it names the saved round, so a tab that has fallen behind can't play a round that it hasn't shown. That the page names the round that it shows is only tested.
 - A dive is under way from its first pick or lamp until it surfaces. Of the logbook's methods, only `abandon_dive_for` replaces such a dive, and no handler calls that unless a dialog has been answered yes. That it was the right question is only tested. The proof about handlers rests on Stet's experimental model of a page.
 
-The proofs about a dive under way and the best score cover the logbook's methods. They wouldn't stop game.stet from saving a whole new logbook, which only the tests would notice.
+The proofs about a dive under way and the best score cover the logbook's methods. The compiler also checks that the page makes no new logbook, apart from the one that stands in for a missing save. That it never writes back an old copy of one is only tested.
 
 ### Checked at run time
 

@@ -21,6 +21,10 @@ const config = site.Config { base: "./" }
 // No handler replaces a dive that's under way unless the player has said yes.
 claim before Logbook.abandon_dive_for(_, _) { dialog.confirm returned true }
 
+// A logbook's methods keep the best score, and a new one would lose it. So the only one that's made
+// is the slot's default.
+claim never uses Logbook.new except [game.logbook]
+
 claim never uses Storage.set except [
   game.play,
   game.move_on,

@@ -65,14 +65,16 @@ fn toggle(edit marks: List<Mark>, mark: Mark) {
 }
 
 // A new dive starts with no marks, even if one with the same number has had some.
+fn forget_marks() { @dive_marks.set([]) }
+
 pub fn start_dive(number: DiveNumber) {
   @logbook.change(it => it.start_dive(number))
-  if not @progress.is_under_way() { @dive_marks.set([]) }
+  if not @progress.is_under_way() { forget_marks() }
 }
 
 pub fn abandon_dive_for(number: DiveNumber) {
   @logbook.change(it => it.abandon_dive_for(number))
-  @dive_marks.set([])
+  forget_marks()
 }
 
 pub fn dive_again() { start_dive(random_number()) }

@@ -1,6 +1,6 @@
 // Saves that are written out by hand, as the first release wrote them. They're all of dive 42.
 import test_tabs { BrowserTab, css }
-import ./playing { headline, open_game }
+import ./playing { headline, open_game, study }
 import ./recorded { dive_42 }
 
 with test_tabs
@@ -77,4 +77,52 @@ test "a save that no play could produce gives a fresh dive" {
   // The refused text is kept beside the fresh dive, even after a move.
   tab.click("Lamp (1 pearl)")
   expect tab.stored(:local, "odd-basket-star.unread") == save
+}
+
+fn finish_with_no_pearls(tab: BrowserTab) {
+  for _ in 0..10 {
+    for number in study(tab).companions[..2] { tab.press("{number}") }
+
+    tab.press("n")
+  }
+}
+
+test "taking up a link keeps the best score" {
+  set_time_limit(2m)
+  tab = open_save(save_of([won], best: 21))
+  tab.visit("/?dive=43")
+  tab.click("Start it")
+  finish_with_no_pearls(tab)
+  expect tab.is_visible("You found 0 of 10 strangers. Your best dive won 21 pearls.")
+}
+
+fn saves_best_of_21(tab: BrowserTab) -> Bool {
+  save = tab.stored(:local, "odd-basket-star") else return false
+  save.ends_with(`"best":21}`)
+}
+
+test "nothing short of a better dive changes the best score, from any stage of a dive" {
+  set_time_limit(2m)
+  poor_dive = List.filled(10, won.replace(`"is_lamp_lit":false`, `"is_lamp_lit":true`))
+  tab = open_save(
+    each(
+      save_of([unplayed], best: 21),
+      save_of(wins(9), best: 21),
+      save_of(poor_dive, best: 21),
+      save_of(poor_dive, has_surfaced: true, best: 21),
+    )
+  )
+
+  tab.press("n")
+  if tab.is_visible("Dive again") and each(true, false) { tab.click("Dive again") }
+  expect saves_best_of_21(tab)
+  for (number, answer) in [(43, "Keep mine"), (44, "Start it"), (45, "Keep mine")] {
+    tab.visit("/?dive={number}")
+    if tab.is_visible(answer) { tab.click(answer) }
+    expect saves_best_of_21(tab)
+    if tab.is_visible("Set aside number 1") { tab.click("Set aside number 1") }
+    for key in ["s", "l"] { tab.press(key) }
+
+    expect saves_best_of_21(tab)
+  }
 }
