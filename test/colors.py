@@ -1,0 +1,179 @@
+#!/usr/bin/env python3
+"""Checks what the built page dims and colors, from the pixels that Chromium paints.
+
+A page test can't read an SVG's colors. This asks the page only where its lines are, so it doesn't
+matter which style sheet or rule colors them.
+"""
+import contextlib
+import functools
+import http.server
+import itertools
+import json
+import os
+import shutil
+import signal
+import statistics
+import subprocess
+import tempfile
+import threading
+import time
+
+ANIMALS = [1, 2, 3]
+ARMS = [0, 1, 2, 3, 4]
+
+# For each path that matches and has any length, points along it in the window's coordinates.
+POINTS_ALONG = """selector => [...document.querySelectorAll(selector)]
+  .filter(path => path.getTotalLength() > 0)
+  .map(path => Array.from({length: 60}, (_, i) => {
+    const point = path.getPointAtLength(path.getTotalLength() * (i + 0.5) / 60)
+    const {x, y} = point.matrixTransform(path.getScreenCTM())
+    return [x, y]
+  }))"""
+
+COLORS_AT = """async (png, lines) => {
+  const bitmap = await createImageBitmap(new Blob([Uint8Array.from(atob(png), c => c.charCodeAt(0))]))
+  const pen = new OffscreenCanvas(bitmap.width, bitmap.height).getContext("2d")
+  pen.drawImage(bitmap, 0, 0)
+  const at = ([x, y]) => pen.getImageData(x * devicePixelRatio, y * devicePixelRatio, 1, 1).data
+  return lines.map(points => points.map(point => [...at(point)].slice(0, 3)))
+}"""
+
+FINISH_FADES = """() => document.getAnimations()
+  .filter(animation => animation.effect.getComputedTiming().endTime < Infinity)
+  .forEach(animation => animation.finish())"""
+
+
+class Tab:
+    """A tab of a Chromium that's driven over the DevTools protocol."""
+
+    def __init__(self, chromium):
+        self.chromium, self.ids, self.session, self.unread = chromium, itertools.count(1), {}, bytearray()
+        target = self.send("Target.createTarget", url="about:blank")
+        self.session = self.send("Target.attachToTarget", flatten=True, **target)
+
+    def send(self, method, **params):
+        request = {"id": next(self.ids), "method": method, "params": params, **self.session}
+        self.chromium.stdin.write(json.dumps(request).encode() + b"\0")
+        self.chromium.stdin.flush()
+        while True:
+            while b"\0" not in self.unread:
+                more = self.chromium.stdout.read1()
+                assert more, "Chromium has stopped"
+                self.unread += more
+            message, self.unread = self.unread.split(b"\0", 1)
+            reply = json.loads(message)
+            if reply.get("id") == request["id"]:
+                assert "error" not in reply, reply
+                return reply["result"]
+
+    def call(self, function, *arguments):
+        expression = f"({function})(...{json.dumps(arguments)})"
+        reply = self.send("Runtime.evaluate", expression=expression, awaitPromise=True, returnByValue=True)
+        assert "exceptionDetails" not in reply, reply
+        return reply["result"].get("value")
+
+    def wait_for(self, condition, *arguments):
+        deadline = time.monotonic() + 60
+        while not self.call(condition, *arguments):
+            assert time.monotonic() < deadline, f"this never held: {condition} {arguments}"
+            time.sleep(0.05)
+
+    def click(self, selector, until):
+        self.call("selector => document.querySelector(selector).click()", selector)
+        self.wait_for("selector => !!document.querySelector(selector)", until)
+
+    def colors(self, selectors):
+        """For each selector, the typical color on the screen along each path that it matches."""
+        self.call(FINISH_FADES)
+        png = self.send("Page.captureScreenshot", optimizeForSpeed=True)["data"]
+        matches = [self.call(POINTS_ALONG, selector) for selector in selectors]
+        pixels = iter(self.call(COLORS_AT, png, [line for lines in matches for line in lines]))
+        return [[tuple(map(statistics.median, zip(*next(pixels)))) for _ in lines] for lines in matches]
+
+    def arm_colors(self):
+        places = list(itertools.product(ANIMALS, ARMS))
+        found = self.colors([f".animal:nth-child({number}) .arm-{arm} .spine" for number, arm in places])
+        return {place: color for place, [color] in zip(places, found)}
+
+    def arm_strengths(self):
+        """How far each arm stands out from the water behind it."""
+        show = "value => document.querySelectorAll('.star').forEach(star => star.style.visibility = value)"
+        self.call(show, "hidden")
+        water = self.arm_colors()
+        self.call(show, "")
+        arms = self.arm_colors()
+        return {place: max(abs(a - b) for a, b in zip(arms[place], water[place])) for place in arms}
+
+
+@contextlib.contextmanager
+def open_dive_42(address, width, height, reduced_motion):
+    program = os.environ.get("CHROME_PATH") or next(
+        filter(shutil.which, ["chromium", "chromium-browser", "google-chrome", "chrome-headless-shell"])
+    )
+    with tempfile.TemporaryDirectory(ignore_cleanup_errors=True) as profile:
+        flags = ["--headless", "--remote-debugging-pipe", "--force-color-profile=srgb"]
+        flags += ["--disable-background-networking", f"--user-data-dir={profile}"]
+        # Root can't have Chromium's sandbox, and only this project's own page is opened.
+        flags += ["--no-sandbox"] if os.geteuid() == 0 else []
+        # The protocol's pipes are descriptors 3 and 4.
+        command = ["sh", "-c", 'exec "$@" 3<&0 4>&1 </dev/null >/dev/null 2>&1', "sh", program, *flags]
+        with subprocess.Popen(command, stdin=subprocess.PIPE, stdout=subprocess.PIPE) as chromium:
+            try:
+                tab = Tab(chromium)
+                size = {"width": width, "height": height, "deviceScaleFactor": 3 if width < 400 else 2}
+                tab.send("Emulation.setDeviceMetricsOverride", mobile=False, **size)
+                wish = {"name": "prefers-reduced-motion", "value": reduced_motion}
+                tab.send("Emulation.setEmulatedMedia", features=[wish])
+                tab.send("Page.navigate", url=f"{address}/?dive=42")
+                tab.wait_for("() => !!document.querySelector('.animal') && !location.search")
+                if reduced_motion != "reduce":
+                    tab.click("[aria-label='Still the water']", until=".still")
+                yield tab
+            finally:
+                chromium.terminate()
+
+
+def check_dimmed(before, after, dimmed):
+    """Just the arms at the places in `dimmed` are much fainter than they were, and than the rest."""
+    weakest_lit = min(strength for place, strength in after.items() if place not in dimmed)
+    for place, strength in after.items():
+        told = f"(animal, arm) {place} stood out by {before[place]}, and now by {strength}"
+        if place in dimmed:
+            assert strength < 0.4 * min(before[place], weakest_lit), f"not dimmed: {told}"
+        else:
+            assert strength > 0.9 * before[place] > 60, f"faint: {told}"
+
+
+def check_lamp_and_eye(tab):
+    plain = tab.arm_strengths()
+    tab.click(".lamp", until=".lamp:disabled")
+    lamplit = tab.arm_strengths()
+    # This round's twig moves from arm 0 to arm 1.
+    check_dimmed(plain, lamplit, list(itertools.product(ANIMALS, [2, 3, 4])))
+
+    tab.click("[aria-label='Set aside number 2']", until=".aside[aria-pressed='true']")
+    aside = tab.arm_strengths()
+    lit_arms = {place: aside[place] for place in itertools.product(ANIMALS, [0, 1])}
+    check_dimmed(lamplit, lit_arms, [(2, 0), (2, 1)])
+
+
+def main():
+    signal.signal(signal.SIGALRM, signal.default_int_handler)
+    signal.alarm(480)
+
+    class Files(http.server.SimpleHTTPRequestHandler):
+        def log_message(self, *_):
+            pass
+
+    files = functools.partial(Files, directory=os.environ["SITE"])
+    server = http.server.ThreadingHTTPServer(("127.0.0.1", 0), files)
+    threading.Thread(target=server.serve_forever, daemon=True).start()
+    address = f"http://127.0.0.1:{server.server_port}"
+    for screen in [(1366, 768, "no-preference"), (360, 640, "reduce")]:
+        for check in [check_lamp_and_eye]:
+            print(check.__name__, *screen, flush=True)
+            with open_dive_42(address, *screen) as tab:
+                check(tab)
+
+
+main()
