@@ -83,7 +83,7 @@ The proofs about a dive under way and the best score cover the logbook's methods
 - Each round starts with all its animals and the sign in view at 360×640, 360×740, 390×844, 844×390, 768×1024 and 1366×768. Each animal, and the chart, can be scrolled wholly into view on five screens, down to 320×568 and 568×320.
 - On an upright phone of 360×640 or more, a round ends with its animals, their tags, the chart and the sign all in view, and none covering another. The animals read in order, row by row, and are at least 80 pixels wide, and the chart is at least 150 tall. That's measured in every tank, won and lost, in a dive and in practice, on seven phones and a tablet.
 - On five sideways phones, down to 568×320, each round starts and ends with all its animals in view, and its chart is at least 70 pixels tall. No screen is cut off at the sides in 21 windows, and no tag covers an animal in ten. These tests use reduced motion, so they don't see the animals on their way.
-- The lamp and the eye make things much fainter. test/colors.py reads that from Chromium's pixels, in dive 42's first round on a laptop and a phone.
+- The lamp and the eye make things much fainter. When a round ends, the twigs are gold, and each arm has a color of its own, which its matches and the chart share. test/colors.py reads these from Chromium's pixels, in dive 42's first round on a laptop and a phone.
 - The advice, ranks, saving, full storage, two tabs, links, keys, reduced motion, and that practice leaves a dive alone, with the animals that were set aside. A held key acts once.
 
 If two tabs save within a few milliseconds, one move can be lost, since browsers have no lock on this storage.

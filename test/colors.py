@@ -4,6 +4,7 @@
 A page test can't read an SVG's colors. This asks the page only where its lines are, so it doesn't
 matter which style sheet or rule colors them.
 """
+import colorsys
 import contextlib
 import functools
 import http.server
@@ -157,6 +158,41 @@ def check_lamp_and_eye(tab):
     check_dimmed(lamplit, lit_arms, [(2, 0), (2, 1)])
 
 
+def hue(color):
+    return 360 * colorsys.rgb_to_hsv(*color)[0]
+
+
+def hue_gap(one, other):
+    return abs((hue(one) - hue(other) + 180) % 360 - 180)
+
+
+def is_gold(color):
+    _, saturation, brightness = colorsys.rgb_to_hsv(*color)
+    return 38 <= hue(color) <= 54 and saturation > 0.25 and brightness > 220
+
+
+def check_ending(tab):
+    tab.click("[aria-label='Basket star 1']", until=".comparison")
+    tab.wait_for("() => document.querySelectorAll('.animal .twig').length >= 3")
+    *twigs, charted = tab.colors([f".animal:nth-child({n}) .twig" for n in ANIMALS] + [".comparison .twig"])
+    assert all(len(found) == 1 and is_gold(found[0]) for found in twigs), f"the animals' twigs are {twigs}"
+    assert len(charted) == 2 and all(map(is_gold, charted)), f"the chart's twigs are {charted}"
+
+    arms = tab.arm_colors()
+    for place, other in itertools.combinations(arms, 2):
+        told = f"(animal, arm) {place} is {arms[place]}, and {other} is {arms[other]}"
+        if place[1] == other[1]:
+            assert hue_gap(arms[place], arms[other]) < 8, f"matching arms differ: {told}"
+        else:
+            assert hue_gap(arms[place], arms[other]) > 25, f"different arms are alike: {told}"
+
+    # The chart's arms take the animals' colors, and nothing but a twig is gold.
+    for arm, halves in zip(ARMS, tab.colors([f".pair.arm-{arm} .limbs" for arm in ARMS])):
+        told = f"arm {arm} is {arms[1, arm]}, and in the chart {halves}"
+        assert len(halves) == 2 and all(hue_gap(half, arms[1, arm]) < 12 for half in halves), told
+        assert not any(map(is_gold, [arms[1, arm], *halves])), told
+
+
 def main():
     signal.signal(signal.SIGALRM, signal.default_int_handler)
     signal.alarm(480)
@@ -170,7 +206,7 @@ def main():
     threading.Thread(target=server.serve_forever, daemon=True).start()
     address = f"http://127.0.0.1:{server.server_port}"
     for screen in [(1366, 768, "no-preference"), (360, 640, "reduce")]:
-        for check in [check_lamp_and_eye]:
+        for check in [check_lamp_and_eye, check_ending]:
             print(check.__name__, *screen, flush=True)
             with open_dive_42(address, *screen) as tab:
                 check(tab)
