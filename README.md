@@ -14,13 +14,13 @@ It's written in Stet, whose pages are experimental. It has been tried only in Ch
     stet test --scripts   # runs the tests, which need Chromium and Python 3.10 or later
     stet release          # writes the site to site/dist
 
-## Open questions
+## Limits
 
-The brief doesn't settle these, so each says what the page does now.
-
-- **Should the best score outlive a save that can't be read?** It's in the same save, so it goes too. It could have a key of its own.
-- **Is some scrolling acceptable on a small phone?** Upright and smaller than 360×640, the closing chart needs it. Sideways and under 768 wide, the sign is below the first screen until the round ends, since beside the tank it would shrink the animals. Under 560 wide, it stays there, and the chart is too flat to read.
-- **Is a narrow gap acceptable in a rare, crowded pose?** In a sweep of 55,000 poses no two limbs touched, but five came closer than the tests allow, with as little as 0.75% of the animal's radius between them. Ruling that out would take another way of posing, or thinner arms, which would change the dives' puzzles.
+- The best score is in the same save as the dive, so it goes with a save that can't be read.
+- Upright phones smaller than 360×640 may have to scroll for the closing chart.
+- Sideways phones may scroll too. Under 768 wide, the sign is below the first screen until the round ends, since beside the tank it would shrink the animals. Under 560 wide, it stays there, and the chart is too flat to read.
+- A rare, crowded pose has a narrow gap. In a sweep of 55,000 poses no two limbs touched, but five came closer than the tests allow, with as little as 0.75% of the animal's radius between them.
+- If two tabs save within a few milliseconds, one move can be lost, since browsers have no lock on this storage.
 
 ## The rules
 
@@ -84,13 +84,12 @@ The proofs about a dive under way and the best score cover the logbook's methods
 - On an upright phone of 360×640 or more, a round ends with its animals, their tags, the chart and the sign all in view, and none covering another. The animals read in order, row by row, and are at least 80 pixels wide, and the chart is at least 150 tall. That's measured in every tank, won and lost, in a dive and in practice, on seven phones and a tablet.
 - On five sideways phones, down to 568×320, each round starts and ends with all its animals in view, and its chart is at least 70 pixels tall. No screen is cut off at the sides in 21 windows, and no tag covers an animal in ten. These tests use reduced motion, so they don't see the animals on their way.
 - The lamp and the eye make things much fainter. When a round ends, the twigs are gold, and each arm has a color of its own, which its matches and the chart share. test/colors.py reads these from Chromium's pixels, in dive 42's first round on a laptop and a phone.
+- A reload shows the same round, animals, cost, marks and water, after each kind of step. Unreadable marks, or an unreadable choice of water, leave the save as it was. Links, marks and a dive that doesn't beat the best score leave that alone.
 - The advice, ranks, saving, full storage, two tabs, links, keys, reduced motion, and that practice leaves a dive alone, with the animals that were set aside. A held key acts once.
-
-If two tabs save within a few milliseconds, one move can be lost, since browsers have no lock on this storage.
 
 ## The code
 
-It's all in site/src.
+It's all in site/src, apart from the script in test/.
 
 | Files | What they have |
 |-|-|
