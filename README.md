@@ -5,7 +5,8 @@ A puzzle in a web page. Several basket stars drift in a tank, each in its own po
 - A **dive** is ten rounds, two in each of five tanks. It's saved in the browser as it's dealt and after every move, and at the end you can copy a link that gives a friend the same dive.
 - A round is worth three **pearls**. A wrong pick costs one and straightens that animal, and a second ends the round with none. The **lamp** costs one, and shades the arms that don't matter.
 - The eye by an animal's number sets it aside, and the pause button stills the water. Both are free. **Practice** opens any tank without touching your dive.
-- The keys are 1 to 5 to pick, L for the lamp, S to still the water, N to move on and ? for help.
+- **Look closer** shows two animals large and still. There a tap **ticks** off a limb that you've matched, and after the round it shows the twig on the curled animals. Both are free.
+- The keys are 1 to 5 to pick, L for the lamp, C to look closer, S to still the water, N to move on and ? for help.
 
 It's written in Stet, whose pages are experimental. It has been tried only in Chromium. The controls are labeled, but the puzzle itself needs sight.
 
@@ -27,6 +28,10 @@ It's written in Stet, whose pages are experimental. It has been tried only in Ch
 Where the brief is silent, these are the choices made. An animal has five arms, and each fork splits in two. The center counts as a fork, so the order of the arms is no difference either. A *twig* is a fork with two bare tips, and it moves to a tip that's the same number of forks from the center: two in the first tank, and six in the last. In the first three tanks it moves to another arm. In the last two it stays on its arm, so counting each arm's tips doesn't find it.
 
 A reload keeps the dive, even before its first move, and the animals that are set aside in its current round. A new round or a new dive starts with none, and setting one aside doesn't put a dive under way. Practice isn't kept, and nor are its marks. A reload also keeps the player's last choice of still or moving water, and until they've chosen, the wish for reduced motion decides. The marks and that choice each have a key of their own, so one that can't be read is forgotten and takes nothing with it. A browser's tabs share all of these.
+
+The close look opens on the two lowest-numbered animals that are neither set aside nor picked, makes up the pair from the lowest-numbered others, and puts the lower number first. Choosing the other side's animal swaps the sides. It shows the animals as the tank had them when it opened, and the tank waits. Until the round ends, it tells nothing that the tank doesn't. A pick, a reload or a change of round closes it. While it's open, 1 to 5, L and N do nothing, and S and ? still work. Once the round is over, it opens on the first companion and then the stranger, curled as the round began, and nothing there can be ticked, picked or set aside. If another tab ends the round, an open look stays on its pair and shows the answer.
+
+A tap in the close look ticks the nearest limb whose edge is within 20 pixels, with all that grows from it and nothing else, and takes in any ticks beyond. A tap on a ticked branch clears all of it. A wrongly picked animal can still be ticked. Ticked limbs are gray, in the tank too, and a dimmer gray on an arm that the lamp shades, so that neither hides the other. Ticks go when their round ends. Until then they're kept as the marks are, under a key of their own. Looking and ticking never change the pearls, the round or the best score, or put a dive under way.
 
 A save and a link hold only a dive's number, and not its patterns, so a number has to go on standing for the same ten puzzles. A save that no play could produce gives a fresh dive and no best score, and its text is kept under `odd-basket-star.unread`.
 
