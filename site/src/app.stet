@@ -4,6 +4,7 @@ import widgets/shortcuts
 import widgets/toasts
 import widgets/tooltips
 import ./challenge { Invitation }
+import ./close_look
 import ./game
 import ./help { Help }
 import ./keys
@@ -43,9 +44,11 @@ view Page() {
   fn press(key: KeyEvent) {
     shortcut = @listener.press(key, keys.commands) else return
     if key.repeat { return }
+    if close_look.is_open and shortcut is not (:still_water | :show_help) { return }
     match shortcut {
       :pick(animal) => game.play(:pick(animal))
       :light_lamp => game.play(:light_lamp)
+      :look_closer => if not @shows_summary { close_look.open() }
       :move_on => game.move_on()
       :still_water => motion.toggle()
       :show_help => @shows_help = true
@@ -62,7 +65,7 @@ view Page() {
     if @shows_summary {
       <main><Summary/></main>
     } else {
-      <main class="tank"><School key={game.current.seed}/></main>
+      <main class="tank"><School key={game.current.seed} on.key={press(value)}/></main>
       <Placard/>
     }
     if @shows_help { <Help on.close={@shows_help = false}/> }

@@ -123,7 +123,10 @@ test "holding S stills the water once" {
 
 test "no shortcut acts again while its key is held, even in the next round" {
   set_time_limit(2m)
-  key = each(keys.commands.map(command => Text(command.keys)).filter(key => key != "?"))
+
+  // A dialog would be in the way here. close_look.tests has a held C.
+  all_keys = keys.commands.map(command => Text(command.keys))
+  key = each(all_keys.filter(key => key != "?" and key != "c"))
   tab = open_game("/?dive=42")
   tab.key_down(key)
   pick(tab, 1)

@@ -11,8 +11,12 @@ import ./readback { a_pose_keeps_its_pattern, pattern_of }
 import ./rosette { Rosette }
 import ./round { Round, after_move }
 import ./sway { Sway, random_sway }
+import ./twig { Site }
 
 pub type Figure { limbs: List<PosedLimb>, sway: Sway, pub readonly rosette: Rosette }
+
+// One limb as it's drawn, along its middle.
+pub data Line { site: Site, points: List<Point>, start_width: F64, end_width: F64 }
 
 // `skin` is an arm's outline, and `spine` has a line down the middle of each of its limbs.
 pub data ArmPaths { skin: Text = "", spine: Text = "" }
@@ -52,16 +56,25 @@ spec fn looks_odd(figure: Figure, puzzle: Puzzle) -> Bool {
 }
 
 // `straightness` goes from 0, for the pose, to 1, for the diagram.
-pub fn Figure.paths(self, seconds: F64, straightness: F64) -> List<ArmPaths> {
-  var arms = List.filled(arm_count, ArmPaths {})
+pub fn Figure.lines(self, seconds: F64, straightness: F64) -> List<Line> {
+  var lines = List<Line>()
   for i, limb in @limbs {
     tightness = @sway.tightness(seconds, i) * (1.0 - straightness).powi(3)
     var points = limb.curve.points(tightness).map(point => @sway.carry(point, seconds))
     if straightness > 0.0 { @straighten(edit points, limb, seconds, straightness) }
     (start_width, end_width) = widths(limb, straightness)
-    edit arm = arms[limb.site.arm]
-    arm.skin.add(tapered_outline(points, start_width, end_width))
-    arm.spine.add(line_through(points))
+    lines.push(Line { site: limb.site, points, start_width, end_width })
+  }
+
+  lines
+}
+
+pub fn Figure.paths(self, seconds: F64, straightness: F64) -> List<ArmPaths> {
+  var arms = List.filled(arm_count, ArmPaths {})
+  for line in @lines(seconds, straightness) {
+    edit arm = arms[line.site.arm]
+    arm.skin.add(tapered_outline(line.points, line.start_width, line.end_width))
+    arm.spine.add(line_through(line.points))
   }
 
   arms

@@ -14,15 +14,25 @@ footer {
 [role="status"] { flex: 1; }
 h2 { margin: 0; font-size: 1.6rem; font-weight: 500; }
 p { margin: 0.15rem 0 0; color: var(--mist); font-size: 0.92rem; line-height: 1.35; }
-.corner { display: flex; flex: none; align-items: center; justify-content: center; gap: 0.5em; width: 8rem; margin-left: auto; color: var(--mist); }
-.primary { flex: 1; }
-.lamp { flex: none; border-color: var(--line); background: #ffffff10; }
+.corner { display: grid; flex: none; align-items: center; gap: 0.3rem; width: 8rem; margin-left: auto; }
+.worth { display: flex; align-items: center; justify-content: center; gap: 0.5em; color: var(--mist); }
+.lamp, .look { flex: none; border-color: var(--line); background: #ffffff10; }
+
+/* Where room is short, "Look closer" shares a row, and wraps before it would make the sign taller. */
+@media (max-width: 40rem), (max-height: 35rem) {
+  .corner { grid-auto-flow: column; }
+  button { padding: 0 0.5em; }
+  button, .worth { font-size: 0.82rem; }
+  .look { line-height: 1.1; white-space: normal; }
+}
 
 @media (max-width: 40rem) {
-  footer { flex-wrap: wrap; margin-bottom: 0.5rem; padding: 0.7rem 0.9rem; }
+  footer { flex-wrap: wrap; column-gap: 0.4rem; margin-bottom: 0.5rem; padding: 0.7rem 0.9rem; }
   [role="status"] { flex-basis: 100%; }
   h2 { font-size: 1.25rem; }
   p { font-size: 0.82rem; }
+  .corner { flex: 1; grid-template-columns: auto auto; justify-content: space-between; }
+  .primary { width: 7rem; }
 }
 
 /* On its side, a small phone has no room for a whole animal above a sign that stays put. */
@@ -40,7 +50,8 @@ p { margin: 0.15rem 0 0; color: var(--mist); font-size: 0.92rem; line-height: 1.
   .over { flex-flow: column; align-items: stretch; width: auto; margin: 0 0.5rem 0.5rem 0; padding: 0.6rem 0.7rem; }
   .over h2 { font-size: 1.1rem; }
   .over p { font-size: 0.82rem; }
-  .over .corner { width: auto; margin-left: 0; min-height: 2.5rem; }
+  .over .primary { width: auto; }
+  .over .corner { flex: none; width: auto; margin-left: 0; min-height: 2.5rem; }
 }
 
 @media (min-width: 48rem) and (max-height: 35rem) {

@@ -1,5 +1,6 @@
 // The sign under the tank, which says what to do and how it went.
 import icons { Icon }
+import ./close_look
 import ./dive { round_count, tank_for }
 import ./game
 import ./pearls { Pearls }
@@ -25,10 +26,11 @@ pub view Placard() {
       </button>
     }
     <div class="corner">
+      <button class="look" on.click={close_look.open()}>"Look closer"</button>
       if game.current.is_over() {
         <button class="primary" autofocus on.click={game.move_on()}>{onward_label()}</button>
       } else {
-        "Worth" <Pearls count={game.current.at_stake()}/>
+        <span class="worth">"Worth" <Pearls count={game.current.at_stake()}/></span>
       }
     </div>
   </footer>

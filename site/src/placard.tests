@@ -1,11 +1,9 @@
 import test_tabs { BrowserTab, css }
-import ./playing { drawn_arm, open_game, pick, practice_in, study }
+import ./playing { drawn_arm, open_game, pick, practice_in, study, worth }
 import ./tanks { Tank }
 import ./tracing { traced_arms }
 
 with test_tabs
-
-fn worth(tab: BrowserTab) -> Text? { tab.attribute(css("footer .pearls"), "aria-label") }
 
 test "the lamp costs a pearl, and shades just the arms that are the same on every animal" {
   tab = open_game()

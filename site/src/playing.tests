@@ -38,6 +38,8 @@ pub fn pick(tab: BrowserTab, number: Int) { tab.click("Basket star {number}") }
 
 pub fn headline(tab: BrowserTab) -> Text { tab.texts(css("footer h2")).join("") }
 
+pub fn worth(tab: BrowserTab) -> Text? { tab.attribute(css("footer .pearls"), "aria-label") }
+
 pub fn practice_in(tab: BrowserTab, tank: Tank) {
   tab.click("Practice")
   tab.click(css(".tanks .in-{tank.name}"))

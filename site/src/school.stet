@@ -1,15 +1,23 @@
 // The animals of one round, adrift in their tank.
 import icons { Icon }
+import ./close_look { CloseLook }
 import ./comparison { Comparison }
-import ./figure { figure_of }
+import ./figure { Figure, figure_of }
 import ./game
 import ./motion
 import ./puzzle { Role }
 import ./rosette { Rosette }
 import ./star { LitTwig, MissingTwig, Rings, Star }
 
-pub view School() {
+// The tank waits during a close look, so that the animals are the same in both.
+live is_drifting = not motion.is_still and not close_look.is_open
+
+pub view School(on.key: KeyEvent) {
   live count = game.current.tank.animals
+  var figures = List.filled_by(@count, animal => figure_of(game.current, game.puzzle, animal))
+
+  // This keeps the same time as each animal that's still adrift.
+  live adrift = motion.stopwatch(@is_drifting and not game.current.is_over())
 
   // The page may have been scrolled down, to the last round's chart or to the summary.
   task come_into_view {
@@ -24,23 +32,27 @@ pub view School() {
     class.lined-up={game.current.is_over()}
     style.--count={@count}
   >
-    for animal in 0..@count { <Animal animal={animal}/> }
+    for animal, figure in @figures key animal { <Animal animal={animal} figure={figure}/> }
     if game.current.is_over() { <Comparison puzzle={game.puzzle}/> }
   </div>
+  if close_look.is_open {
+    <CloseLook figures={@figures} seconds={@adrift.seconds} on.key={on.key(value)}/>
+  }
 }
 
 // The color of an animal depends only on its place, so it's no clue.
 const hues = [32, 178, 345, 68, 300]
 
-live is_lamp_shining = game.current.is_lamp_lit and not game.current.is_over()
-live shaded_arms: List<Int> = if @is_lamp_shining { game.puzzle.unchanged_arms() } else { [] }
+pub fn hue_of(animal: Int) -> Int { hues[(animal + Int(game.current.tank)) % hues.size] }
 
-view Animal(animal: Int) {
-  var figure = figure_of(game.current, game.puzzle, animal)
+live is_lamp_shining = game.current.is_lamp_lit and not game.current.is_over()
+pub live shaded_arms: List<Int> = if @is_lamp_shining { game.puzzle.unchanged_arms() } else { [] }
+
+view Animal(animal: Int, figure: Figure) {
   live is_set_aside = game.set_aside.has(animal)
   live role = game.current.role(animal)
   live is_known = not game.current.can_pick(animal)
-  live adrift = motion.stopwatch(not motion.is_still and not @is_known)
+  live adrift = motion.stopwatch(@is_drifting and not @is_known)
   live straight = motion.straightening(@is_known)
 
   <div
@@ -49,7 +61,7 @@ view Animal(animal: Int) {
     class.stranger={@is_known and @role == :stranger}
     style.--place={animal}
     style.--zigzag={animal % 2}
-    style.--hue={hues[(animal + Int(game.current.tank)) % hues.size]}
+    style.--hue={hue_of(animal)}
   >
     <button
       class="plain pick"
@@ -59,11 +71,11 @@ view Animal(animal: Int) {
     >
       <Star
         animal={animal}
-        arms={@figure.paths(@adrift.seconds, @straight.amount)}
+        arms={figure.paths(@adrift.seconds, @straight.amount)}
         shaded={@shaded_arms}
         is_paired={game.current.is_over()}
       >
-        if @straight.amount == 1.0 { <Marks rosette={@figure.rosette} role={@role}/> }
+        if @straight.amount == 1.0 { <Marks rosette={figure.rosette} role={@role}/> }
       </Star>
     </button>
     <p class="tag">
@@ -86,7 +98,7 @@ view Marks(rosette: Rosette, role: Role) {
 }
 
 // Setting an animal aside is only a note to oneself. It's free, and the animal can still be picked.
-view SetAside(animal: Int, is_on: Bool) {
+pub view SetAside(animal: Int, is_on: Bool) {
   <button
     class="plain aside"
     aria-label="Set aside number {animal + 1}"

@@ -1,22 +1,25 @@
 // The drawing of one basket star. Its colors are in star.css.
 import ./figure { ArmPaths }
+import ./frame { Frame, roomy }
 import ./paths { line_through, tenths }
 import ./point { Point }
 import ./rosette { ring_radius }
 
-// The children are marks to draw over the animal.
+// The children are marks to draw over the animal. `place` tells two drawings of one animal apart.
 pub view Star(
   animal: Int,
   arms: [ArmPaths],
   children: view(),
   is_paired: Bool = false,
   shaded: [Int] = [],
+  frame: Frame = roomy,
+  place: Literal = "tank",
 ) {
-  <svg class="star" class.paired={is_paired} viewBox="-1080 -1080 2160 2160" aria-hidden="true">
+  <svg class="star" class.paired={is_paired} viewBox={frame.view_box()} aria-hidden="true">
     for i, arm in arms key i {
       <g class="arm arm-{i}" class.shaded={shaded.has(i)}>
         <radialGradient
-          id="skin-{animal}-{i}"
+          id="skin-{place}-{animal}-{i}"
           gradientUnits="userSpaceOnUse"
           cx="0"
           cy="0"
@@ -25,7 +28,7 @@ pub view Star(
           <stop class="inner" offset="0.1"/>
           <stop class="outer" offset="0.95"/>
         </radialGradient>
-        <path class="skin" d={arm.skin} fill="url(#skin-{animal}-{i})"/>
+        <path class="skin" d={arm.skin} fill="url(#skin-{place}-{animal}-{i})"/>
         <path class="spine" d={arm.spine}/>
       </g>
     }

@@ -1,0 +1,95 @@
+// Two animals of the round, large and still, to be compared limb by limb.
+import widgets/dialog
+import ./figure { Figure }
+import ./game
+import ./school { SetAside, hue_of }
+import ./sides { Hand, Sides }
+import ./snapshot { Snapshot }
+import ./star { Rings, Star }
+
+pub var is_open = false
+
+pub fn open() { @is_open = true }
+
+fn close() { @is_open = false }
+
+// Another tab can move on, or start another dive.
+task close_with_round {
+  restart on game.current.seed
+
+  close()
+}
+
+// `seconds` is how long the animals have drifted. Keys don't leave a dialog, so `on.key` has them.
+pub view CloseLook(figures: [Figure], seconds: F64, on.key: KeyEvent) {
+  var sides = Sides(game.current, game.set_aside)
+
+  fn is_straight(animal: Int) -> Bool { not game.current.can_pick(animal) }
+
+  <dialog.Dialog
+    class="close-look in-{game.current.tank.name}"
+    aria-label="A close look"
+    on.close={close()}
+    on.keydown={on.key(event)}
+  >
+    <div class="bench">
+      for hand in Hand.all {
+        animal = @sides.on(hand)
+        <section class="side {hand.name}" aria-label="The {hand.name} side">
+          <div class="specimen" key={animal} style.--hue={hue_of(animal)}>
+            snapshot = Snapshot(figures[animal], is_straight(animal), seconds)
+            <Star
+              animal={animal}
+              place="close"
+              arms={snapshot.paths()}
+              frame={snapshot.frame}
+              shaded={school.shaded_arms}
+            >
+              if is_straight(animal) { <Rings count={figures[animal].rosette.rings}/> }
+            </Star>
+          </div>
+          <Controls hand={hand} animal={animal} on.choose={@sides.choose(hand, value)}/>
+        </section>
+      }
+      <button class="back" autofocus on.click={close()}>"Back to the tank"</button>
+    </div>
+  </dialog.Dialog>
+}
+
+view Controls(hand: Hand, animal: Int, on.choose: Int) {
+  live can_pick = game.current.can_pick(animal)
+
+  <div class="controls">
+    <div class="number">
+      <h2>"{animal + 1}"</h2>
+      if @can_pick {
+        <SetAside animal={animal} is_on={game.set_aside.has(animal)}/>
+      }
+    </div>
+    if @can_pick {
+      <button
+        class="primary"
+        on.click={
+          game.play(:pick(animal))
+          close()
+        }
+      >
+        "Pick number {animal + 1}"
+      </button>
+    } else {
+      role = game.current.role(animal)
+      <p class="role {role.name}">{role.name}</p>
+    }
+    <div class="choices">
+      for choice in 0..game.current.tank.animals {
+        <button
+          aria-label="Show number {choice + 1} on the {hand.name} side"
+          aria-pressed={choice == animal}
+          on.click={on.choose(choice)}
+        >
+          "{choice + 1}"
+        </button>
+      }
+    </div>
+  </div>
+}

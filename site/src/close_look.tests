@@ -1,0 +1,213 @@
+import test_tabs { BrowserTab, css, wait }
+import ./looking { close_arm, close_lines, open_still, pair, reach_round_9_of_dive_311, show, tips }
+import ./playing { drawn_lines, headline, open_game, pick, practice_in, study, worth }
+import ./tanks { Tank }
+
+with test_tabs
+
+test "the look shows two animals, which can be switched, and the keys that play do nothing" {
+  tab = open_game("/?dive=42")
+  save = tab.stored(:local, "odd-basket-star")
+  tab.click("Look closer")
+  expect pair(tab) == "1, 2"
+  expect tips(close_lines(tab, :first)) == [4, 4, 3, 3, 2]
+  expect tips(close_lines(tab, :second)) == [4, 3, 3, 3, 3]
+  show(tab, :second, 3)
+  expect pair(tab) == "1, 3"
+  show(tab, :first, 3)
+  expect pair(tab) == "3, 1" and tips(close_lines(tab, :second)) == [4, 4, 3, 3, 2]
+  for key in ["1", "2", "3", "l", "n", "c"] { tab.press(key) }
+
+  expect pair(tab) == "3, 1"
+  tab.press("escape")
+  expect pair(tab) == "" and tab.is_enabled("Lamp (1 pearl)") and worth(tab) == "3 pearls"
+  expect tab.stored(:local, "odd-basket-star") == save and tab.is_focused("Look closer")
+}
+
+test "the look opens on the suspects, and its eyes and picks work as the tank's do" {
+  set_time_limit(2m)
+  tab = open_game("/?dive=311")
+  reach_round_9_of_dive_311(tab)
+  tab.click("Set aside number 1")
+  pick(tab, 2)
+  tab.press("c")
+  expect pair(tab) == "3, 4"
+  for side in [".first", ".second"] { tab.click(css("{side} .aside")) }
+
+  expect tab.count(css(".side [aria-pressed='true'].aside")) == 2
+  tab.click("Back to the tank")
+  expect tab.texts(css(".set-aside b")) == ["1", "3", "4"]
+  wait(3s)
+  tab.press("c")
+  expect pair(tab) == "1, 5"
+  show(tab, :first, 2)
+  expect close_lines(tab, :first) == drawn_lines(tab, 2)
+  expect tab.count(css(".first :is(.aside, .primary)")) == 0
+    and tab.texts(css(".role")) == ["companion"]
+  show(tab, :second, 4)
+  tab.click("Pick number 4")
+  expect pair(tab) == "" and headline(tab) == "Found it! You win 2 pearls."
+  expect tab.texts(css(".score")) == ["26 pearls"] and tab.is_focused("Next round")
+}
+
+test "a wrong pick closes the look too, and costs one pearl even by a double click" {
+  tab = open_still(360, 640, 42)
+  tab.double_click("Look closer")
+  expect pair(tab) == "1, 2"
+  tab.double_click("Pick number 2")
+  expect pair(tab) == "" and headline(tab) == "Number 2 is a companion. One more try."
+  expect worth(tab) == "2 pearls"
+}
+
+test "in every tank, each animal holds still in the pose that it had drifted to" {
+  set_time_limit(3m)
+  tank = each(Tank.all)
+  tab = open_game()
+  practice_in(tab, tank)
+  wait(2s)
+  drifted = List.filled_by(tank.animals, animal => drawn_lines(tab, animal + 1))
+  tab.press("c")
+  wait(1s)
+  for animal, lines in drifted {
+    hand = Hand.all[animal % 2]
+    show(tab, hand, animal + 1)
+    expect close_lines(tab, hand) == lines
+  }
+
+  tab.press("escape")
+  expect drawn_lines(tab, 1) == drifted[0]
+  wait(1s)
+  expect drawn_lines(tab, 1) != drifted[0]
+}
+
+fn lit_tips(tab: BrowserTab, hand: Hand) -> List<Int> {
+  lit = [0, 1, 2, 3, 4].filter(arm => tab.count(css(".{hand.name} .arm-{arm}.shaded")) == 0)
+  tips(lit.flat_map(arm => close_arm(tab, hand, arm)))
+}
+
+test "the lamp's shading shows in the look" {
+  tab = open_game("/?dive=42")
+  tab.press("l")
+  tab.press("c")
+  expect lit_tips(tab, :first) == [4, 2] and lit_tips(tab, :second) == [3, 3]
+}
+
+// All that the first side shows of each animal in turn, apart from its arms' shapes.
+fn trappings(tab: BrowserTab) -> List<Text> {
+  tab.press("c")
+  var found = List<Text>()
+  for number in 1..=3 {
+    show(tab, :first, number)
+    found.append(tab.texts(css(".side")))
+    found.push("{tab.count(css(".side *"))}")
+    for part in ["", " .specimen", " .star", " .arm-0", " .arm-1", " .controls", " .primary"] {
+      for name in ["class", "style", "aria-label"] {
+        if tab.attribute(css(".first{part}"), name) is some(value) { found.push(value) }
+      }
+    }
+  }
+
+  tab.press("escape")
+  found
+}
+
+test "no color, label or order in the look gives the stranger away" {
+  tab = open_game("/?dive=42")
+  first = trappings(tab)
+  expect study(tab).stranger == 1 and first.any(value => value.contains("--hue"))
+  for key in ["1", "n"] { tab.press(key) }
+
+  expect study(tab).stranger == 3 and trappings(tab) == first
+}
+
+test "the look closes when another tab changes the round, and doesn't come back with it" {
+  (tab, other) = (open_game("/?dive=42"), open_game())
+  tab.press("c")
+  other.press("2")
+  expect pair(tab) == "1, 2" and tab.texts(css(".role")) == ["companion"]
+  other.visit("/?dive=43")
+  other.click("Start it")
+  expect pair(tab) == ""
+  other.visit("/?dive=42")
+  expect pair(tab) == ""
+  other.press("1")
+  tab.press("c")
+  expect pair(tab) == "2, 1"
+  other.press("n")
+  expect pair(tab) == ""
+  tab.press("3")
+  expect headline(tab) == "Found it! You win 3 pearls."
+}
+
+test "the keys for the water and the help still work, and a held C opens the look once" {
+  tab = open_game("/?dive=42")
+  tab.key_down("c")
+  tab.press("s")
+  tab.press("?")
+  expect tab.is_visible(css(".still")) and tab.is_visible(css(".examples"))
+  tab.press("escape")
+  expect pair(tab) == "1, 2"
+  tab.press("escape")
+  tab.key_repeat("c")
+  expect pair(tab) == ""
+}
+
+// How wide the limbs themselves are on the screen.
+fn span(tab: BrowserTab, hand: Hand) -> F64 {
+  arms = tab.bounding_boxes(css(".{hand.name} .arm"))
+  var left = F64.infinity(), right = 0.0
+  for arm in arms {
+    left = min(left, arm.x)
+    right = max(right, arm.x + arm.width)
+  }
+
+  right - left
+}
+
+// Each screen's width and height, and how wide an animal has to be on it.
+const screens = [
+  (360, 640, 240), (375, 667, 240), (390, 664, 240), (390, 844, 240), (844, 390, 240),
+  (768, 1024, 240), (1366, 768, 500),
+]
+
+fn faults_on_any_screen(tab: BrowserTab) -> List<Text> {
+  var faults = List<Text>()
+  for (width, height, least) in screens {
+    tab.resize(width, height)
+    parts = tab.bounding_boxes(css(".bench :is(.star, button, h2, p)"))
+    for i, part in parts {
+      is_in_view =
+        0.0 <= part.x <= F64(width) - part.width and 0.0 <= part.y <= F64(height) - part.height
+      if not is_in_view { faults.push("{width}x{height}: part {i} is off the screen") }
+      if parts[..i].any(other => other.overlaps(part)) {
+        faults.push("{width}x{height}: part {i} overlaps")
+      }
+    }
+
+    if tab.bounding_box(css(".bench")).height > F64(height)
+        or tab.overflows_horizontally(css(".bench, .bench button")) {
+      faults.push("{width}x{height}: something spills")
+    }
+
+    for hand in Hand.all {
+      if span(tab, hand) < F64(least) { faults.push("{width}x{height}: {span(tab, hand)} wide") }
+    }
+  }
+
+  faults
+}
+
+test "both animals are large, and in view with all the controls, at every stage of a round" {
+  set_time_limit(5m)
+  dive = each(42, 311)
+  tab = open_still(360, 640, dive)
+  if dive == 311 { reach_round_9_of_dive_311(tab) }
+  for key in ["l", "2", "{study(tab).stranger}"] {
+    tab.press(key)
+    tab.press("c")
+    expect faults_on_any_screen(tab) == []
+    show(tab, :first, 2)
+    expect faults_on_any_screen(tab) == []
+    tab.press("escape")
+  }
+}
