@@ -30,8 +30,10 @@ dialog.close-look.close-look {
 .first .controls { grid-area: first-controls; }
 .second .controls { grid-area: second-controls; }
 
-/* This also clips a diagram's rings, which are wider than its limbs. */
-.specimen { contain: strict; }
+.specimen { contain: size; }
+
+/* A diagram's rings are wider than its limbs. */
+.straight { overflow: clip; }
 
 /* The rows are fixed, so that no control moves under a finger as the animal changes. */
 .controls { display: grid; grid-template: var(--row) calc(var(--row) + 0.6rem) / 100%; align-content: start; gap: var(--gap); }

@@ -5,7 +5,7 @@ import ./game
 import ./school { SetAside, hue_of }
 import ./sides { Hand, Sides }
 import ./snapshot { Snapshot }
-import ./star { Rings, Star }
+import ./star { CurledTwig, Rings, Star }
 
 pub var is_open = false
 
@@ -24,7 +24,9 @@ task close_with_round {
 pub view CloseLook(figures: [Figure], seconds: F64, on.key: KeyEvent) {
   var sides = Sides(game.current, game.set_aside)
 
-  fn is_straight(animal: Int) -> Bool { not game.current.can_pick(animal) }
+  fn snapshot_of(animal: Int) -> Snapshot {
+    Snapshot(figures[animal], game.current, animal, seconds)
+  }
 
   <dialog.Dialog
     class="close-look in-{game.current.tank.name}"
@@ -35,17 +37,26 @@ pub view CloseLook(figures: [Figure], seconds: F64, on.key: KeyEvent) {
     <div class="bench">
       for hand in Hand.all {
         animal = @sides.on(hand)
+        snapshot = snapshot_of(animal)
         <section class="side {hand.name}" aria-label="The {hand.name} side">
-          <div class="specimen" key={animal} style.--hue={hue_of(animal)}>
-            snapshot = Snapshot(figures[animal], is_straight(animal), seconds)
+          <div
+            class="specimen"
+            class.straight={snapshot.is_straight}
+            key={animal}
+            style.--hue={hue_of(animal)}
+          >
             <Star
               animal={animal}
               place="close"
               arms={snapshot.paths()}
-              frame={snapshot.frame}
+              frame={snapshot.frame()}
               shaded={school.shaded_arms}
+              is_paired={game.current.is_over()}
             >
-              if is_straight(animal) { <Rings count={figures[animal].rosette.rings}/> }
+              if snapshot.is_straight { <Rings count={figures[animal].rosette.rings}/> }
+              if game.current.is_over() {
+                <CurledTwig points={snapshot.twig(game.puzzle.twig(game.current.role(animal)))}/>
+              }
             </Star>
           </div>
           <Controls hand={hand} animal={animal} on.choose={@sides.choose(hand, value)}/>

@@ -2,6 +2,7 @@ import test_tabs { BrowserTab, css, wait }
 import ./looking { close_arm, close_lines, open_still, pair, reach_round_9_of_dive_311, show, tips }
 import ./playing { drawn_lines, headline, open_game, pick, practice_in, study, worth }
 import ./tanks { Tank }
+import ./tracing { Trace, far_end, traced_arms, traces }
 
 with test_tabs
 
@@ -150,6 +151,68 @@ test "the keys for the water and the help still work, and a held C opens the loo
   tab.press("escape")
   tab.key_repeat("c")
   expect pair(tab) == ""
+}
+
+// The limbs of a side that its one golden twig runs along.
+fn golden_limbs(tab: BrowserTab, hand: Hand) -> List<Trace> {
+  path = tab.attribute(css(".{hand.name} .twig"), "d") else panic("there's no twig")
+  [twig] = traces(path) else panic("there's more than one twig")
+  close_lines(tab, hand).filter(line => line.all(point => twig.has(point)))
+}
+
+// How many limbs lead from the body to this one.
+fn forks_before(line: Trace, lines: [Trace]) -> Int {
+  parent = lines.first_where(other => far_end(other) == line[0]) else return 0
+  1 + forks_before(parent, lines)
+}
+
+// The pattern that's left if the golden twig is broken off.
+fn stem(tab: BrowserTab, hand: Hand) -> List<Text> {
+  twig = golden_limbs(tab, hand)
+  traced_arms(close_lines(tab, hand).filter(line => not twig.has(line)))
+}
+
+test "after a loss, the look shows the twig on a companion and the stranger, curled as at first" {
+  set_time_limit(2m)
+  tab = open_game("/?dive=311")
+  reach_round_9_of_dive_311(tab)
+  at_first = [1, 2, 3, 4, 5].map(number => drawn_lines(tab, number))
+  wait(2s)
+  tab.press("c")
+  expect tab.count(css(".side :is(.twig, .paired, .role)")) == 0
+  for key in ["escape", "1", "2"] { tab.press(key) }
+
+  tab.click("Look closer")
+  expect pair(tab) == "1, 4" and tab.texts(css(".role")) == ["companion", "stranger"]
+  expect close_lines(tab, :first) == at_first[0] and close_lines(tab, :second) == at_first[3]
+  expect tab.count(css(".side .paired")) == 2 and stem(tab, :first) == stem(tab, :second)
+  for hand in Hand.all {
+    twig = golden_limbs(tab, hand)
+    arms = [0, 1, 2, 3, 4].map(arm => close_arm(tab, hand, arm))
+    arm = arms.first_where(lines => lines.has(twig[0])) else panic("it's on no arm")
+    expect tips(arm) == [11] and twig.map(line => forks_before(line, arm)) == [6, 6]
+  }
+
+  show(tab, :second, 2)
+  expect close_lines(tab, :second) == at_first[1] and stem(tab, :first) == stem(tab, :second)
+  expect tab.texts(css(".role")) == ["companion", "companion"]
+  expect tab.count(css(".side :is(.aside, .primary, .ring)")) == 0
+  tab.press("n")
+  expect pair(tab) == "1, 2" and headline(tab) == "The stranger was number 4."
+  tab.click("Back to the tank")
+  tab.press("n")
+  expect tab.texts(css(".place")) == ["The Abyss · Round 10 of 10"]
+}
+
+test "in every tank, the animals match but for their golden twigs, and the lamp is off" {
+  set_time_limit(2m)
+  tab = open_game()
+  practice_in(tab, each(Tank.all))
+  lineup = study(tab)
+  for key in ["l", "{lineup.stranger}", "c"] { tab.press(key) }
+
+  expect pair(tab) == "{lineup.companions[0]}, {lineup.stranger}"
+  expect stem(tab, :first) == stem(tab, :second) and tab.count(css(".shaded")) == 0
 }
 
 // How wide the limbs themselves are on the screen.

@@ -24,6 +24,7 @@
 .ring, .twig, .missing-twig { fill: none; stroke-linecap: round; stroke-linejoin: round; animation: fade-in 0.8s; }
 .ring { stroke: var(--line); stroke-width: 6; }
 .twig { stroke: #ffe9a8; stroke-width: 40; filter: drop-shadow(0 0 30px var(--gold)); }
+.curled { stroke: var(--gold); stroke-width: 26; }
 .missing-twig { stroke: var(--gold); stroke-width: 20; stroke-dasharray: 0 38; }
 .halo { fill: #ffd1662b; stroke: #ffd16688; stroke-width: 7; animation: fade-in 0.8s; }
 

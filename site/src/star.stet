@@ -60,6 +60,10 @@ pub view LitTwig(points: [Point]) {
   <path class="twig" d={line_through(points)}/>
 }
 
+pub view CurledTwig(points: [Point]) {
+  <path class="twig curled" d={line_through(points)}/>
+}
+
 pub view MissingTwig(points: [Point]) {
   <path class="missing-twig" d={line_through(points)}/>
 }
