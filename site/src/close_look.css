@@ -22,7 +22,14 @@ dialog.close-look.close-look {
   min-height: 100%;
   padding: var(--gap);
   font-size: 0.82rem;
+  touch-action: manipulation;
+  user-select: none;
+  -webkit-tap-highlight-color: transparent;
 }
+
+/* Any tap that isn't on a button goes to the bench, which looks for the nearest limb. */
+.side, .hint { pointer-events: none; }
+button { pointer-events: auto; }
 
 .side { display: contents; }
 .first .specimen { grid-area: first; }
@@ -46,6 +53,7 @@ h2 { margin: 0; font-size: 2em; }
 button { min-width: 0; height: auto; min-height: var(--row); padding: 0 0.4em; font-size: inherit; line-height: 1.2; white-space: normal; text-wrap: balance; }
 button:not(.primary) { border-color: var(--line); background: var(--glass); }
 .choices [aria-pressed="true"] { background: var(--mist); color: #03111c; }
+.hint { grid-area: hint; align-self: center; margin: 0; color: var(--mist); line-height: 1.2; }
 .back { grid-area: back; justify-self: end; padding-inline: 0.8em; }
 
 @media (min-width: 44rem) and (min-height: 44rem) {
@@ -54,4 +62,5 @@ button:not(.primary) { border-color: var(--line); background: var(--glass); }
 
 @media (orientation: portrait) {
   .bench { grid-template: "first first-controls" 1fr "first hint" 3rem "second second-controls" 1fr "second back" 3rem / 1fr var(--column); }
+  .hint { text-align: center; }
 }

@@ -1,11 +1,16 @@
 // Two animals of the round, large and still, to be compared limb by limb.
+import page
 import widgets/dialog
 import ./figure { Figure }
 import ./game
-import ./school { SetAside, hue_of }
+import ./point { Point }
+import ./school { SetAside, hue_of, ticked_limbs }
 import ./sides { Hand, Sides }
 import ./snapshot { Snapshot }
 import ./star { CurledTwig, Rings, Star }
+
+// How near to a limb a tap has to be, in pixels.
+const tap_reach = 20.0
 
 pub var is_open = false
 
@@ -28,13 +33,33 @@ pub view CloseLook(figures: [Figure], seconds: F64, on.key: KeyEvent) {
     Snapshot(figures[animal], game.current, animal, seconds)
   }
 
+  // A tap just outside an animal's frame can be near its limbs, so this looks at both sides.
+  fn tap(pixel: Point) {
+    candidates = Hand.all.map(hand => {
+      box = page.rect(".side.{hand.name} .star") else panic("both sides are drawn")
+      (limb, gap) = snapshot_of(@sides.on(hand)).nearest_limb(pixel, box)
+      (@sides.on(hand), limb, gap)
+    })
+
+    (animal, limb, gap) = if candidates[0].2 <= candidates[1].2 {
+      candidates[0]
+    } else {
+      candidates[1]
+    }
+
+    if gap <= tap_reach { game.tap_limb(animal, limb) }
+  }
+
   <dialog.Dialog
     class="close-look in-{game.current.tank.name}"
     aria-label="A close look"
     on.close={close()}
     on.keydown={on.key(event)}
   >
-    <div class="bench">
+    <div
+      class="bench"
+      on.click={if event.target_is_self { tap(Point { x: event.client_x, y: event.client_y }) }}
+    >
       for hand in Hand.all {
         animal = @sides.on(hand)
         snapshot = snapshot_of(animal)
@@ -48,7 +73,7 @@ pub view CloseLook(figures: [Figure], seconds: F64, on.key: KeyEvent) {
             <Star
               animal={animal}
               place="close"
-              arms={snapshot.paths()}
+              arms={snapshot.paths(ticked_limbs(animal, figures[animal]))}
               frame={snapshot.frame()}
               shaded={school.shaded_arms}
               is_paired={game.current.is_over()}
@@ -62,6 +87,7 @@ pub view CloseLook(figures: [Figure], seconds: F64, on.key: KeyEvent) {
           <Controls hand={hand} animal={animal} on.choose={@sides.choose(hand, value)}/>
         </section>
       }
+      if not game.current.is_over() { <p class="hint">"Tap a limb to tick it off."</p> }
       <button class="back" autofocus on.click={close()}>"Back to the tank"</button>
     </div>
   </dialog.Dialog>
@@ -102,5 +128,8 @@ view Controls(hand: Hand, animal: Int, on.choose: Int) {
         </button>
       }
     </div>
+    if not game.current.is_over() {
+      <button on.click={game.clear_ticks(animal)}>"Clear ticks"</button>
+    }
   </div>
 }

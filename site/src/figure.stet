@@ -18,8 +18,9 @@ pub type Figure { limbs: List<PosedLimb>, sway: Sway, pub readonly rosette: Rose
 // One limb as it's drawn, along its middle.
 pub data Line { site: Site, points: List<Point>, start_width: F64, end_width: F64 }
 
-// `skin` is an arm's outline, and `spine` has a line down the middle of each of its limbs.
-pub data ArmPaths { skin: Text = "", spine: Text = "" }
+// `skin` outlines an arm's limbs, apart from those that are `ticked`, and `spine` has a line down
+// the middle of each of them all.
+pub data ArmPaths { skin: Text = "", ticked: Text = "", spine: Text = "" }
 
 pub fn Figure.new(puzzle: Puzzle, role: Role, seed: Int, animal: Int) -> Figure {
   claim is_pose_of(puzzle.arms(role), result.limbs)
@@ -69,11 +70,14 @@ pub fn Figure.lines(self, seconds: F64, straightness: F64) -> List<Line> {
   lines
 }
 
-pub fn Figure.paths(self, seconds: F64, straightness: F64) -> List<ArmPaths> {
+pub fn Figure.sites(self) -> List<Site> { @limbs.map(limb => limb.site) }
+
+pub fn Figure.paths(self, seconds: F64, straightness: F64, ticked: [Site] = []) -> List<ArmPaths> {
   var arms = List.filled(arm_count, ArmPaths {})
   for line in @lines(seconds, straightness) {
     edit arm = arms[line.site.arm]
-    arm.skin.add(tapered_outline(line.points, line.start_width, line.end_width))
+    edit outline = if ticked.has(line.site) { arm.ticked } else { arm.skin }
+    outline.add(tapered_outline(line.points, line.start_width, line.end_width))
     arm.spine.add(line_through(line.points))
   }
 

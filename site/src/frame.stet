@@ -1,4 +1,5 @@
 // The part of the water that a drawing shows.
+import page { Rect }
 import ./paths { tenths }
 import ./point { Point }
 
@@ -26,4 +27,13 @@ pub fn Frame.around(points: [Point]) -> Frame {
 
 pub fn Frame.view_box(self) -> Text {
   "{tenths(@corner.x)} {tenths(@corner.y)} {tenths(@size.x)} {tenths(@size.y)}"
+}
+
+// How many pixels a unit of the water takes, when the frame is as large as fits in this box.
+pub fn Frame.scale_in(self, box: Rect) -> F64 { min(box.width / @size.x, box.height / @size.y) }
+
+// The point of the water that's at this pixel. The frame is in the middle of its box.
+pub fn Frame.point_at(self, pixel: Point, box: Rect) -> Point {
+  middle = Point { x: box.x + box.width / 2.0, y: box.y + box.height / 2.0 }
+  @corner + @size / 2.0 + (pixel - middle) / @scale_in(box)
 }

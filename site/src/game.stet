@@ -5,6 +5,8 @@ import ./dive { DiveNumber, dive_numbers }
 import ./logbook { Logbook }
 import ./round { Move, Round, puzzle_for }
 import ./tanks { Tank }
+import ./ticks { Owner, Ticks }
+import ./twig { Site }
 
 // An animal that's been set aside, in the round that has this seed.
 data Mark { seed: Int, animal: Int }
@@ -12,6 +14,7 @@ Mark is Json
 
 var practice: Round? = none
 var practice_marks = List<Mark>()
+var ticks = Ticks()
 live logbook = storage.slot("odd-basket-star", Logbook(0))
 
 // The marks have a key of their own, so that the dive doesn't depend on reading them back.
@@ -64,17 +67,32 @@ fn toggle(edit marks: List<Mark>, mark: Mark) {
   if marks.has(mark) { marks.retain(other => other != mark) } else { marks.push(mark) }
 }
 
-// A new dive starts with no marks, even if one with the same number has had some.
-fn forget_marks() { @dive_marks.set([]) }
+// Ticks go when the round ends.
+pub fn is_ticked(animal: Int, limb: Site) -> Bool {
+  not @current.is_over() and @ticks.has(Owner { seed: @current.seed, animal }, limb)
+}
+
+pub fn tap_limb(animal: Int, limb: Site) {
+  if @current.is_over() { return }
+  @ticks.tap(Owner { seed: @current.seed, animal }, limb)
+}
+
+pub fn clear_ticks(animal: Int) { @ticks.clear(Owner { seed: @current.seed, animal }) }
+
+// A new dive starts with no marks or ticks, even if one with the same number has had some.
+fn forget_notes() {
+  @dive_marks.set([])
+  @ticks = Ticks()
+}
 
 pub fn start_dive(number: DiveNumber) {
   @logbook.change(it => it.start_dive(number))
-  if not @progress.is_under_way() { forget_marks() }
+  if not @progress.is_under_way() { forget_notes() }
 }
 
 pub fn abandon_dive_for(number: DiveNumber) {
   @logbook.change(it => it.abandon_dive_for(number))
-  forget_marks()
+  forget_notes()
 }
 
 pub fn dive_again() { start_dive(random_number()) }

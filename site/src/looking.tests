@@ -1,6 +1,7 @@
 // Helpers for the tests of the close look.
 import test_tabs { BrowserTab, css, open_blank_tab }
 import ./dive { tank_for }
+import ./point { Point }
 import ./round { Round }
 import ./sides { Hand }
 import ./tracing { Trace, traced_arms, traces }
@@ -39,4 +40,57 @@ pub fn close_lines(tab: BrowserTab, hand: Hand) -> List<Trace> {
 // How many tips each arm has, with the most first.
 pub fn tips(lines: [Trace]) -> List<Int> {
   traced_arms(lines).map(arm => Int(arm.bytes.count(c => c == '.'))).sorted().reversed()
+}
+
+// Where a point of a side's drawing is in the window, going by where the browser has put the body.
+pub fn pixel_of(tab: BrowserTab, hand: Hand, point: Point) -> Point {
+  body = tab.bounding_box(css(".{hand.name} .disc circle"))
+  middle = Point { x: body.x + body.width / 2.0, y: body.y + body.height / 2.0 }
+  middle + point * (body.width / body_width)
+}
+
+const body_width = 224.0
+
+pub fn click_at(tab: BrowserTab, pixel: Point) {
+  tab.point_at(css(".bench"), pixel.x, pixel.y)
+  tab.pointer_down()
+  tab.pointer_up()
+}
+
+pub fn click_limb(tab: BrowserTab, hand: Hand, limb: Trace) {
+  click_at(tab, pixel_of(tab, hand, limb[limb.size / 2]))
+}
+
+// The limbs that are drawn gray within an element, such as ".first".
+pub fn gray_limbs(tab: BrowserTab, within: Str) -> List<Trace> {
+  [0, 1, 2, 3, 4].flat_map(arm => {
+    ticked = css("{within} .arm-{arm} + .ticked")
+    if tab.count(ticked) == 0 { return [] }
+    outlines = traces(tab.attribute(ticked, "d") else panic("it has no path"))
+    spines = traces(tab.attribute(css("{within} .arm-{arm} .spine"), "d") else panic("no spine"))
+    spines.filter(spine => outlines.any(outline => is_outline_of(outline, spine)))
+  })
+}
+
+fn is_outline_of(outline: Trace, spine: Trace) -> Bool {
+  outline.size == 2 * spine.size + 1
+    and (outline[2].toward(outline[outline.size - 3], 0.5) - spine[2]).length() < 1.5
+}
+
+// How many gray limbs each animal in the tank has.
+pub fn gray_counts(tab: BrowserTab) -> List<Int> {
+  List.filled_by(
+    tab.count(css(".animal")),
+    i => Int(gray_limbs(tab, ".animal:nth-child({i + 1})").size),
+  )
+}
+
+// An arm's limbs, with the one at the body first.
+pub fn arm_of(tab: BrowserTab, hand: Hand, tip_count: Int) -> List<Trace> {
+  [0, 1, 2, 3, 4].map(arm => close_arm(tab, hand, arm)).first_where(arm => tips(arm) == [tip_count])
+    else panic("no arm has that many tips")
+}
+
+pub fn tick_arm(tab: BrowserTab, hand: Hand, tip_count: Int) {
+  click_limb(tab, hand, arm_of(tab, hand, tip_count)[0])
 }

@@ -7,6 +7,7 @@ pub fn polar(radius: F64, angle: F64) -> Point {
 }
 
 pub fn Point.length(self) -> F64 { (@x * @x + @y * @y).sqrt() }
+pub fn Point.dot(self, other: Point) -> F64 { @x * other.x + @y * other.y }
 pub fn Point.angle(self) -> F64 { @y.atan2(@x) }
 
 pub fn Point.rotated(self, angle: F64) -> Point {

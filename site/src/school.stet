@@ -8,6 +8,7 @@ import ./motion
 import ./puzzle { Role }
 import ./rosette { Rosette }
 import ./star { LitTwig, MissingTwig, Rings, Star }
+import ./twig { Site }
 
 // The tank waits during a close look, so that the animals are the same in both.
 live is_drifting = not motion.is_still and not close_look.is_open
@@ -48,8 +49,13 @@ pub fn hue_of(animal: Int) -> Int { hues[(animal + Int(game.current.tank)) % hue
 live is_lamp_shining = game.current.is_lamp_lit and not game.current.is_over()
 pub live shaded_arms: List<Int> = if @is_lamp_shining { game.puzzle.unchanged_arms() } else { [] }
 
+pub fn ticked_limbs(animal: Int, figure: Figure) -> List<Site> {
+  figure.sites().filter(limb => game.is_ticked(animal, limb))
+}
+
 view Animal(animal: Int, figure: Figure) {
   live is_set_aside = game.set_aside.has(animal)
+  live ticked = ticked_limbs(animal, figure)
   live role = game.current.role(animal)
   live is_known = not game.current.can_pick(animal)
   live adrift = motion.stopwatch(@is_drifting and not @is_known)
@@ -71,7 +77,7 @@ view Animal(animal: Int, figure: Figure) {
     >
       <Star
         animal={animal}
-        arms={figure.paths(@adrift.seconds, @straight.amount)}
+        arms={figure.paths(@adrift.seconds, @straight.amount, ticked: @ticked)}
         shaded={@shaded_arms}
         is_paired={game.current.is_over()}
       >

@@ -31,6 +31,7 @@ pub view Star(
         <path class="skin" d={arm.skin} fill="url(#skin-{place}-{animal}-{i})"/>
         <path class="spine" d={arm.spine}/>
       </g>
+      if not arm.ticked.is_empty() { <path class="ticked" d={arm.ticked}/> }
     }
     <g class="disc">
       <circle r="112"/>
