@@ -30,6 +30,8 @@ claim never uses Storage.set except [
   game.play,
   game.move_on,
   game.toggle_aside,
+  game.tap_limb,
+  game.clear_ticks,
   game.start_dive,
   game.abandon_dive_for,
   motion.toggle,

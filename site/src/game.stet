@@ -14,11 +14,12 @@ Mark is Json
 
 var practice: Round? = none
 var practice_marks = List<Mark>()
-var ticks = Ticks()
+var practice_ticks = Ticks()
 live logbook = storage.slot("odd-basket-star", Logbook(0))
 
-// The marks have a key of their own, so that the dive doesn't depend on reading them back.
+// The marks and the ticks each have their own key, so that nothing else depends on reading them.
 live dive_marks = storage.slot("odd-basket-star-marks", List<Mark>())
+live dive_ticks = storage.slot("odd-basket-star-ticks", Ticks())
 
 pub live progress = @logbook.value.dive
 pub live best = @logbook.value.best
@@ -29,6 +30,8 @@ pub live puzzle = puzzle_for(@current.tank, @current.seed)
 pub live set_aside = (if @is_practicing { @practice_marks } else { @dive_marks.value })
   .filter(mark => mark.seed == @current.seed)
   .map(mark => mark.animal)
+
+live ticks = if @is_practicing { @practice_ticks } else { @dive_ticks.value }
 
 // Dive 0 stands in until this has dealt a first dive and saved it, so that a reload finds it.
 task deal_first_dive {
@@ -73,16 +76,35 @@ pub fn is_ticked(animal: Int, limb: Site) -> Bool {
 }
 
 pub fn tap_limb(animal: Int, limb: Site) {
+  // Ticking is free, and doesn't put a dive under way.
+  claim never uses Logbook.play
+  claim never uses Logbook.move_on
+
   if @current.is_over() { return }
-  @ticks.tap(Owner { seed: @current.seed, animal }, limb)
+  owner = Owner { seed: @current.seed, animal }
+  if @is_practicing {
+    @practice_ticks.tap(owner, limb)
+  } else {
+    @dive_ticks.change(it => it.tap(owner, limb))
+  }
 }
 
-pub fn clear_ticks(animal: Int) { @ticks.clear(Owner { seed: @current.seed, animal }) }
+pub fn clear_ticks(animal: Int) {
+  claim never uses Logbook.play
+  claim never uses Logbook.move_on
+
+  owner = Owner { seed: @current.seed, animal }
+  if @is_practicing {
+    @practice_ticks.clear(owner)
+  } else {
+    @dive_ticks.change(it => it.clear(owner))
+  }
+}
 
 // A new dive starts with no marks or ticks, even if one with the same number has had some.
 fn forget_notes() {
   @dive_marks.set([])
-  @ticks = Ticks()
+  @dive_ticks.set(Ticks())
 }
 
 pub fn start_dive(number: DiveNumber) {

@@ -4,10 +4,10 @@ import ./looking {
   arm_of, click_at, click_limb, close_lines, gray_counts, gray_limbs, open_still, pair, pixel_of,
   reach_round_9_of_dive_311, show, tick_arm,
 }
-import ./playing { pick, worth }
+import ./playing { pick, practice_in, worth }
 import ./point { Point }
 import ./sides { Hand }
-import ./tracing { Trace, far_end }
+import ./tracing { Trace, far_end, traced_arms }
 
 with test_tabs
 
@@ -123,4 +123,103 @@ test "ticking is free under the lamp too, and nothing is ticked once the round i
   for key in ["escape", "n"] { tab.press(key) }
 
   expect tab.texts(css(".place")) == ["Tide Pool · Round 2 of 10"] and gray_counts(tab) == [0, 0, 0]
+}
+
+const key_of_ticks = "odd-basket-star-ticks"
+
+test "a reload keeps the ticks and closes the look, and ticks don't put a dive under way" {
+  set_time_limit(2m)
+  tab = open_still(360, 640, 42)
+  tab.click("Look closer")
+  tick_arm(tab, :second, 4)
+  tick_arm(tab, :first, 2)
+  tab.reload()
+  expect pair(tab) == "" and gray_counts(tab) == [3, 7, 0]
+  tab.click("Look closer")
+  tab.click(css(".first button", text: "Clear ticks"))
+  tab.reload()
+  expect gray_counts(tab) == [0, 7, 0]
+  for dive in [43, 42] {
+    tab.visit("/?dive={dive}")
+    expect not tab.is_visible("Keep mine") and gray_counts(tab) == [0, 0, 0]
+  }
+}
+
+test "ticks outlast practice and a miss, and unreadable ones take nothing with them" {
+  set_time_limit(3m)
+  tab = open_still(360, 640, 42)
+  tab.click("Set aside number 3")
+  tab.press("c")
+  tick_arm(tab, :second, 4)
+  ticked = gray_limbs(tab, ".second")
+  saved = tab.stored(:local, key_of_ticks) else panic("no ticks were saved")
+  tab.press("escape")
+  practice_in(tab, :tide_pool)
+  expect gray_counts(tab) == [0, 0, 0]
+  tab.press("c")
+  click_limb(tab, :first, close_lines(tab, :first)[0])
+  tab.click(css(".second button", text: "Clear ticks"))
+  expect gray_counts(tab)[0] > 0 and tab.stored(:local, key_of_ticks) == saved
+  tab.reload()
+  expect gray_counts(tab) == [0, 7, 0] and gray_limbs(tab, ".animal:nth-child(2)") == ticked
+  pick(tab, 2)
+  straight = gray_limbs(tab, ".animal:nth-child(2)")
+  expect straight != ticked and traced_arms(straight) == traced_arms(ticked)
+  expect gray_counts(tab) == [0, 7, 0] and worth(tab) == "2 pearls"
+  for unreadable in ["", saved[..9], saved.replace("420", "true")] {
+    tab.store(:local, key_of_ticks, unreadable)
+    tab.reload()
+    expect gray_counts(tab) == [0, 0, 0] and worth(tab) == "2 pearls"
+    expect tab.texts(css(".set-aside b")) == ["3"]
+  }
+
+  tab.press("c")
+  tick_arm(tab, :first, 2)
+  tab.reload()
+  expect gray_counts(tab) == [3, 0, 0]
+}
+
+test "a lost round's ticks are gone from its look, and from the next round" {
+  set_time_limit(3m)
+  tab = open_still(1366, 768, 311)
+  reach_round_9_of_dive_311(tab)
+  tab.press("c")
+  tick_arm(tab, :first, 11)
+  expect gray_counts(tab) == [21, 0, 0, 0, 0]
+  for key in ["escape", "1", "2", "c"] { tab.press(key) }
+
+  saved = tab.stored(:local, key_of_ticks)
+  tick_arm(tab, :second, 11)
+  expect pair(tab) == "1, 4" and tab.count(css(".ticked")) == 0
+  expect tab.stored(:local, key_of_ticks) == saved
+  for key in ["escape", "n"] { tab.press(key) }
+
+  tab.reload()
+  expect tab.texts(css(".place")) == ["The Abyss · Round 10 of 10"]
+    and tab.count(css(".ticked")) == 0
+}
+
+test "two tabs share their ticks, and neither loses one that it hadn't heard of" {
+  set_time_limit(2m)
+  (tab, other) = (open_still(360, 640, 42), open_still(360, 640, 42))
+  for one in [tab, other] { one.press("c") }
+
+  tick_arm(other, :second, 4)
+  expect gray_counts(tab) == [0, 7, 0]
+  unheard = other.stored(:local, key_of_ticks)
+  tab.click(css(".second button", text: "Clear ticks"))
+  expect gray_counts(other) == [0, 0, 0]
+  tab.store(:local, key_of_ticks, unheard, is_heard: false)
+  tick_arm(tab, :first, 2)
+  expect gray_counts(tab) == [3, 7, 0] and gray_counts(other) == [3, 7, 0]
+}
+
+test "ticks still work in a browser that can't save them" {
+  set_time_limit(2m)
+  tab = open_still(1366, 768, 42)
+  tab.set_storage_full(true)
+  tab.press("c")
+  tick_arm(tab, :second, 4)
+  tick_arm(tab, :first, 2)
+  expect gray_counts(tab) == [3, 7, 0] and tab.has_text(css("body"), "couldn't be saved")
 }

@@ -1,12 +1,15 @@
 // The limbs that the player has ticked off. Nothing here knows a pattern, so no tick is right or
 // wrong.
+import json { Json }
 import ./twig { Side, Site }
 
 // One animal of the round that has this seed.
 pub data Owner { seed: Int, animal: Int }
+pub Owner is Json
 
 // The limb that ends at `root`, with all that grows from it.
-pub data Branch { owner: Owner, root: Site }
+data Branch { owner: Owner, root: Site }
+Branch is Json
 
 fn Branch.covers(self, owner: Owner, site: Site) -> Bool {
   owner == @owner
@@ -17,9 +20,12 @@ fn Branch.covers(self, owner: Owner, site: Site) -> Bool {
 
 pub type Ticks { branches: List<Branch> = [] }
   // No branch lies within another, so a ticked limb is on just one.
+  // allow(slow-guard): a dive has under 1,000 tips to tick, and a new dive starts with none.
   claim every one in @branches {
     every other in @branches { one == other or not one.covers(other.owner, other.root) }
   }
+
+pub Ticks is Json
 
 pub fn Ticks.new() -> Ticks {
   claim every owner: Owner, site: Site { not result.has(owner, site) }

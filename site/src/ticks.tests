@@ -49,3 +49,12 @@ test "clearing an animal leaves the others, and other rounds, alone" {
   ticks.clear(owner)
   expect owners.map(one => ticks.has(one, site_named("lr"))) == [false, true, true]
 }
+
+// Stored ticks have to go on meaning the same limbs.
+test "ticks are read as they were written, unless one branch lies within another" {
+  branch = `{"owner":{"seed":420,"animal":1},"root":{"arm":0,"route":["left"]}}`
+  ticks = json.decode<Ticks>(`{"branches":[` + branch + "]}")
+  expect names.filter(name => ticks.has(owner, site_named(name))) == after_taps(["l"])
+  trunk = branch.replace(`"left"`, "")
+  expect json.try_decode<Ticks>(`{"branches":[` + "{branch},{trunk}]}") is none
+}

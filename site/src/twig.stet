@@ -1,11 +1,14 @@
 // A twig is a fork with two bare tips. Growing one at either of two sites on the same stem gives
 // two animals that differ by one relocated twig.
+import json { Json }
 import ./branching { Limb, tip_count }
 
 pub type Side = left | right
+pub Side is Json
 
 // The end of a limb, which is reached by following an arm and taking these sides at its forks.
 pub data Site { arm: Size, route: List<Side> }
+pub Site is Json
 
 // Which fork this is, counting out from the center. An arm's first fork is on ring 1.
 pub fn Site.ring(self) -> Int { @route.size + 1 }
