@@ -145,7 +145,9 @@ test "the keys for the water and the help still work, and a held C opens the loo
   tab.key_down("c")
   tab.press("s")
   tab.press("?")
-  expect tab.is_visible(css(".still")) and tab.is_visible(css(".examples"))
+  expect tab.is_visible(css(".still")) and tab.texts(css(".keys"))[0].contains("C looks closer")
+  expect tab.has_text(css(".panel"), "Look closer shows")
+    and tab.has_text(css(".panel"), "tick it off")
   tab.press("escape")
   expect pair(tab) == "1, 2"
   tab.press("escape")

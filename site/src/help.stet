@@ -25,12 +25,24 @@ pub view Help(on.close) {
     <ul>
       <li>"A round is worth three pearls. A wrong pick costs one, and a second ends the round."</li>
       <li>"The lamp costs a pearl, and shades the arms that don't matter."</li>
+      <li>
+        "Look closer shows two animals large and still, for free. After the round, it shows the "
+        "twig on the curled animals."
+      </li>
+      <li>
+        "Up close, tap a limb that you've matched to tick it off, with all that grows from it. It "
+        "turns gray, right or wrong. Tap a gray branch to clear it."
+      </li>
       <li>"A dive visits five tanks. In each, the twig is one fork farther from the center."</li>
     </ul>
     <p class="keys">
       <shortcuts.KeyCaps keys="1"/> " to " <shortcuts.KeyCaps keys="5"/> " pick an animal, "
-      <shortcuts.KeyCaps keys="l"/> " lights the lamp, " <shortcuts.KeyCaps keys="s"/>
-      " stills the water and " <shortcuts.KeyCaps keys="n"/> " moves on."
+      <shortcuts.KeyCaps keys="l"/> " lights the lamp, " <shortcuts.KeyCaps keys="c"/>
+      " looks closer, "
+      <shortcuts.KeyCaps keys="s"/>
+      " stills the water and "
+      <shortcuts.KeyCaps keys="n"/>
+      " moves on."
     </p>
     <button class="primary" on.click={on.close()}>"Back to the tank"</button>
   </dialog.Dialog>
