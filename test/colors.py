@@ -22,6 +22,10 @@ import time
 ANIMALS = [1, 2, 3]
 ARMS = [0, 1, 2, 3, 4]
 
+# Where each animal is drawn, in the tank and in a close look at the first two.
+TANK = {number: f".animal:nth-child({number})" for number in ANIMALS}
+CLOSE = {1: ".side.first", 2: ".side.second"}
+
 # For each path that matches and has any length, points along it in the window's coordinates.
 POINTS_ALONG = """selector => [...document.querySelectorAll(selector)]
   .filter(path => path.getTotalLength() > 0)
@@ -91,18 +95,26 @@ class Tab:
         pixels = iter(self.call(COLORS_AT, png, [line for lines in matches for line in lines]))
         return [[tuple(map(statistics.median, zip(*next(pixels)))) for _ in lines] for lines in matches]
 
-    def arm_colors(self):
-        places = list(itertools.product(ANIMALS, ARMS))
-        found = self.colors([f".animal:nth-child({number}) .arm-{arm} .spine" for number, arm in places])
+    def tick(self, animal, arm):
+        """Clicks an arm's first limb in the close look."""
+        [points] = self.call(POINTS_ALONG, f"{CLOSE[animal]} .arm-{arm} .spine")
+        x, y = points[2]
+        for kind in ["mousePressed", "mouseReleased"]:
+            self.send("Input.dispatchMouseEvent", type=kind, x=x, y=y, button="left", clickCount=1)
+        self.wait_for("selector => !!document.querySelector(selector)", f"{CLOSE[animal]} .arm-{arm} + .ticked")
+
+    def arm_colors(self, drawings=TANK):
+        places = list(itertools.product(drawings, ARMS))
+        found = self.colors([f"{drawings[number]} .arm-{arm} .spine" for number, arm in places])
         return {place: color for place, [color] in zip(places, found)}
 
-    def arm_strengths(self):
+    def arm_strengths(self, drawings=TANK):
         """How far each arm stands out from the water behind it."""
         show = "value => document.querySelectorAll('.star').forEach(star => star.style.visibility = value)"
         self.call(show, "hidden")
-        water = self.arm_colors()
+        water = self.arm_colors(drawings)
         self.call(show, "")
-        arms = self.arm_colors()
+        arms = self.arm_colors(drawings)
         return {place: max(abs(a - b) for a, b in zip(arms[place], water[place])) for place in arms}
 
 
@@ -158,6 +170,38 @@ def check_lamp_and_eye(tab):
     check_dimmed(lamplit, lit_arms, [(2, 0), (2, 1)])
 
 
+def is_gray(color):
+    return max(color) - min(color) < 40 and 80 < min(color) < 180
+
+
+def check_gray(tab, drawings, ticked):
+    colors = tab.arm_colors(drawings)
+    assert [place for place, color in colors.items() if is_gray(color)] == ticked, f"the arms are {colors}"
+
+
+def check_close_look(tab):
+    tab.click(".look", until=".bench")
+    plain = tab.arm_strengths(CLOSE)
+    tab.click(".second .aside", until=".set-aside")
+    check_dimmed(plain, tab.arm_strengths(CLOSE), [])
+    tab.click(".second .aside", until=".second .aside[aria-pressed='false']")
+    tab.click(".back", until=".aquarium:not(:has(.bench))")
+    tab.click(".lamp", until=".lamp:disabled")
+    tab.click(".look", until=".bench")
+    check_dimmed(plain, tab.arm_strengths(CLOSE), list(itertools.product(CLOSE, [2, 3, 4])))
+
+    # One ticked arm is lit, and the other is shaded.
+    ticked = [(1, 0), (2, 2)]
+    for place in ticked:
+        tab.tick(*place)
+    check_gray(tab, CLOSE, ticked)
+    strengths = tab.arm_strengths(CLOSE)
+    shaded = max(strengths[place] for place in itertools.product(CLOSE, [3, 4]))
+    assert 2.4 * shaded < strengths[2, 2] < 0.85 * strengths[1, 0], f"the arms stand out by {strengths}"
+    tab.click(".back", until=".aquarium:not(:has(.bench))")
+    check_gray(tab, TANK, ticked)
+
+
 def hue(color):
     return 360 * colorsys.rgb_to_hsv(*color)[0]
 
@@ -192,6 +236,15 @@ def check_ending(tab):
         assert len(halves) == 2 and all(hue_gap(half, arms[1, arm]) < 12 for half in halves), told
         assert not any(map(is_gold, [arms[1, arm], *halves])), told
 
+    # The close look has the same colors.
+    tab.click(".look", until=".bench")
+    twigs = tab.colors([f"{side} .twig" for side in CLOSE.values()])
+    assert all(len(found) == 1 and is_gold(found[0]) for found in twigs), f"the curled twigs are {twigs}"
+    # A curled twig is most of a short arm's length, so it's taken away to read the arm's color.
+    tab.call("() => document.querySelectorAll('.side .twig').forEach(twig => twig.remove())")
+    for (side, arm), color in tab.arm_colors(CLOSE).items():
+        assert hue_gap(color, arms[1, arm]) < 12, f"arm {arm} is {arms[1, arm]}, and on side {side} {color}"
+
 
 def main():
     signal.signal(signal.SIGALRM, signal.default_int_handler)
@@ -206,7 +259,7 @@ def main():
     threading.Thread(target=server.serve_forever, daemon=True).start()
     address = f"http://127.0.0.1:{server.server_port}"
     for screen in [(1366, 768, "no-preference"), (360, 640, "reduce")]:
-        for check in [check_lamp_and_eye, check_ending]:
+        for check in [check_lamp_and_eye, check_close_look, check_ending]:
             print(check.__name__, *screen, flush=True)
             with open_dive_42(address, *screen) as tab:
                 check(tab)

@@ -33,4 +33,4 @@
 
 /* The outline covers the beads. On a shaded arm, both the tick and the shade still show. */
 .ticked { fill: #969696; stroke: #969696; stroke-width: 6; stroke-linejoin: round; }
-.shaded + .ticked { opacity: 0.6; }
+.shaded + .ticked { opacity: 0.75; }
