@@ -20,6 +20,7 @@ It's written in Stet, whose pages are experimental. It has been tried only in Ch
 - The best score is in the same save as the dive, so it goes with a save that can't be read.
 - Upright phones smaller than 360×640 may have to scroll for the closing chart.
 - Sideways phones may scroll too. Under 768 wide, the sign is below the first screen until the round ends, since beside the tank it would shrink the animals. Under 560 wide, it stays there, and the chart is too flat to read.
+- In the close look an animal fills its frame, which is over 260 pixels wide at 360×640. In a sweep of 1,000 there, every curled animal's limbs spanned at least 256, but 29 of their diagrams were so tall that they spanned less than 240, and one just 214. On a smaller upright phone, the look may scroll.
 - A rare, crowded pose has a narrow gap. In a sweep of 55,000 poses no two limbs touched, but five came closer than the tests allow, with as little as 0.75% of the animal's radius between them.
 - If two tabs save within a few milliseconds, one move can be lost, since browsers have no lock on this storage.
 
@@ -63,6 +64,15 @@ These proofs know a limb by its place in the pattern. That its curve starts wher
 
 That each control makes the right move, and that the page shows these figures and shades those arms, are only tested.
 
+**The close look and ticks**
+
+- The look opens on the two animals that the rules above give, in that order. Until the round ends, they're the same whichever animal is the stranger.
+- The sides never have the same animal. Choosing one puts it on that side, and changes the other side only by a swap.
+- A tap on a plain limb ticks it and all that grows from it, and nothing else. A tap on a ticked branch clears just that branch. No tap changes another arm, animal or round, and "Clear ticks" clears just its own animal.
+- The compiler checks that ticking a limb, or clearing ticks, never picks, lights the lamp or moves on.
+
+These too know a limb by its place in the pattern. Finding the limb that a tap is nearest to, that the page gives these rules the right round and animal, and what each side draws, are only tested.
+
 **Saves**
 
 - Play only produces saves that meet the checks below, and any dive that meets them can be reached by playing. Writing it as JSON and reading it back are only tested.
@@ -76,6 +86,7 @@ The proofs about a dive under way and the best score cover the logbook's methods
 - Each proposed puzzle is thrown away unless the stranger really differs, and its twig is on the tank's ring.
 - Each pose is thrown away if a limb turns back toward the body, and it's proved that none skips this check. That it leaves enough room as the animal sways is only tested.
 - A save is checked as it's read. Each round has to have the tank, seed and stranger that the dive's number gives it, and its misses have to be different companions. Earlier rounds have to be over, only a finished tenth round can surface, and the best score has to be possible. This doesn't stop someone from writing a save that they could have earned.
+- Stored ticks are checked as they're read, and all are forgotten if one branch lies within another.
 
 ### Only tested
 
@@ -88,7 +99,9 @@ The proofs about a dive under way and the best score cover the logbook's methods
 - Each round starts with all its animals and the sign in view at 360×640, 360×740, 390×844, 844×390, 768×1024 and 1366×768. Each animal, and the chart, can be scrolled wholly into view on five screens, down to 320×568 and 568×320.
 - On an upright phone of 360×640 or more, a round ends with its animals, their tags, the chart and the sign all in view, and none covering another. The animals read in order, row by row, and are at least 80 pixels wide, and the chart is at least 150 tall. That's measured in every tank, won and lost, in a dive and in practice, on seven phones and a tablet.
 - On five sideways phones, down to 568×320, each round starts and ends with all its animals in view, and its chart is at least 70 pixels tall. No screen is cut off at the sides in 21 windows, and no tag covers an animal in ten. These tests use reduced motion, so they don't see the animals on their way.
-- The lamp and the eye make things much fainter. When a round ends, the twigs are gold, and each arm has a color of its own, which its matches and the chart share. test/colors.py reads these from Chromium's pixels, in dive 42's first round on a laptop and a phone.
+- The close look draws each animal as the tank does, in every tank, and no color, label or order marks the stranger. After the round, the two drawings match but for their golden twigs. Both animals are large enough and in view with all the controls, none overlapping, on five phones, a tablet and a laptop. That's measured in a Tide Pool round and an Abyss round, before a miss, after one and at the end.
+- A tap on each limb of a curled and a straight animal of 29 tips grays just what grows from it, going by where the lines meet. A tap reaches 20 pixels on three screens. Ticks outlast a reload, a miss and practice, and go with their round or dive. Looking and ticking leave the save as it was, and so do unreadable ticks.
+- The lamp and the eye make things much fainter, though the eye doesn't in the close look. Ticked limbs are gray, and stand out from shaded ones. When a round ends, the twigs are gold, and each arm has a color of its own, which its matches, the chart and the close look share. test/colors.py reads these from Chromium's pixels, in dive 42's first round on a laptop and a phone.
 - A reload shows the same round, animals, cost, marks and water, after each kind of step. Unreadable marks, or an unreadable choice of water, leave the save as it was. Links, marks and a dive that doesn't beat the best score leave that alone.
 - The advice, ranks, saving, full storage, two tabs, links, keys, reduced motion, and that practice leaves a dive alone, with the animals that were set aside. A held key acts once.
 
@@ -104,7 +117,8 @@ It's all in site/src, apart from the script in test/.
 | point, curve, pose, sway, figure, paths | An animal's pose and motion |
 | readback | The proof that a pose only reorders its pattern |
 | layout, rosette, pairing | The tidy diagrams |
+| sides, snapshot, frame, ticks | The close look's pair, its still drawings, and what a tap ticks |
 | game, motion, challenge, keys, wording | The page's state, links, keys and words |
 | app, and the files that have a style sheet | The views |
 
-Of Stet's parts, the page uses the look, icons, dialog, toasts, tooltips and shortcuts. It leaves extra/zoomable, because its double click and drag would compete with the click that picks an animal, and the browser's own zoom still works. The help lists the keys in one line, where the shortcuts' sheet would take a row for each animal.
+Of Stet's parts, the page uses the look, icons, dialog, toasts, tooltips and shortcuts. It leaves extra/zoomable, because its double click and drag would compete with the click that picks an animal or ticks a limb, and the browser's own zoom still works. The close look's numbers aren't widgets/tabs, whose arrow keys select each tab that they pass, which would swap the sides on the way. The help lists the keys in one line, where the shortcuts' sheet would take a row for each animal.
