@@ -17,6 +17,7 @@ It's written in Stet, whose pages are experimental. It has been tried only in Ch
 
 ## Limits
 
+- A dive that was saved or shared before repeats were ruled out may still have one, and so may a number typed into the address. Mending those would change what their saves and links stand for.
 - The best score is in the same save as the dive, so it goes with a save that can't be read.
 - Upright phones smaller than 360×640 may have to scroll for the closing chart.
 - Sideways phones may scroll too. Under 768 wide, the sign is below the first screen until the round ends, since beside the tank it would shrink the animals. Under 560 wide, it stays there, and the chart is too flat to read.
@@ -34,7 +35,9 @@ The close look opens on the two lowest-numbered animals that are neither set asi
 
 A tap in the close look ticks the nearest limb whose edge is within 20 pixels, with all that grows from it and nothing else, and takes in any ticks beyond. A tap on a ticked branch clears all of it. A wrongly picked animal can still be ticked. Ticked limbs are gray, in the tank too, and a dimmer gray on an arm that the lamp shades, so that neither hides the other. Ticks go when their round ends. Until then they're kept as the marks are, under a key of their own. Looking and ticking never change the pearls, the round or the best score, or put a dive under way.
 
-A save and a link hold only a dive's number, and not its patterns, so a number has to go on standing for the same ten puzzles. A save that no play could produce gives a fresh dive and no best score, and its text is kept under `odd-basket-star.unread`.
+Two rounds are the same puzzle when they have the same two patterns, whichever is the stranger's. Sharing just one doesn't count. The page deals only dives whose ten rounds are ten different puzzles, which is about two numbers in three. A practice round is never the same puzzle as the practice round before it, even after a return to the dive. Each tab remembers its own last one, until a reload. Practice isn't compared with the dive, nor one dive with another.
+
+A save and a link hold only a dive's number, and not its patterns, so a number has to go on standing for the same ten puzzles. That outranks the rule against repeats: an older save or link, or a number typed into the address, opens its dive as it always was, even if that has a repeat. A save that no play could produce gives a fresh dive and no best score, and its text is kept under `odd-basket-star.unread`.
 
 ### Proved
 
