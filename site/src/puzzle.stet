@@ -38,6 +38,14 @@ pub fn Puzzle.twig(self, role: Role) -> read Site {
 
 pub fn Puzzle.arms(self, role: Role) -> List<Limb> { with_twig(@stem, @twig(role)) }
 
+// Two puzzles are the same if they have the same two patterns, whichever is the stranger's.
+pub fn Puzzle.is_same_as(self, other: Puzzle) -> Bool {
+  (usual, odd) = (@arms(:companion), @arms(:stranger))
+  (other_usual, other_odd) = (other.arms(:companion), other.arms(:stranger))
+  (share_pattern(usual, other_usual) and share_pattern(odd, other_odd))
+    or (share_pattern(usual, other_odd) and share_pattern(odd, other_usual))
+}
+
 // Whether the twig leaves this arm or lands on it.
 pub fn Puzzle.changes(self, arm: Int) -> Bool { arm == @usual.arm or arm == @moved.arm }
 
@@ -66,6 +74,23 @@ pub proof fn no_reordering_gives_the_stranger(puzzle: Puzzle, shuffled: [Limb], 
   if reorders_into(companion, shuffled, swaps, stranger) {
     reordering_is_no_difference(companion, shuffled, swaps, stranger)
   }
+}
+
+// The harm would be a repeat that passes for new, with its limbs reordered or its roles exchanged.
+pub proof fn no_reordering_hides_a_repeat(
+  seen: Puzzle,
+  again: Puzzle,
+  roles: (Role, Role),
+  shuffled: (List<Limb>, List<Limb>),
+  swaps: (List<Swaps>, List<Swaps>),
+) {
+  require roles.0 != roles.1
+  require reorders_into(seen.arms(:companion), shuffled.0, swaps.0, again.arms(roles.0))
+  require reorders_into(seen.arms(:stranger), shuffled.1, swaps.1, again.arms(roles.1))
+  claim seen.is_same_as(again)
+
+  reordering_is_no_difference(seen.arms(:companion), shuffled.0, swaps.0, again.arms(roles.0))
+  reordering_is_no_difference(seen.arms(:stranger), shuffled.1, swaps.1, again.arms(roles.1))
 }
 
 pub proof fn nothing_differs_nearer_the_center(puzzle: Puzzle, arm: Size) {

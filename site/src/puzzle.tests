@@ -1,3 +1,7 @@
+import ./round { puzzle_for }
+import ./spelling { both_patterns }
+import ./tanks { Tank }
+
 const two = Limb.fork(:tip, :tip)
 const three = Limb.fork(two, :tip)
 
@@ -22,4 +26,30 @@ test "a twig can only move to a tip on its own ring" {
   expect Puzzle.checked([two, three], usual, Site { arm: 1, route: [:left] }) is none
   expect Puzzle.checked([two, three], usual, Site { arm: 1, route: [:left, :left] }) is none
   expect Puzzle.checked([two, three], usual, Site { arm: 2, route: [:left] }) is none
+}
+
+fn moving(stem: [Limb], from: Size, to: Size) -> Puzzle {
+  (usual, moved) = (Site { arm: from, route: [:right] }, Site { arm: to, route: [:right] })
+  Puzzle.checked(stem, usual, moved) else panic("this move is fair")
+}
+
+test "a puzzle is the same with its arms reordered or its roles exchanged" {
+  puzzle = moving([two, two, three], 0, 2)
+  expect puzzle.is_same_as(puzzle)
+  expect puzzle.is_same_as(moving([three, two, two], 1, 0))
+  expect puzzle.is_same_as(moving([two, two, three], 2, 0))
+}
+
+test "puzzles that share only one pattern are different, whichever role it has in each" {
+  stem = [two, three, Limb.fork(three, :tip)]
+  (one, other) = (each((0, 1), (1, 0)), each((0, 2), (2, 0)))
+  expect not moving(stem, one.0, one.1).is_same_as(moving(stem, other.0, other.1))
+}
+
+test "puzzles are the same just when their patterns are spelled alike" {
+  puzzles = Tank.all.flat_map(tank => List.filled_by(20, seed => puzzle_for(tank, seed)))
+  patterns = puzzles.map(both_patterns)
+  for i, one in puzzles {
+    for j, other in puzzles { expect one.is_same_as(other) == (patterns[i] == patterns[j]) }
+  }
 }

@@ -1,4 +1,5 @@
 import ./branching { Limb }
+import ./puzzle { Puzzle }
 
 // A second opinion on sameness: the pattern is spelled out, with the branches of each fork sorted.
 pub fn spelled(limb: Limb) -> Text {
@@ -7,3 +8,10 @@ pub fn spelled(limb: Limb) -> Text {
 }
 
 pub fn spellings(arms: [Limb]) -> List<Text> { arms.map(spelled).sorted() }
+
+// A puzzle as a player remembers it: both patterns, sorted so that either could be the stranger's.
+pub type Patterns = List<List<Text>>
+
+pub fn both_patterns(puzzle: Puzzle) -> Patterns {
+  [spellings(puzzle.arms(:companion)), spellings(puzzle.arms(:stranger))].sorted()
+}
