@@ -36,6 +36,29 @@ fn deal(number: DiveNumber, index: Int) -> Round {
   Round(tank_for(index), number * round_count + index)
 }
 
+// About a third of the numbers give some puzzle twice. They can't be given other puzzles, since
+// saves and links rely on them, so the page passes them over when it deals a dive.
+pub fn has_no_repeats(number: DiveNumber) -> Bool {
+  claim result == every later in 0..10 {
+    every earlier in 0..later {
+      not deal(number, earlier).puzzle().is_same_as(deal(number, later).puzzle())
+    }
+  }
+
+  puzzles = List.filled_by(round_count, index => deal(number, index).puzzle())
+  for later, puzzle in puzzles {
+    if puzzles[..later].any(seen => seen.is_same_as(puzzle)) { return false }
+  }
+
+  true
+}
+
+// The harm would be a repeat among the rounds that are really played, however they go.
+pub proof fn no_round_comes_twice(dive: Dive, earlier: Int, later: Int) {
+  require has_no_repeats(dive.number) and 0 <= earlier < later < dive.rounds().size
+  claim not dive.rounds()[earlier].puzzle().is_same_as(dive.rounds()[later].puzzle())
+}
+
 pub fn Dive.new(number: DiveNumber) -> Dive {
   claim result.number == number and result.earlier.is_empty() and result.pearls() == 0
 

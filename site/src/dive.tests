@@ -1,7 +1,7 @@
 import codec
 import sha256
 import ./round { puzzle_for }
-import ./spelling { spellings }
+import ./spelling { both_patterns, spellings }
 
 test "a round can't be skipped, and moving on twice moves on once" {
   var dive = Dive(7)
@@ -36,4 +36,17 @@ test "a hundred and one dives, from the first to the last, still have their orig
   dives = List.filled_by(100, i => puzzles_of(i * 1010)) + [puzzles_of(99_999)]
   expect codec.hex(sha256.sha256(dives.join("\n")))
     == "f9b454f57e28ba8dc8f0b4ff3ba03407c2910ce5c9500c84c41c9b11cc6572c0"
+}
+
+// The ticket counted 354 repeats in these dives. Some are in each of the five tanks.
+test "a number is passed over just when two of its rounds are spelled alike" {
+  set_time_limit(2m)
+  var repeating = 0
+  for number in 0..1000 {
+    puzzles = List.filled_by(10, i => both_patterns(puzzle_for(tank_for(i), number * 10 + i)))
+    expect has_no_repeats(number) == (Set.of(puzzles).size == 10)
+    if not has_no_repeats(number) { repeating += 1 }
+  }
+
+  expect repeating == 354
 }

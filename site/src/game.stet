@@ -1,9 +1,9 @@
 // The state of the game. A dive is saved as it's dealt and after every move. Practice never is.
 import json { Json }
 import storage
-import ./dive { DiveNumber, dive_numbers }
+import ./dive { DiveNumber, dive_numbers, has_no_repeats }
 import ./logbook { Logbook }
-import ./round { Move, Round, puzzle_for }
+import ./round { Move, Round }
 import ./tanks { Tank }
 import ./ticks { Owner, Ticks }
 import ./twig { Site }
@@ -25,7 +25,7 @@ pub live progress = @logbook.value.dive
 pub live best = @logbook.value.best
 pub live is_practicing = @practice is not none
 pub live current = @practice else @progress.current
-pub live puzzle = puzzle_for(@current.tank, @current.seed)
+pub live puzzle = @current.puzzle()
 
 pub live set_aside = (if @is_practicing { @practice_marks } else { @dive_marks.value })
   .filter(mark => mark.seed == @current.seed)
@@ -39,7 +39,12 @@ task deal_first_dive {
 }
 
 // It's never 0, since a slot doesn't save its own default over a text that it can't read.
-fn random_number() -> DiveNumber { 1 + Random.below(dive_numbers - 1) }
+fn random_number() -> DiveNumber {
+  loop {
+    number = 1 + Random.below(dive_numbers - 1)
+    if has_no_repeats(number) { return number }
+  }
+}
 
 pub fn play(move: Move) {
   if edit @practice is some(round) {
@@ -117,7 +122,11 @@ pub fn abandon_dive_for(number: DiveNumber) {
   forget_notes()
 }
 
-pub fn dive_again() { start_dive(random_number()) }
+pub fn dive_again() {
+  claim before start_dive(number) { has_no_repeats(number) }
+
+  start_dive(random_number())
+}
 
 // The seed is negative so that it's never one of a dive's.
 pub fn practice_in(tank: Tank) { @practice = Round(tank, -1 - Random.below(1_000_000_000)) }

@@ -1,5 +1,6 @@
 // Helpers for the page's tests, which find the stranger by reading the drawings.
 import test_tabs { BrowserTab, css, open_blank_tab }
+import ./spelling { Patterns }
 import ./tanks { Tank }
 import ./tracing { Trace, traced_arms, traces }
 
@@ -32,6 +33,11 @@ pub fn study(tab: BrowserTab) -> Lineup {
   by_size = groups.values().sorted_by(group => group.size)
   [[stranger], companions] = by_size else panic("there isn't exactly one stranger")
   Lineup { stranger, companions }
+}
+
+pub fn drawn_patterns(tab: BrowserTab, lineup: Lineup) -> Patterns {
+  numbers = [lineup.stranger, lineup.companions[0]]
+  numbers.map(number => traced_arms(drawn_lines(tab, number))).sorted()
 }
 
 pub fn pick(tab: BrowserTab, number: Int) { tab.click("Basket star {number}") }

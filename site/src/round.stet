@@ -52,6 +52,8 @@ pub fn puzzle_for(tank: Tank, seed: Int) -> Puzzle {
   hatch(tank, edit rng)
 }
 
+pub fn Round.puzzle(self) -> Puzzle { puzzle_for(@tank, @seed) }
+
 pub fn Round.role(self, animal: Int) -> Role {
   claim (result == :stranger) == (animal == @stranger)
 

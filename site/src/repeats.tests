@@ -1,0 +1,139 @@
+// The page doesn't set the same puzzle twice.
+import json
+import test_tabs { BrowserTab, css, open_tab }
+import ./dive { Dive, has_no_repeats }
+import ./logbook { Logbook }
+import ./playing { drawn_lines, drawn_patterns, open_game, pick, study }
+import ./spelling { Patterns, both_patterns }
+import ./tracing { traced_arms }
+
+with test_tabs
+
+data Seen { patterns: Patterns, stranger: Int }
+
+fn look(tab: BrowserTab) -> Seen {
+  lineup = study(tab)
+  Seen { patterns: drawn_patterns(tab, lineup), stranger: lineup.stranger }
+}
+
+// Plays by the drawings, from the first round to the surface.
+fn play_dive(tab: BrowserTab, reloads: Bool = false) -> List<Seen> {
+  var rounds = List<Seen>()
+  for _ in 0..10 {
+    seen = look(tab)
+    if reloads {
+      tab.reload()
+      expect look(tab) == seen
+    }
+
+    pick(tab, seen.stranger)
+    tab.click(css("footer .primary"))
+    rounds.push(seen)
+  }
+
+  rounds
+}
+
+fn count_puzzles(rounds: [Seen]) -> Int { Set.of(rounds.map(seen => seen.patterns)).size }
+
+fn saved_logbook(tab: BrowserTab) -> Logbook {
+  text = tab.stored(:local, "odd-basket-star") else panic("nothing was saved")
+  json.try_decode<Logbook>(text) else panic("the save can't be read")
+}
+
+// Plays by the rules alone, which is far quicker than drawing each round.
+fn finished(take logbook: Logbook) -> Logbook {
+  while not logbook.dive.has_surfaced {
+    round = copy logbook.dive.current
+    logbook.play(round.seed, :pick(round.stranger))
+    logbook.move_on(round.seed)
+  }
+
+  logbook
+}
+
+fn rounds_of(dive: Dive) -> List<Seen> {
+  dive.rounds()
+    .map(round => Seen { patterns: both_patterns(round.puzzle()), stranger: round.stranger + 1 })
+}
+
+test "fifty first visits are each dealt ten different puzzles" {
+  set_time_limit(3m)
+  var numbers = Set<Int>()
+  for visitor in 0..50 {
+    tab = open_tab("/", browser: "visitor {visitor}")
+    dive = finished(saved_logbook(tab)).dive
+    expect count_puzzles(rounds_of(dive)) == 10
+    numbers.add(dive.number)
+    tab.close()
+  }
+
+  expect numbers.size >= 48
+}
+
+test "a first visit draws the ten puzzles that it was dealt, with a reload before each" {
+  set_time_limit(3m)
+  tab = open_game()
+  dealt = rounds_of(finished(saved_logbook(tab)).dive)
+  expect play_dive(tab, reloads: true) == dealt and count_puzzles(dealt) == 10
+}
+
+test "two hundred more dives have no repeats, and are as varied as ever" {
+  set_time_limit(5m)
+  tab = open_game()
+  var dives = List<List<Seen>>()
+  var logbook = finished(saved_logbook(tab))
+  for _ in 0..200 {
+    tab.store(:local, "odd-basket-star", json.encode(logbook))
+    tab.click("Dive again")
+    logbook = finished(saved_logbook(tab))
+    dives.push(rounds_of(logbook.dive))
+  }
+
+  expect dives.all(rounds => count_puzzles(rounds) == 10) and Set.of(dives).size >= 190
+  for number in 1..=3 {
+    expect dives.count(rounds => rounds[1].stranger == number) >= 40
+  }
+}
+
+test "a friend's link to a later dive has the same ten puzzles and strangers" {
+  set_time_limit(3m)
+  tab = open_game()
+  tab.store(:local, "odd-basket-star", json.encode(finished(saved_logbook(tab))))
+  tab.click("Dive again")
+  mine = play_dive(tab)
+  tab.click("Challenge a friend")
+  copied = tab.copied() else panic("nothing was copied")
+  (_, some(query)) = copied.cut_last('?') else panic("there's no link")
+  friend = open_tab("/?{query}", browser: "friend")
+  friend.set_frame_rate(4)
+  expect play_dive(friend) == mine and count_puzzles(mine) == 10
+}
+
+fn tips_by_arm(tab: BrowserTab, number: Int) -> List<Int> {
+  arms = traced_arms(drawn_lines(tab, number))
+  arms.map(arm => Int(arm.bytes.count(c => c == '.'))).sorted().reversed()
+}
+
+test "dive 29's first two rounds share only one pattern, which is no repeat" {
+  tab = open_game("/?dive=29")
+  companions = traced_arms(drawn_lines(tab, 1))
+  expect study(tab).stranger == 3
+  expect tips_by_arm(tab, 1) == [4, 4, 3, 3, 2] and tips_by_arm(tab, 3) == [4, 3, 3, 3, 3]
+  pick(tab, 3)
+  tab.click("Next round")
+  expect study(tab).stranger == 1 and tips_by_arm(tab, 1) == [4, 4, 4, 2, 2]
+  expect traced_arms(drawn_lines(tab, 2)) == companions
+  expect has_no_repeats(29)
+}
+
+test "an older link or save keeps its puzzles, even though they repeat" {
+  tab = open_game("/?dive=7")
+  first = look(tab)
+  tab.reload()
+  expect saved_logbook(tab).dive.number == 7 and look(tab) == first
+  pick(tab, first.stranger)
+  tab.click("Next round")
+  tab.reload()
+  expect saved_logbook(tab).dive.number == 7 and look(tab).patterns == first.patterns
+}
