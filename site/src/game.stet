@@ -12,10 +12,15 @@ import ./twig { Site }
 data Mark { seed: Int, animal: Int }
 Mark is Json
 
+// The dive that shows while there's no save. It can be played, if the save is erased while the page
+// is open, so it's the first that has no repeats.
+const stand_in = 1
+expect has_no_repeats(stand_in)
+
 var practice: Round? = none
 var practice_marks = List<Mark>()
 var practice_ticks = Ticks()
-live logbook = storage.slot("odd-basket-star", Logbook(0))
+live logbook = storage.slot("odd-basket-star", Logbook(stand_in))
 
 // The marks and the ticks each have their own key, so that nothing else depends on reading them.
 live dive_marks = storage.slot("odd-basket-star-marks", List<Mark>())
@@ -33,16 +38,17 @@ pub live set_aside = (if @is_practicing { @practice_marks } else { @dive_marks.v
 
 live ticks = if @is_practicing { @practice_ticks } else { @dive_ticks.value }
 
-// Dive 0 stands in until this has dealt a first dive and saved it, so that a reload finds it.
+// The stand-in shows until this has dealt a first dive and saved it, so that a reload finds it.
 task deal_first_dive {
   if @logbook.found is none { dive_again() }
 }
 
-// It's never 0, since a slot doesn't save its own default over a text that it can't read.
+// It's never the stand-in, since a slot doesn't save its own default over a text that it can't
+// read.
 fn random_number() -> DiveNumber {
   loop {
-    number = 1 + Random.below(dive_numbers - 1)
-    if has_no_repeats(number) { return number }
+    number = Random.below(dive_numbers)
+    if number != stand_in and has_no_repeats(number) { return number }
   }
 }
 

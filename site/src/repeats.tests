@@ -1,6 +1,6 @@
 // The page doesn't set the same puzzle twice.
 import json
-import test_tabs { BrowserTab, css, open_tab }
+import test_tabs { BrowserTab, css, open_blank_tab, open_tab }
 import ./dive { Dive, has_no_repeats }
 import ./logbook { Logbook }
 import ./playing { drawn_lines, drawn_patterns, open_game, pick, study }
@@ -108,6 +108,26 @@ test "a friend's link to a later dive has the same ten puzzles and strangers" {
   friend = open_tab("/?{query}", browser: "friend")
   friend.set_frame_rate(4)
   expect play_dive(friend) == mine and count_puzzles(mine) == 10
+}
+
+// An open page keeps its own dive over a text that it can't read, and shows the stand-in for none.
+test "a save that's lost while the page is open leaves a dive with no repeats" {
+  set_time_limit(3m)
+  (left, number) = each((none, 1), (some("squid"), 42))
+  tab = open_game("/?dive=42")
+  tab.store(:local, "odd-basket-star", left)
+  tab.press("l")
+  dive = finished(saved_logbook(tab)).dive
+  expect dive.number == number and count_puzzles(rounds_of(dive)) == 10
+}
+
+test "a first visit in a browser that can't save has no repeats" {
+  set_time_limit(3m)
+  tab = open_blank_tab()
+  tab.set_frame_rate(4)
+  tab.set_storage_full(true)
+  tab.visit("/")
+  expect count_puzzles(play_dive(tab)) == 10
 }
 
 fn tips_by_arm(tab: BrowserTab, number: Int) -> List<Int> {
