@@ -11,6 +11,7 @@ import ./keys
 import ./logbook { Logbook }
 import ./motion
 import ./placard { Placard }
+import ./practice { Practice }
 import ./scenery { Scenery }
 import ./school { School }
 import ./summary { Summary }
@@ -25,6 +26,9 @@ claim before Logbook.abandon_dive_for(_, _) { dialog.confirm returned true }
 // A logbook's methods keep the best score, and a new one would lose it. So the only one that's made
 // is the slot's default.
 claim never uses Logbook.new except [game.logbook]
+
+// A new Practice would forget the last practice round, and so could repeat it.
+claim never uses Practice.new except [game.practice]
 
 claim never uses Storage.set except [
   game.play,

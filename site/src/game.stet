@@ -3,6 +3,7 @@ import json { Json }
 import storage
 import ./dive { DiveNumber, dive_numbers, has_no_repeats }
 import ./logbook { Logbook }
+import ./practice { Practice }
 import ./round { Move, Round }
 import ./tanks { Tank }
 import ./ticks { Owner, Ticks }
@@ -17,7 +18,7 @@ Mark is Json
 const stand_in = 1
 expect has_no_repeats(stand_in)
 
-var practice: Round? = none
+var practice = Practice()
 var practice_marks = List<Mark>()
 var practice_ticks = Ticks()
 live logbook = storage.slot("odd-basket-star", Logbook(stand_in))
@@ -28,8 +29,8 @@ live dive_ticks = storage.slot("odd-basket-star-ticks", Ticks())
 
 pub live progress = @logbook.value.dive
 pub live best = @logbook.value.best
-pub live is_practicing = @practice is not none
-pub live current = @practice else @progress.current
+pub live is_practicing = @practice.round() is not none
+pub live current = @practice.round() else @progress.current
 pub live puzzle = @current.puzzle()
 
 pub live set_aside = (if @is_practicing { @practice_marks } else { @dive_marks.value })
@@ -53,8 +54,8 @@ fn random_number() -> DiveNumber {
 }
 
 pub fn play(move: Move) {
-  if edit @practice is some(round) {
-    round.play(move)
+  if @is_practicing {
+    @practice.play(move)
   } else {
     shown_seed = @current.seed
     @logbook.change(it => it.play(shown_seed, move))
@@ -135,6 +136,10 @@ pub fn dive_again() {
 }
 
 // The seed is negative so that it's never one of a dive's.
-pub fn practice_in(tank: Tank) { @practice = Round(tank, -1 - Random.below(1_000_000_000)) }
+pub fn practice_in(tank: Tank) {
+  loop {
+    if @practice.begin(Round(tank, -1 - Random.below(1_000_000_000))) { return }
+  }
+}
 
-pub fn end_practice() { @practice = none }
+pub fn end_practice() { @practice.end() }

@@ -3,7 +3,9 @@ import json
 import test_tabs { BrowserTab, css, open_blank_tab, open_tab }
 import ./dive { Dive, has_no_repeats }
 import ./logbook { Logbook }
-import ./playing { drawn_lines, drawn_patterns, open_game, pick, study }
+import ./playing {
+  drawn_lines, drawn_patterns, headline, open_game, pick, practice_in, study, worth,
+}
 import ./spelling { Patterns, both_patterns }
 import ./tracing { traced_arms }
 
@@ -156,4 +158,42 @@ test "an older link or save keeps its puzzles, even though they repeat" {
   tab.click("Next round")
   tab.reload()
   expect saved_logbook(tab).dive.number == 7 and look(tab).patterns == first.patterns
+}
+
+test "a hundred practice rounds, won or lost, never repeat the round before" {
+  set_time_limit(5m)
+  tab = open_game()
+  practice_in(tab, :tide_pool)
+  var rounds = List<Seen>()
+  for i in 0..100 {
+    seen = look(tab)
+    expect rounds.last()?.patterns != seen.patterns
+    is_lost = i % 3 == 0
+    for number in [1, 2, 3].filter(number => (number != seen.stranger) == is_lost) {
+      tab.press("{number}")
+    }
+
+    expect headline(tab).starts_with(if is_lost { "The stranger was" } else { "Found it!" })
+    if i % 2 == 0 { tab.click("Another") } else { tab.press("n") }
+    rounds.push(seen)
+  }
+
+  expect count_puzzles(rounds) >= 6
+}
+
+test "choosing the tank again never repeats the round before, even after a return to the dive" {
+  set_time_limit(5m)
+  tab = open_game("/?dive=42")
+  pick(tab, 2)
+  var before: Patterns? = none
+  for i in 0..100 {
+    practice_in(tab, :tide_pool)
+    patterns = look(tab).patterns
+    expect before != patterns
+    before = patterns
+    if i % 2 == 1 { tab.click("Back to the dive") }
+  }
+
+  expect tab.texts(css(".place")) == ["Tide Pool · Round 1 of 10"] and worth(tab) == "2 pearls"
+  expect headline(tab) == "Number 2 is a companion. One more try."
 }
