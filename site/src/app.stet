@@ -5,6 +5,7 @@ import widgets/toasts
 import widgets/tooltips
 import ./challenge { Invitation }
 import ./close_look
+import ./dive { has_no_repeats }
 import ./game
 import ./help { Help }
 import ./keys
@@ -22,6 +23,13 @@ const config = site.Config { base: "./" }
 
 // No handler replaces a dive that's under way unless the player has said yes.
 claim before Logbook.abandon_dive_for(_, _) { dialog.confirm returned true }
+
+// No handler starts a dive that has a repeat, unless the address names that very dive.
+claim before Logbook.start_dive(_, number) {
+  has_no_repeats(number) or challenge.linked_dive returned some(number)
+}
+
+claim before Logbook.abandon_dive_for(_, number) { challenge.linked_dive returned some(number) }
 
 // A logbook's methods keep the best score, and a new one would lose it. So the only one that's made
 // is the slot's default.

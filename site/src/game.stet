@@ -47,6 +47,8 @@ task deal_first_dive {
 // It's never the stand-in, since a slot doesn't save its own default over a text that it can't
 // read.
 fn random_number() -> DiveNumber {
+  claim has_no_repeats(result)
+
   loop {
     number = Random.below(dive_numbers)
     if number != stand_in and has_no_repeats(number) { return number }
@@ -129,11 +131,7 @@ pub fn abandon_dive_for(number: DiveNumber) {
   forget_notes()
 }
 
-pub fn dive_again() {
-  claim before start_dive(number) { has_no_repeats(number) }
-
-  start_dive(random_number())
-}
+pub fn dive_again() { start_dive(random_number()) }
 
 // The seed is negative so that it's never one of a dive's.
 pub fn practice_in(tank: Tank) {
