@@ -6,18 +6,11 @@ matter which style sheet or rule colors them.
 """
 import colorsys
 import contextlib
-import functools
-import http.server
 import itertools
-import json
-import os
-import shutil
 import signal
 import statistics
-import subprocess
-import tempfile
-import threading
-import time
+
+from chromium import Tab, open_browser, serve_site
 
 ANIMALS = [1, 2, 3]
 ARMS = [0, 1, 2, 3, 4]
@@ -48,44 +41,8 @@ FINISH_FADES = """() => document.getAnimations()
   .forEach(animation => animation.finish())"""
 
 
-class Tab:
-    """A tab of a Chromium that's driven over the DevTools protocol."""
-
-    def __init__(self, chromium):
-        self.chromium, self.ids, self.session, self.unread = chromium, itertools.count(1), {}, bytearray()
-        target = self.send("Target.createTarget", url="about:blank")
-        self.session = self.send("Target.attachToTarget", flatten=True, **target)
-
-    def send(self, method, **params):
-        request = {"id": next(self.ids), "method": method, "params": params, **self.session}
-        self.chromium.stdin.write(json.dumps(request).encode() + b"\0")
-        self.chromium.stdin.flush()
-        while True:
-            while b"\0" not in self.unread:
-                more = self.chromium.stdout.read1()
-                assert more, "Chromium has stopped"
-                self.unread += more
-            message, self.unread = self.unread.split(b"\0", 1)
-            reply = json.loads(message)
-            if reply.get("id") == request["id"]:
-                assert "error" not in reply, reply
-                return reply["result"]
-
-    def call(self, function, *arguments):
-        expression = f"({function})(...{json.dumps(arguments)})"
-        reply = self.send("Runtime.evaluate", expression=expression, awaitPromise=True, returnByValue=True)
-        assert "exceptionDetails" not in reply, reply
-        return reply["result"].get("value")
-
-    def wait_for(self, condition, *arguments):
-        deadline = time.monotonic() + 60
-        while not self.call(condition, *arguments):
-            assert time.monotonic() < deadline, f"this never held: {condition} {arguments}"
-            time.sleep(0.05)
-
-    def click(self, selector, until):
-        self.call("selector => document.querySelector(selector).click()", selector)
-        self.wait_for("selector => !!document.querySelector(selector)", until)
+class PaintedTab(Tab):
+    """A tab whose pixels can be read."""
 
     def colors(self, selectors):
         """For each selector, the typical color on the screen along each path that it matches."""
@@ -120,30 +77,16 @@ class Tab:
 
 @contextlib.contextmanager
 def open_dive_42(address, width, height, reduced_motion):
-    program = os.environ.get("CHROME_PATH") or next(
-        filter(shutil.which, ["chromium", "chromium-browser", "google-chrome", "chrome-headless-shell"])
-    )
-    with tempfile.TemporaryDirectory(ignore_cleanup_errors=True) as profile:
-        flags = ["--headless", "--remote-debugging-pipe", "--force-color-profile=srgb"]
-        flags += ["--disable-background-networking", f"--user-data-dir={profile}"]
-        # Root can't have Chromium's sandbox, and only this project's own page is opened.
-        flags += ["--no-sandbox"] if os.geteuid() == 0 else []
-        # The protocol's pipes are descriptors 3 and 4.
-        command = ["sh", "-c", 'exec "$@" 3<&0 4>&1 </dev/null >/dev/null 2>&1', "sh", program, *flags]
-        with subprocess.Popen(command, stdin=subprocess.PIPE, stdout=subprocess.PIPE) as chromium:
-            try:
-                tab = Tab(chromium)
-                size = {"width": width, "height": height, "deviceScaleFactor": 3 if width < 400 else 2}
-                tab.send("Emulation.setDeviceMetricsOverride", mobile=False, **size)
-                wish = {"name": "prefers-reduced-motion", "value": reduced_motion}
-                tab.send("Emulation.setEmulatedMedia", features=[wish])
-                tab.send("Page.navigate", url=f"{address}/?dive=42")
-                tab.wait_for("() => !!document.querySelector('.animal') && !location.search")
-                if reduced_motion != "reduce":
-                    tab.click("[aria-label='Still the water']", until=".still")
-                yield tab
-            finally:
-                chromium.terminate()
+    with open_browser(PaintedTab) as tab:
+        size = {"width": width, "height": height, "deviceScaleFactor": 3 if width < 400 else 2}
+        tab.send("Emulation.setDeviceMetricsOverride", mobile=False, **size)
+        wish = {"name": "prefers-reduced-motion", "value": reduced_motion}
+        tab.send("Emulation.setEmulatedMedia", features=[wish])
+        tab.send("Page.navigate", url=f"{address}/?dive=42")
+        tab.wait_for("() => !!document.querySelector('.animal') && !location.search")
+        if reduced_motion != "reduce":
+            tab.click("[aria-label='Still the water']", until=".still")
+        yield tab
 
 
 def check_dimmed(before, after, dimmed):
@@ -250,14 +193,7 @@ def main():
     signal.signal(signal.SIGALRM, signal.default_int_handler)
     signal.alarm(480)
 
-    class Files(http.server.SimpleHTTPRequestHandler):
-        def log_message(self, *_):
-            pass
-
-    files = functools.partial(Files, directory=os.environ["SITE"])
-    server = http.server.ThreadingHTTPServer(("127.0.0.1", 0), files)
-    threading.Thread(target=server.serve_forever, daemon=True).start()
-    address = f"http://127.0.0.1:{server.server_port}"
+    address = serve_site()
     for screen in [(1366, 768, "no-preference"), (360, 640, "reduce")]:
         for check in [check_lamp_and_eye, check_close_look, check_ending]:
             print(check.__name__, *screen, flush=True)
