@@ -2,7 +2,7 @@
 
 A puzzle in a web page. Several basket stars drift in a tank, each in its own pose, and all but one have the same arrangement of forks. Pick the stranger. The animals then straighten into diagrams, with matching limbs paired and the one moved twig lit up.
 
-- A **dive** is ten rounds, two in each of five tanks. It's saved in the browser as it's dealt and after every move, and at the end you can copy a link that gives a friend the same dive.
+- A **dive** is ten different puzzles, two in each of five tanks. It's saved in the browser as it's dealt and after every move, and at the end you can copy a link that gives a friend the same dive.
 - A round is worth three **pearls**. A wrong pick costs one and straightens that animal, and a second ends the round with none. The **lamp** costs one, and shades the arms that don't matter.
 - The eye by an animal's number sets it aside, and the pause button stills the water. Both are free. **Practice** opens any tank without touching your dive.
 - **Look closer** shows two animals large and still. There a tap **ticks** off a limb that you've matched, and after the round it shows the twig on the curled animals. Both are free.
@@ -35,7 +35,7 @@ The close look opens on the two lowest-numbered animals that are neither set asi
 
 A tap in the close look ticks the nearest limb whose edge is within 20 pixels, with all that grows from it and nothing else, and takes in any ticks beyond. A tap on a ticked branch clears all of it. A wrongly picked animal can still be ticked. Ticked limbs are gray, in the tank too, and a dimmer gray on an arm that the lamp shades, so that neither hides the other. Ticks go when their round ends. Until then they're kept as the marks are, under a key of their own. Looking and ticking never change the pearls, the round or the best score, or put a dive under way.
 
-Two rounds are the same puzzle when they have the same two patterns, whichever is the stranger's. Sharing just one doesn't count. The page deals only dives whose ten rounds are ten different puzzles, which is about two numbers in three. A practice round is never the same puzzle as the practice round before it, even after a return to the dive. Each tab remembers its own last one, until a reload. Practice isn't compared with the dive, nor one dive with another.
+Two rounds are the same puzzle when they have the same two patterns, whichever is the stranger's. Sharing just one doesn't count. The page deals only dives whose ten rounds are ten different puzzles, which is about two numbers in three. A practice round is never the same puzzle as the practice round before it, even after a return to the dive. Each tab remembers its own last one, until a reload. Practice isn't compared with the dive, nor one dive with another. If the save is erased while the page is open, dive 1 stands in, and has no repeats either.
 
 A save and a link hold only a dive's number, and not its patterns, so a number has to go on standing for the same ten puzzles. That outranks the rule against repeats: an older save or link, or a number typed into the address, opens its dive as it always was, even if that has a repeat. A save that no play could produce gives a fresh dive and no best score, and its text is kept under `odd-basket-star.unread`.
 
@@ -49,6 +49,14 @@ These hold for calls that return. No proof covers what's drawn.
 - Every puzzle is checked as it's made, and no reordering of a companion gives the stranger.
 - Both patterns have five arms, and as many tips as their tank says. The twig changes arm just in the tanks that say so.
 - A puzzle's twig is as far out as its tank says, each tank's is farther than the one before, and the patterns are identical nearer the center. Moving on in a dive never brings the twig nearer.
+
+**Repeats**
+
+- Unless a link names it, the page starts only a dive whose number passes the check for repeats, and no two rounds of such a dive are the same puzzle, however it's played. The check refuses no other number. The proof about what the page starts rests on Stet's experimental model of a page.
+- A practice round is refused just if it's the same puzzle as the one before, and neither a move nor going back to the dive forgets that one. The compiler checks that the page never starts its memory of practice afresh.
+- Reordering arms or branches, or exchanging the stranger's pattern with the companions', never makes a repeat pass for a new puzzle.
+
+That puzzles which differ are told apart, that the stand-in has no repeats, and that the page draws the rounds that were checked, are only tested. So is that it never writes back an old copy of its memory of practice.
 
 **Poses**
 
@@ -87,15 +95,18 @@ The proofs about a dive under way and the best score cover the logbook's methods
 ### Checked at run time
 
 - Each proposed puzzle is thrown away unless the stranger really differs, and its twig is on the tank's ring.
+- Each dive's number, and each practice round, is drawn again if it would repeat a puzzle. That's the check that the proofs about repeats rely on.
 - Each pose is thrown away if a limb turns back toward the body, and it's proved that none skips this check. That it leaves enough room as the animal sways is only tested.
 - A save is checked as it's read. Each round has to have the tank, seed and stranger that the dive's number gives it, and its misses have to be different companions. Earlier rounds have to be over, only a finished tenth round can surface, and the best score has to be possible. This doesn't stop someone from writing a save that they could have earned.
 - Stored ticks are checked as they're read, and all are forgotten if one branch lies within another.
 
 ### Only tested
 
-- A puzzle and a pose are always found. Both come from trying at random until one passes.
+- A puzzle, a pose, a dive with no repeats and a new practice round are always found. Each comes from trying at random until one passes.
 - Patterns that differ are told apart, which is compared with a second method and with the known counts of such trees. The difference can be seen without looking beyond the twig.
 - Dives keep their puzzles. Dive 42 is written out in recorded.tests and compared with the page's drawings, and 101 others are fixed by a digest. Poses aren't fixed.
+- The check for repeats agrees with a second method on 1,000 dives. Fifty first visits and 200 presses of "Dive again" each deal ten different puzzles, the dives vary, and the stranger is in each place about as often. The gate reads those dives from their saves, and plays a few by their drawings. slow/dives.py, which is run by hand, plays them all in Chromium, and expects each first round within a second of the press. It took 107 ms at worst.
+- No Tide Pool practice round repeats the one before, in 100 that are played and 100 that are chosen from the list. In every tank, practice passes over no puzzle for good, and the stranger is in each place about as often.
 - The drawings show the patterns. The page's tests trace the SVG's lines, expect exactly one animal to differ, and play by what they find. No two animals share a pose, and no color or label marks the stranger.
 - Limbs stay apart, off the body and inside their frame, as they sway. That's measured along their middle lines, on fixed and generated poses.
 - The diagrams match limb for limb but for the lit twig, and the chart's pairs and counts are right.
@@ -110,12 +121,12 @@ The proofs about a dive under way and the best score cover the logbook's methods
 
 ## The code
 
-It's all in site/src, apart from the script in test/.
+It's all in site/src, apart from the scripts in test/ and slow/.
 
 | Files | What they have |
 |-|-|
 | branching, reordering, twig, puzzle | Patterns, when two are the same, and what makes a puzzle fair |
-| tanks, hatchery, round, dive | The levels, the making of puzzles, and the score |
+| tanks, hatchery, round, dive, practice | The levels, the making of puzzles, the score, and what would be a repeat |
 | logbook, replay | What's saved, and the proof that it could have been played |
 | point, curve, pose, sway, figure, paths | An animal's pose and motion |
 | readback | The proof that a pose only reorders its pattern |
