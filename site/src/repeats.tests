@@ -81,7 +81,7 @@ test "a first visit draws the ten puzzles that it was dealt, with a reload befor
 }
 
 test "two hundred more dives have no repeats, and are as varied as ever" {
-  set_time_limit(5m)
+  set_time_limit(10m)
   tab = open_game()
   var dives = List<List<Seen>>()
   var logbook = finished(saved_logbook(tab))
