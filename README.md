@@ -41,7 +41,13 @@ A save and a link hold only a dive's number, and not its patterns, so a number h
 
 ### Proved
 
-These hold for calls that return. No proof covers what's drawn.
+The proofs are about the rules, and hold whenever the code gives an answer. None covers what's drawn. These are only tested, for all the rules below:
+
+- Each button, key and tap makes the right move and no other, on the round and animal that it shows.
+- The page shows the poses, figures, shading and ticks that the rules give.
+- The page never puts back an old copy of the save, or of the last practice round. The compiler does check that it never swaps either for a blank one, except when the save is missing or can't be read.
+
+Where a rule says what "the page" does, its proof rests on Stet's experimental model of a page.
 
 **Puzzles**
 
@@ -52,45 +58,40 @@ These hold for calls that return. No proof covers what's drawn.
 
 **Repeats**
 
-- Unless a link names it, the page starts only a dive whose number passes the check for repeats, and no two rounds of such a dive are the same puzzle, however it's played. The check refuses no other number. The proof about what the page starts rests on Stet's experimental model of a page.
-- A practice round is refused just if it's the same puzzle as the one before, and neither a move nor going back to the dive forgets that one. The compiler checks that the page never starts its memory of practice afresh.
+- Unless a link names the dive, the page starts only one whose ten puzzles are all different. The check for repeats refuses no other dive.
+- A practice round is refused just when it's the same puzzle as the one before. Neither a move nor going back to the dive forgets that one.
 - Reordering arms or branches, or exchanging the stranger's pattern with the companions', never makes a repeat pass for a new puzzle.
 
-That puzzles which differ are told apart, that the stand-in has no repeats, and that the page draws the rounds that were checked, are only tested. So is that it never writes back an old copy of its memory of practice.
+Reading a link's number, and noticing that there's no link, are only tested. So are that different puzzles are never taken for a repeat, and that dive 1, which stands in for an erased save, has none.
 
 **Poses**
 
-- A pose has each limb of its pattern once, and no others. Read back in the order of its limbs' headings, it's a reordering of that pattern.
+- A pose has each limb of its pattern once, and no others, and differs from the pattern only in their order.
 - Exactly one animal of a round is posed with a pattern that isn't the companions', and it's the one whose pick wins. All are posed with the same number of tips.
 
-These proofs know a limb by its place in the pattern. That its curve starts where its parent's ends, and that the page draws each pose on the right button, are only tested.
+That each limb starts where its parent ends is only tested.
 
 **The lamp and the score**
 
-- The arms that are chosen for the lamp to shade are just those that are the same in both patterns: three where the twig changes arm, and otherwise four.
+- The lamp shades just the arms that the twig neither leaves nor lands on, and they're the same in both patterns. That's three where the twig changes arm, and otherwise four.
 - A round starts at three pearls. A new wrong pick costs exactly one, a second ends the round with none, and the lamp costs exactly one. The right pick pays what's left, which is at least one.
 - Repeating a wrong pick or the lamp, or picking an animal that isn't there, changes nothing. Nor does any move in a round that's over.
-- A round of a dive can't be skipped. A finished one leads to one fresh round, or to the surface after the tenth. Neither a move nor moving on takes away a pearl that's been won.
+- A round of a dive can't be skipped. A finished one leads to one fresh round, or to the surface after the tenth. That moving on saves just this step, and no other move with it, is only tested.
+- Neither a move nor moving on takes away a pearl that's been won.
 - The best score changes only to that of a finished dive which beats it, and is never below that of the dive just finished.
-
-That each control makes the right move, and that the page shows these figures and shades those arms, are only tested.
 
 **The close look and ticks**
 
 - The look opens on the two animals that the rules above give, in that order. Until the round ends, they're the same whichever animal is the stranger.
 - The sides never have the same animal. Choosing one puts it on that side, and changes the other side only by a swap.
-- A tap on a plain limb ticks it and all that grows from it, and nothing else. A tap on a ticked branch clears just that branch. No tap changes another arm, animal or round, and "Clear ticks" clears just its own animal.
-- The compiler checks that ticking a limb, or clearing ticks, never picks, lights the lamp or moves on.
-
-These too know a limb by its place in the pattern. Finding the limb that a tap is nearest to, that the page gives these rules the right round and animal, and what each side draws, are only tested.
+- A tap on a plain limb ticks it and all that grows from it, and nothing else. A tap on a ticked branch clears just that branch. No tap changes another arm, animal or round, and "Clear ticks" clears just its own animal. Finding the limb that a tap is nearest to is only tested.
+- Ticking a limb, or clearing ticks, never picks, lights the lamp or moves on. The compiler checks this for a dive, but not for practice.
 
 **Saves**
 
 - Play only produces saves that meet the checks below, and any dive that meets them can be reached by playing. Writing it as JSON and reading it back are only tested.
-- A pick, the lamp or moving on changes the save only if it names the saved round, so a tab that has fallen behind can't play a round that it hasn't shown. That the page names the round that it shows is only tested.
-- A dive is under way from its first pick or lamp until it surfaces. Of the logbook's methods, only `abandon_dive_for` replaces such a dive, and no handler calls that unless a dialog has been answered yes. That it was the right question is only tested. The proof about handlers rests on Stet's experimental model of a page.
-
-The proofs about a dive under way and the best score cover the logbook's methods. The compiler also checks that the page makes no new logbook, apart from the one that stands in for a missing save. That it never writes back an old copy of one is only tested.
+- A pick, the lamp or moving on changes the save only if it's meant for the saved round, so a tab that has fallen behind can't play a round that it hasn't shown.
+- A dive is under way from its first pick or lamp until it surfaces. The page replaces such a dive with another only after the player has said yes to a question. That it was the right question is only tested.
 
 ### Checked at run time
 
