@@ -1,15 +1,51 @@
 """Serves the built page on the loopback address, and drives it in Chromium, for the scripts."""
 import contextlib
+import dataclasses
 import functools
 import http.server
 import itertools
 import json
 import os
 import shutil
+import statistics
 import subprocess
 import tempfile
 import threading
 import time
+
+# For each path that matches and has any length, points along it in the window's coordinates.
+POINTS_ALONG = """selector => [...document.querySelectorAll(selector)]
+  .filter(path => path.getTotalLength() > 0)
+  .map(path => Array.from({length: 60}, (_, i) => {
+    const point = path.getPointAtLength(path.getTotalLength() * (i + 0.5) / 60)
+    const {x, y} = point.matrixTransform(path.getScreenCTM())
+    return [x, y]
+  }))"""
+
+COLORS_AT = """async (png, lines) => {
+  const bitmap = await createImageBitmap(new Blob([Uint8Array.from(atob(png), c => c.charCodeAt(0))]))
+  const pen = new OffscreenCanvas(bitmap.width, bitmap.height).getContext("2d")
+  pen.drawImage(bitmap, 0, 0)
+  const at = ([x, y]) => pen.getImageData(x * devicePixelRatio, y * devicePixelRatio, 1, 1).data
+  return lines.map(points => points.map(point => [...at(point)].slice(0, 3)))
+}"""
+
+FINISH_FADES = """() => document.getAnimations()
+  .filter(animation => animation.effect.getComputedTiming().endTime < Infinity)
+  .forEach(animation => animation.finish())"""
+
+
+@dataclasses.dataclass
+class Screen:
+    """A device and its settings. `forced_colors` is "light" or "dark", and `font` is in pixels."""
+
+    width: int
+    height: int
+    is_touch: bool = False
+    font: int = 16
+    forced_colors: str | None = None
+    reduced_motion: str = "reduce"
+    pixel_ratio: int = 1
 
 
 class Tab:
@@ -51,6 +87,46 @@ class Tab:
         self.call("selector => document.querySelector(selector).click()", selector)
         self.wait_for("selector => !!document.querySelector(selector)", until)
 
+    def press(self, *keys):
+        for key in keys:
+            self.send("Input.dispatchKeyEvent", type="keyDown", key=key, text="\r" if key == "Enter" else key)
+            self.send("Input.dispatchKeyEvent", type="keyUp", key=key)
+            self.settle()
+
+    def settle(self):
+        """Waits until the page has drawn what it's been sent."""
+        self.call("async () => { for (const _ of [1, 2]) await new Promise(requestAnimationFrame) }")
+
+    def texts(self, selector):
+        return self.call("selector => [...document.querySelectorAll(selector)].map(it => it.textContent)", selector)
+
+    def boxes(self, selector):
+        return self.call("s => [...document.querySelectorAll(s)].map(it => it.getBoundingClientRect().toJSON())", selector)
+
+    def emulate(self, screen):
+        size = {"width": screen.width, "height": screen.height, "deviceScaleFactor": screen.pixel_ratio}
+        self.send("Emulation.setDeviceMetricsOverride", mobile=screen.is_touch, **size)
+        self.send("Emulation.setTouchEmulationEnabled", enabled=screen.is_touch, maxTouchPoints=5)
+        self.send("Page.setFontSizes", fontSizes={"standard": screen.font})
+        wishes = {"prefers-reduced-motion": screen.reduced_motion}
+        if screen.forced_colors:
+            wishes |= {"forced-colors": "active", "prefers-color-scheme": screen.forced_colors}
+        self.send("Emulation.setEmulatedMedia", features=[{"name": name, "value": wishes[name]} for name in wishes])
+
+    def visit(self, url, until="() => !!document.querySelector('.animal') && !location.search"):
+        left = self.call("() => performance.timeOrigin")
+        self.send("Page.navigate", url=url)
+        self.wait_for("left => performance.timeOrigin != left", left)
+        self.wait_for(until)
+
+    def colors(self, selectors):
+        """For each selector, the typical color on the screen along each path that it matches."""
+        self.call(FINISH_FADES)
+        png = self.send("Page.captureScreenshot", optimizeForSpeed=True)["data"]
+        matches = [self.call(POINTS_ALONG, selector) for selector in selectors]
+        pixels = iter(self.call(COLORS_AT, png, [line for lines in matches for line in lines]))
+        return [[tuple(map(statistics.median, zip(*next(pixels)))) for _ in lines] for lines in matches]
+
 
 @contextlib.contextmanager
 def open_browser(kind=Tab):
@@ -70,6 +146,14 @@ def open_browser(kind=Tab):
                 yield kind(chromium)
             finally:
                 chromium.terminate()
+
+
+@contextlib.contextmanager
+def open_page(url, screen, kind=Tab):
+    with open_browser(kind) as tab:
+        tab.emulate(screen)
+        tab.visit(url)
+        yield tab
 
 
 def serve_site():

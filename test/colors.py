@@ -8,9 +8,8 @@ import colorsys
 import contextlib
 import itertools
 import signal
-import statistics
 
-from chromium import Tab, open_browser, serve_site
+from chromium import POINTS_ALONG, Screen, Tab, open_page, serve_site
 
 ANIMALS = [1, 2, 3]
 ARMS = [0, 1, 2, 3, 4]
@@ -19,38 +18,9 @@ ARMS = [0, 1, 2, 3, 4]
 TANK = {number: f".animal:nth-child({number})" for number in ANIMALS}
 CLOSE = {1: ".side.first", 2: ".side.second"}
 
-# For each path that matches and has any length, points along it in the window's coordinates.
-POINTS_ALONG = """selector => [...document.querySelectorAll(selector)]
-  .filter(path => path.getTotalLength() > 0)
-  .map(path => Array.from({length: 60}, (_, i) => {
-    const point = path.getPointAtLength(path.getTotalLength() * (i + 0.5) / 60)
-    const {x, y} = point.matrixTransform(path.getScreenCTM())
-    return [x, y]
-  }))"""
-
-COLORS_AT = """async (png, lines) => {
-  const bitmap = await createImageBitmap(new Blob([Uint8Array.from(atob(png), c => c.charCodeAt(0))]))
-  const pen = new OffscreenCanvas(bitmap.width, bitmap.height).getContext("2d")
-  pen.drawImage(bitmap, 0, 0)
-  const at = ([x, y]) => pen.getImageData(x * devicePixelRatio, y * devicePixelRatio, 1, 1).data
-  return lines.map(points => points.map(point => [...at(point)].slice(0, 3)))
-}"""
-
-FINISH_FADES = """() => document.getAnimations()
-  .filter(animation => animation.effect.getComputedTiming().endTime < Infinity)
-  .forEach(animation => animation.finish())"""
-
 
 class PaintedTab(Tab):
-    """A tab whose pixels can be read."""
-
-    def colors(self, selectors):
-        """For each selector, the typical color on the screen along each path that it matches."""
-        self.call(FINISH_FADES)
-        png = self.send("Page.captureScreenshot", optimizeForSpeed=True)["data"]
-        matches = [self.call(POINTS_ALONG, selector) for selector in selectors]
-        pixels = iter(self.call(COLORS_AT, png, [line for lines in matches for line in lines]))
-        return [[tuple(map(statistics.median, zip(*next(pixels)))) for _ in lines] for lines in matches]
+    """A tab whose arms can be ticked, and their colors read."""
 
     def tick(self, animal, arm):
         """Clicks an arm's first limb in the close look."""
@@ -77,13 +47,8 @@ class PaintedTab(Tab):
 
 @contextlib.contextmanager
 def open_dive_42(address, width, height, reduced_motion):
-    with open_browser(PaintedTab) as tab:
-        size = {"width": width, "height": height, "deviceScaleFactor": 3 if width < 400 else 2}
-        tab.send("Emulation.setDeviceMetricsOverride", mobile=False, **size)
-        wish = {"name": "prefers-reduced-motion", "value": reduced_motion}
-        tab.send("Emulation.setEmulatedMedia", features=[wish])
-        tab.send("Page.navigate", url=f"{address}/?dive=42")
-        tab.wait_for("() => !!document.querySelector('.animal') && !location.search")
+    screen = Screen(width, height, pixel_ratio=3 if width < 400 else 2, reduced_motion=reduced_motion)
+    with open_page(f"{address}/?dive=42", screen, PaintedTab) as tab:
         if reduced_motion != "reduce":
             tab.click("[aria-label='Still the water']", until=".still")
         yield tab
