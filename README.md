@@ -33,7 +33,7 @@ A reload keeps the dive, even before its first move, and the animals that are se
 
 The close look opens on the two lowest-numbered animals that are neither set aside nor picked, makes up the pair from the lowest-numbered others, and puts the lower number first. Choosing the other side's animal swaps the sides. It shows the animals as the tank had them when it opened, and the tank waits. Until the round ends, it tells nothing that the tank doesn't. A pick, a reload or a change of round closes it. While it's open, 1 to 5, L and N do nothing, and S and ? still work. Once the round is over, it opens on the first companion and then the stranger, curled as the round began, and nothing there can be ticked, picked or set aside. If another tab ends the round, an open look stays on its pair and shows the answer.
 
-A tap in the close look ticks the nearest limb whose edge is within 20 pixels, with all that grows from it and nothing else, and takes in any ticks beyond. A tap on a ticked branch clears all of it. A wrongly picked animal can still be ticked. Ticked limbs are gray, in the tank too, and a dimmer gray on an arm that the lamp shades, so that neither hides the other. Ticks go when their round ends. Until then they're kept as the marks are, under a key of their own. Looking and ticking never change the pearls, the round or the best score, or put a dive under way.
+A tap in the close look ticks the nearest limb whose edge is within 20 pixels, with all that grows from it and nothing else, and takes in any ticks beyond. A finger counts where its center comes down. On a button it presses that, and off the buttons a limb that's in reach comes first, even once the round is over and the tap does nothing. A tap on a ticked branch clears all of it. A wrongly picked animal can still be ticked. Ticked limbs are gray, in the tank too, and a dimmer gray on an arm that the lamp shades, so that neither hides the other. Ticks go when their round ends. Until then they're kept as the marks are, under a key of their own. Looking and ticking never change the pearls, the round or the best score, or put a dive under way.
 
 Two rounds are the same puzzle when they have the same two patterns, whichever is the stranger's. Sharing just one doesn't count. The page deals only dives whose ten rounds are ten different puzzles, which is about two numbers in three. A practice round is never the same puzzle as the practice round before it, even after a return to the dive. Each tab remembers its own last one, until a reload. Practice isn't compared with the dive, nor one dive with another. If the save is erased while the page is open, dive 1 stands in, and has no repeats either.
 
@@ -116,6 +116,7 @@ That each limb starts where its parent ends is only tested.
 - On five sideways phones, down to 568×320, each round starts and ends with all its animals in view, and its chart is at least 70 pixels tall. No screen is cut off at the sides in 21 windows, and no tag covers an animal in ten. These tests use reduced motion, so they don't see the animals on their way.
 - The close look draws each animal as the tank does, in every tank, and no color, label or order marks the stranger. After the round, the two drawings match but for their golden twigs. Both animals are large enough and in view with all the controls, none overlapping, on five phones, a tablet and a laptop. That's measured in a Tide Pool round and an Abyss round, before a miss, after one and at the end.
 - A tap on each limb of a curled and a straight animal of 29 tips grays just what grows from it, going by where the lines meet. A tap reaches 20 pixels on three screens. Ticks outlast a reload, a miss and practice, and go with their round or dive. Looking and ticking leave the save as it was, and so do unreadable ticks.
+- Beside a button, a finger ticks what a mouse does and presses nothing, and on a button's edge it presses that. test/fingers.py tries three sizes of finger in every round of dive 42, on three phones.
 - The lamp and the eye make things much fainter, though the eye doesn't in the close look. Ticked limbs are gray, and stand out from shaded ones. When a round ends, the twigs are gold, and each arm has a color of its own, which its matches, the chart and the close look share. test/colors.py reads these from Chromium's pixels, in dive 42's first round on a laptop and a phone.
 - A reload shows the same round, animals, cost, marks and water, after each kind of step. Unreadable marks, or an unreadable choice of water, leave the save as it was. Links, marks and a dive that doesn't beat the best score leave that alone.
 - The advice, ranks, saving, full storage, two tabs, links, keys, reduced motion, and that practice leaves a dive alone, with the animals that were set aside. A held key acts once.

@@ -1,4 +1,5 @@
 // Two animals of the round, large and still, to be compared limb by limb.
+import browser
 import page
 import widgets/dialog
 import ./figure { Figure }
@@ -8,6 +9,7 @@ import ./school { SetAside, hue_of, ticked_limbs }
 import ./sides { Hand, Sides }
 import ./snapshot { Snapshot }
 import ./star { CurledTwig, Rings, Star }
+import ./twig { Site }
 
 // How near to a limb a tap has to be, in pixels.
 const tap_reach = 20.0
@@ -29,12 +31,16 @@ task close_with_round {
 pub view CloseLook(figures: [Figure], seconds: F64, on.key: KeyEvent) {
   var sides = Sides(game.current, game.set_aside)
 
+  // The animal and limb that a finger has come down on, off the buttons.
+  var touched: (Int, Site)? = none
+
   fn snapshot_of(animal: Int) -> Snapshot {
     Snapshot(figures[animal], game.current, animal, seconds)
   }
 
   // A tap just outside an animal's frame can be near its limbs, so this looks at both sides.
-  fn tap(pixel: Point) {
+  fn limb_at(pointer: PointerEvent) -> (Int, Site)? {
+    pixel = Point { x: pointer.client_x, y: pointer.client_y }
     candidates = Hand.all.map(hand => {
       box = page.rect(".side.{hand.name} .star") else panic("both sides are drawn")
       (limb, gap) = snapshot_of(@sides.on(hand)).nearest_limb(pixel, box)
@@ -47,7 +53,28 @@ pub view CloseLook(figures: [Figure], seconds: F64, on.key: KeyEvent) {
       candidates[1]
     }
 
-    if gap <= tap_reach { game.tap_limb(animal, limb) }
+    if gap <= tap_reach { (animal, limb) } else { none }
+  }
+
+  // A browser aims a finger's events at any button that's near, and moves its click there too. So
+  // only where it came down says what it meant.
+  fn aim(pointer: PointerEvent) {
+    button = document.element_from_point(pointer.client_x, pointer.client_y)?.closest("button")
+    @touched = if (pointer.touch or pointer.pen) and button is none {
+      limb_at(pointer)
+    } else {
+      none
+    }
+  }
+
+  // The bench hears a click before the button does. One that a key makes has a `detail` of 0.
+  fn catch_touches(bench: HTMLElement) {
+    bench.on_click(click => {
+      (animal, limb) = @touched.take() else return
+      if click.detail == 0 { return }
+      click.stop_propagation()
+      game.tap_limb(animal, limb)
+    }, capture: true)
   }
 
   <dialog.Dialog
@@ -58,7 +85,15 @@ pub view CloseLook(figures: [Figure], seconds: F64, on.key: KeyEvent) {
   >
     <div
       class="bench"
-      on.click={if event.target_is_self { tap(Point { x: event.client_x, y: event.client_y }) }}
+      on.mount={catch_touches(element)}
+      on.pointerdown={aim(event)}
+      // This keeps the focus off a button that the finger is only near.
+      on.mousedown={if @touched is not none { event.prevent_default() }}
+      on.click={
+        if event.target_is_self and limb_at(event) is some((animal, limb)) {
+          game.tap_limb(animal, limb)
+        }
+      }
     >
       for hand in Hand.all {
         animal = @sides.on(hand)
