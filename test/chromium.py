@@ -119,12 +119,19 @@ class Tab:
         self.wait_for("left => performance.timeOrigin != left", left)
         self.wait_for(until)
 
+    def screenshot(self):
+        self.call(FINISH_FADES)
+        return self.send("Page.captureScreenshot", optimizeForSpeed=True)["data"]
+
+    def pixels(self, lines):
+        """The color on the screen at each point of each line."""
+        return self.call(COLORS_AT, self.screenshot(), lines)
+
     def colors(self, selectors):
         """For each selector, the typical color on the screen along each path that it matches."""
         self.call(FINISH_FADES)
-        png = self.send("Page.captureScreenshot", optimizeForSpeed=True)["data"]
         matches = [self.call(POINTS_ALONG, selector) for selector in selectors]
-        pixels = iter(self.call(COLORS_AT, png, [line for lines in matches for line in lines]))
+        pixels = iter(self.pixels([line for lines in matches for line in lines]))
         return [[tuple(map(statistics.median, zip(*next(pixels)))) for _ in lines] for lines in matches]
 
 
