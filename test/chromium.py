@@ -22,12 +22,20 @@ POINTS_ALONG = """selector => [...document.querySelectorAll(selector)]
     return [x, y]
   }))"""
 
+# The points that each path is drawn through, which include the very end of each tip.
+CORNERS = """selector => [...document.querySelectorAll(selector)].map(path =>
+  (path.getAttribute("d").match(/-?\\d+,-?\\d+/g) ?? []).map(pair => {
+    const {x, y} = new DOMPoint(...pair.split(",").map(Number)).matrixTransform(path.getScreenCTM())
+    return [x, y]
+  }))"""
+
 COLORS_AT = """async (png, lines) => {
   const bitmap = await createImageBitmap(new Blob([Uint8Array.from(atob(png), c => c.charCodeAt(0))]))
   const pen = new OffscreenCanvas(bitmap.width, bitmap.height).getContext("2d")
   pen.drawImage(bitmap, 0, 0)
-  const at = ([x, y]) => pen.getImageData(x * devicePixelRatio, y * devicePixelRatio, 1, 1).data
-  return lines.map(points => points.map(point => [...at(point)].slice(0, 3)))
+  const {data, width} = pen.getImageData(0, 0, bitmap.width, bitmap.height)
+  const start = ([x, y]) => 4 * (Math.floor(y * devicePixelRatio) * width + Math.floor(x * devicePixelRatio))
+  return lines.map(points => points.map(point => [...data.slice(start(point), start(point) + 3)]))
 }"""
 
 FINISH_FADES = """() => document.getAnimations()
@@ -86,6 +94,11 @@ class Tab:
     def click(self, selector, until):
         self.call("selector => document.querySelector(selector).click()", selector)
         self.wait_for("selector => !!document.querySelector(selector)", until)
+
+    def click_at(self, point):
+        for kind in ["mousePressed", "mouseReleased"]:
+            self.send("Input.dispatchMouseEvent", type=kind, x=point[0], y=point[1], button="left", clickCount=1)
+        self.settle()
 
     def press(self, *keys):
         for key in keys:

@@ -25,9 +25,7 @@ class PaintedTab(Tab):
     def tick(self, animal, arm):
         """Clicks an arm's first limb in the close look."""
         [points] = self.call(POINTS_ALONG, f"{CLOSE[animal]} .arm-{arm} .spine")
-        x, y = points[2]
-        for kind in ["mousePressed", "mouseReleased"]:
-            self.send("Input.dispatchMouseEvent", type=kind, x=x, y=y, button="left", clickCount=1)
+        self.click_at(points[2])
         self.wait_for("selector => !!document.querySelector(selector)", f"{CLOSE[animal]} .arm-{arm} + .ticked")
 
     def arm_colors(self, drawings=TANK):

@@ -3,11 +3,13 @@
 
 Forced colors drop gradients, shadows and backgrounds, and put the drawings on the theme's ground.
 """
+import itertools
 import signal
 
-from chromium import Screen, Tab, open_page, serve_site
+from chromium import CORNERS, POINTS_ALONG, Screen, Tab, open_page, serve_site
 
 STYLE = "(selector, name, value) => document.querySelectorAll(selector).forEach(it => it.style[name] = value)"
+SPANS = [("left", "right"), ("top", "bottom")]
 
 
 def luminance(color):
@@ -34,6 +36,27 @@ class ThemedTab(Tab):
         self.call(STYLE, selector, "opacity", "")
         return [list(map(contrast, *pair)) for pair in zip(drawn, ground)]
 
+    def check_stand_out(self, drawing, parts, points=CORNERS):
+        """Each part has a contrast of 3 to 1 all along it. A line's edge is blurred, so this takes
+        the best of the four pixels that are nearest to each point."""
+        spots = [spot for line in self.call(points, f"{drawing} {parts}") for spot in line]
+        around = [[(x + dx, y + dy) for dx in [-0.5, 0.5] for dy in [-0.5, 0.5]] for x, y in spots]
+        weakest, spot = min(zip(map(max, self.contrasts(drawing, around)), spots))
+        assert weakest >= 3, f"{drawing} {parts} has a contrast of {weakest:.2f} at {spot}"
+
+    def check_icons(self, icons):
+        every_pixel = [
+            list(itertools.product(range(int(box["left"]), int(box["right"])), range(int(box["top"]), int(box["bottom"]))))
+            for box in self.boxes(icons)
+        ]
+        weakest = min(map(max, self.contrasts(icons, every_pixel)))
+        assert weakest >= 3, f"{icons} has a contrast of {weakest:.2f}"
+
+    def check_opaque(self, cover):
+        [box] = self.boxes(cover)
+        grid = [list(itertools.product(*(range(int(box[start]) + 20, int(box[end]) - 20, 9) for start, end in SPANS)))]
+        assert max(self.contrasts(".school, header, footer, .scenery", grid)[0]) == 1, f"{cover} is see-through"
+
     def pearls_seen(self, *selectors):
         """How many pearls are filled in, within each of these."""
         middles = [[middle(box) for box in self.boxes(f"{selector} .pearl")] for selector in selectors]
@@ -50,13 +73,62 @@ def check_sign_and_close_look(tab):
     assert tab.screenshot() == with_tank, "something shows through the close look"
 
 
+def check_limbs_differ(tab):
+    """Arms 0 and 1 are lit in this round, and one lit arm and one shaded arm are ticked."""
+    tab.press("l", "c")
+    for arm in [0, 2]:
+        [points] = tab.call(POINTS_ALONG, f".first .arm-{arm} .spine")
+        tab.click_at(points[2])
+    colors = [color for [color] in tab.colors([f".first .arm-{arm} .spine" for arm in [0, 1, 2, 3]])]
+    ticked, plain, both, shaded = colors
+    for one, other in [(ticked, plain), (ticked, shaded), (plain, shaded), (both, plain), (both, shaded)]:
+        assert contrast(one, other) >= 1.5, f"ticked, plain, both and shaded are {colors}"
+
+
+def check_controls(tab):
+    """The water starts still, so the pause button is pressed too."""
+    tab.click(".animal:first-child .aside", until=".set-aside")
+    tab.check_icons("button > svg:not(.star)")
+    tab.press("?")
+    tab.check_opaque(".panel")
+    tab.check_stand_out(".examples svg", "path", POINTS_ALONG)
+    tab.click(".panel .primary", until=".aquarium:not(:has(.panel))")
+    tab.click(".tools .ghost", until=".tanks")
+    tab.check_opaque(".panel")
+
+
+def check_whole_dive(tab):
+    tab.press("l")
+    for number, stranger in enumerate("1313311132", 1):
+        is_checked = number % 2 == 0
+        if is_checked:
+            tab.check_stand_out(".animal .star", ".spine")
+            tab.press("c")
+            tab.check_opaque(".close-look")
+            tab.check_stand_out(".side .star", ".spine")
+            tab.click(".back", until=".aquarium:not(:has(.bench))")
+        tab.press(stranger)
+        if is_checked:
+            tab.check_stand_out(".animal .star", ":is(.spine, .twig)")
+            tab.check_stand_out(".pair svg", ":is(.limbs, .twig)")
+            tab.press("c")
+            tab.check_stand_out(".side .star", ":is(.spine, .twig)")
+            tab.click(".back", until=".aquarium:not(:has(.bench))")
+            steps = tab.contrasts(".step", [[middle(box) for box in tab.boxes(".step")]])[0]
+            assert sum(ratio >= 3 for ratio in steps) == number, f"the steps stand out by {steps}"
+        tab.press("n")
+    tab.check_stand_out(".trophy .star", ".spine")
+    assert tab.texts(".summary h2") == ["29 of 30 pearls"]
+    assert tab.pearls_seen(*[f".summary li:nth-child({row})" for row in range(1, 6)]) == [5, 6, 6, 6, 6]
+
+
 def main():
     signal.signal(signal.SIGALRM, signal.default_int_handler)
     signal.alarm(480)
 
     address = serve_site()
     for theme in ["light", "dark"]:
-        for check in [check_sign_and_close_look]:
+        for check in [check_sign_and_close_look, check_limbs_differ, check_controls, check_whole_dive]:
             print(check.__name__, theme, flush=True)
             with open_page(f"{address}/?dive=42", Screen(1200, 700, forced_colors=theme), ThemedTab) as tab:
                 check(tab)

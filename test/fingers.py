@@ -8,7 +8,7 @@ import math
 import signal
 import time
 
-from chromium import POINTS_ALONG, Screen, Tab, open_browser, serve_site
+from chromium import CORNERS, POINTS_ALONG, Screen, Tab, open_browser, serve_site
 
 RADII = [1, 12, 25]
 
@@ -22,13 +22,6 @@ STANDING = """() => [
   [...document.querySelectorAll(".aside")].map(eye => eye.ariaPressed),
   localStorage["odd-basket-star"],
 ]"""
-
-# Points close together along the middle of each limb of the close look.
-LIMB_POINTS = """() => [...document.querySelectorAll(".side .spine")].flatMap(path =>
-  path.getAttribute("d").match(/-?\\d+,-?\\d+/g).map(pair => {
-    const {x, y} = new DOMPoint(...pair.split(",").map(Number)).matrixTransform(path.getScreenCTM())
-    return [x, y]
-  }))"""
 
 TICKED = """() => [...document.querySelectorAll(".side .ticked")].map(path => path.getAttribute("d"))"""
 
@@ -47,11 +40,6 @@ class Phone(Tab):
     def tap(self, point, radius):
         self.touch("touchStart", point, radius=radius)
         self.touch("touchEnd")
-        self.settle()
-
-    def click_at(self, point):
-        for kind in ["mousePressed", "mouseReleased"]:
-            self.send("Input.dispatchMouseEvent", type=kind, x=point[0], y=point[1], button="left", clickCount=1)
         self.settle()
 
     def tap_middle(self, selector, radius):
@@ -99,7 +87,8 @@ def nearest_in(box, point):
 def points_beside_buttons(tab):
     """The point of a limb that's nearest to any button, and for each button that's almost within a
     limb's reach, the point that's 3 pixels from it on the way there."""
-    limbs, buttons = tab.call(LIMB_POINTS), tab.boxes(".bench button")
+    limbs = [point for arm in tab.call(CORNERS, ".side .spine") for point in arm]
+    buttons = tab.boxes(".bench button")
     ways = [min((math.dist(nearest_in(box, it), it), nearest_in(box, it), it) for it in limbs) for box in buttons]
     points = [min(ways)[2]]
     for gap, edge, limb in ways:
