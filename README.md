@@ -35,6 +35,8 @@ The close look opens on the two lowest-numbered animals that are neither set asi
 
 A tap in the close look ticks the nearest limb whose edge is within 20 pixels, with all that grows from it and nothing else, and takes in any ticks beyond. A finger counts where its center comes down. On a button it presses that, and off the buttons a limb that's in reach comes first, even once the round is over and the tap does nothing. A tap on a ticked branch clears all of it. A wrongly picked animal can still be ticked. Ticked limbs are gray, in the tank too, and a dimmer gray on an arm that the lamp shades, so that neither hides the other. Ticks go when their round ends. Until then they're kept as the marks are, under a key of their own. Looking and ticking never change the pearls, the round or the best score, or put a dive under way.
 
+With forced colors, the page takes the theme's own ground and text, and leaves out the scenery. The animals keep their hues, dark on a light theme and pale on a dark one. A pearl is a filled circle, and a lost one is empty.
+
 Two rounds are the same puzzle when they have the same two patterns, whichever is the stranger's. Sharing just one doesn't count. The page deals only dives whose ten rounds are ten different puzzles, which is about two numbers in three. A practice round is never the same puzzle as the practice round before it, even after a return to the dive. Each tab remembers its own last one, until a reload. Practice isn't compared with the dive, nor one dive with another. If the save is erased while the page is open, dive 1 stands in, and has no repeats either.
 
 A save and a link hold only a dive's number, and not its patterns, so a number has to go on standing for the same ten puzzles. That outranks the rule against repeats: an older save or link, or a number typed into the address, opens its dive as it always was, even if that has a repeat. A save that no play could produce gives a fresh dive and no best score, and its text is kept under `odd-basket-star.unread`.
@@ -118,6 +120,7 @@ That each limb starts where its parent ends is only tested.
 - A tap on each limb of a curled and a straight animal of 29 tips grays just what grows from it, going by where the lines meet. A tap reaches 20 pixels on three screens. Ticks outlast a reload, a miss and practice, and go with their round or dive. Looking and ticking leave the save as it was, and so do unreadable ticks.
 - Beside a button, a finger ticks what a mouse does and presses nothing, and on a button's edge it presses that. test/fingers.py tries three sizes of finger in every round of dive 42, on three phones.
 - The lamp and the eye make things much fainter, though the eye doesn't in the close look. Ticked limbs are gray, and stand out from shaded ones. When a round ends, the twigs are gold, and each arm has a color of its own, which its matches, the chart and the close look share. test/colors.py reads these from Chromium's pixels, in dive 42's first round on a laptop and a phone.
+- With forced colors, light and dark, plain limbs, twigs, the chart, the help's pictures, icons and pearls have a contrast of at least 3 to 1. Nothing shows through the close look, and its shaded, ticked and plain limbs differ. test/contrast.py reads these in each tank of dive 42, at 1200×700, on a white ground and a black one.
 - A reload shows the same round, animals, cost, marks and water, after each kind of step. Unreadable marks, or an unreadable choice of water, leave the save as it was. Links, marks and a dive that doesn't beat the best score leave that alone.
 - The advice, ranks, saving, full storage, two tabs, links, keys, reduced motion, and that practice leaves a dive alone, with the animals that were set aside. A held key acts once.
 

@@ -85,3 +85,14 @@ main { display: grid; place-items: center; }
 .aquarium dialog { border: 1px solid var(--line); border-radius: 1.1rem; background: #071d2b; }
 .panel { width: min(36rem, 100vw - 1.5rem); }
 .panel h2 { font-size: 1.7rem; font-weight: 500; outline: none; }
+
+/* Forced colors drop gradients and shadows, and leave the drawings on the theme's own ground. */
+@media (forced-colors: active) {
+  :root { --ink: 85% 0.12; --tick: #969696; }
+  .pearl { forced-color-adjust: none; border: 1px solid CanvasText; background: CanvasText; }
+  .pearl.lost { box-shadow: none; }
+}
+
+@media (forced-colors: active) and (prefers-color-scheme: light) {
+  :root { --ink: 42% 0.14; --tick: #8c8c8c; --gold: #a87400; }
+}

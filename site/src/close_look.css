@@ -64,3 +64,8 @@ button:not(.primary) { border-color: var(--line); background: var(--glass); }
   .bench { grid-template: "first first-controls" 1fr "first hint" 3rem "second second-controls" 1fr "second back" 3rem / 1fr var(--column); }
   .hint { text-align: center; }
 }
+
+@media (forced-colors: active) {
+  dialog.close-look.close-look { background: Canvas; }
+  .choices [aria-pressed="true"] { background: Highlight; color: HighlightText; }
+}

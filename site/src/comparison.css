@@ -43,3 +43,9 @@ path { fill: none; stroke-linecap: round; vector-effect: non-scaling-stroke; }
 @media (prefers-reduced-motion: reduce) {
   .comparison { animation: none; }
 }
+
+@media (forced-colors: active) {
+  .changed { outline: 1px solid; }
+  .limbs { stroke: oklch(var(--ink) var(--arm-hue)); }
+  .twig { stroke: var(--gold); filter: none; }
+}

@@ -5,3 +5,8 @@ svg { display: block; width: min(100%, 7rem); margin: 0 auto 0.4rem; }
 path { fill: none; stroke: #ff9f85; stroke-width: 3.5; stroke-linecap: round; stroke-linejoin: round; }
 .twig { stroke: #ffe9a8; stroke-width: 5; }
 .keys { color: var(--mist); font-size: 0.85rem; }
+
+@media (forced-colors: active) {
+  path { stroke: CanvasText; }
+  .twig { stroke: var(--gold); }
+}

@@ -17,3 +17,8 @@
   from { translate: -2% -6%; }
   to { translate: 2% 6%; }
 }
+
+/* On a theme's ground, the weed would be as strong as the limbs that cross it. */
+@media (forced-colors: active) {
+  .scenery { display: none; }
+}

@@ -165,3 +165,7 @@
 @media (orientation: portrait) and (max-width: 40rem) and (max-height: 42rem) {
   .of-3.lined-up { --columns: 3; --rows: 1; }
 }
+
+@media (forced-colors: active) {
+  .aside[aria-pressed="true"] { background: Highlight; color: HighlightText; }
+}

@@ -34,3 +34,17 @@
 /* The outline covers the beads. On a shaded arm, both the tick and the shade still show. */
 .ticked { fill: #969696; stroke: #969696; stroke-width: 6; stroke-linejoin: round; }
 .shaded + .ticked { opacity: 0.75; }
+
+/* The beads become a solid line, which thickens the finest tips. */
+@media (forced-colors: active) {
+  .inner, .outer, .paired .outer { stop-color: oklch(var(--ink) var(--hue)); }
+  .spine { stroke: oklch(var(--ink) var(--hue)); stroke-width: 16; stroke-dasharray: none; }
+  .paired .spine { opacity: 1; }
+  .twig { stroke: var(--gold); filter: none; }
+  .curled { stroke-width: 36; }
+  .disc circle { fill: oklch(var(--ink) var(--hue)); stroke: oklch(var(--ink) var(--hue)); }
+  .disc ellipse { fill: oklch(60% 0.13 var(--hue)); }
+  .ring { stroke: CanvasText; opacity: 0.15; }
+  .halo { fill: none; stroke: var(--gold); }
+  .ticked { fill: var(--tick); stroke: var(--tick); stroke-width: 12; }
+}

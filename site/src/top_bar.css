@@ -28,3 +28,11 @@ em { color: var(--gold); }
   header { grid-template: "title tools" "progress progress" / 1fr auto; column-gap: 0; padding: 0.4rem 0.8rem; }
   h1 { font-size: 1.2rem; }
 }
+
+@media (forced-colors: active) {
+  .tools [aria-pressed="true"] { color: HighlightText; }
+  .step { height: 6px; border: 1px solid; }
+  .step.won { background: CanvasText; }
+  .step.now { background: Highlight; }
+  .step.missed { border-style: dashed; }
+}
