@@ -130,3 +130,21 @@ test "practice rounds end wholly in view and in order, won or lost, in every tan
     }
   }
 }
+
+test "on a tall phone with a touch screen, the sign is clear of round 9's chart" {
+  set_time_limit(2m)
+  tab = open_blank_tab()
+  tab.add_touch_screen()
+  tab.set_reduced_motion(true)
+  tab.visit("/?dive=42")
+  for round in dive_42[..8] {
+    tab.press("{round.stranger}")
+    tab.press("n")
+  }
+
+  tab.press("{dive_42[8].stranger}")
+  for (width, height) in [(360, 804), (375, 812), (390, 844), (393, 852)] {
+    tab.resize(width, height)
+    expect faults_of_ending(tab, width, height) == []
+  }
+}
