@@ -1,6 +1,8 @@
 import test_tabs { BrowserTab, css, wait }
 import ./looking { close_arm, close_lines, open_still, pair, reach_round_9_of_dive_311, show, tips }
-import ./playing { drawn_lines, headline, open_game, pick, practice_in, study, worth }
+import ./playing {
+  drawn_lines, headline, open_each_device, open_game, pick, practice_in, study, worth,
+}
 import ./tanks { Tank }
 import ./tracing { Trace, far_end, traced_arms, traces }
 
@@ -265,7 +267,9 @@ fn faults_on_any_screen(tab: BrowserTab) -> List<Text> {
 test "both animals are large, and in view with all the controls, at every stage of a round" {
   set_time_limit(5m)
   dive = each(42, 311)
-  tab = open_still(360, 640, dive)
+  tab = open_each_device()
+  tab.set_reduced_motion(true)
+  tab.visit("/?dive={dive}")
   if dive == 311 { reach_round_9_of_dive_311(tab) }
   for key in ["l", "2", "{study(tab).stranger}"] {
     tab.press(key)

@@ -1,7 +1,7 @@
 // How a round ends on a screen that's upright: all of it in view, and the animals in order.
-import test_tabs { BoundingBox, BrowserTab, css, open_blank_tab, wait }
+import test_tabs { BoundingBox, BrowserTab, css, wait }
 import ./dive { tank_for }
-import ./playing { headline, pick, practice_in, study }
+import ./playing { headline, open_each_device, pick, practice_in, study }
 import ./recorded { dive_42 }
 import ./round { Round }
 import ./tanks { Tank }
@@ -9,7 +9,7 @@ import ./tanks { Tank }
 with test_tabs
 
 fn open_phone(width: Int, height: Int, address: Str) -> BrowserTab {
-  tab = open_blank_tab()
+  tab = open_each_device()
   tab.set_frame_rate(4)
   tab.resize(width, height)
   tab.visit(address)
@@ -97,7 +97,7 @@ fn faults_on_any_screen(tab: BrowserTab) -> List<Text> {
 
 // With reduced motion, everything is in its final place at once.
 fn open_without_motion() -> BrowserTab {
-  tab = open_blank_tab()
+  tab = open_each_device()
   tab.set_reduced_motion(true)
   tab.visit("/?dive=42")
   tab
@@ -131,12 +131,9 @@ test "practice rounds end wholly in view and in order, won or lost, in every tan
   }
 }
 
-test "on a tall phone with a touch screen, the sign is clear of round 9's chart" {
+test "on a tall phone, the sign is clear of round 9's chart" {
   set_time_limit(2m)
-  tab = open_blank_tab()
-  tab.add_touch_screen()
-  tab.set_reduced_motion(true)
-  tab.visit("/?dive=42")
+  tab = open_without_motion()
   for round in dive_42[..8] {
     tab.press("{round.stranger}")
     tab.press("n")

@@ -11,6 +11,13 @@ pub fn open_game(address: Str = "/") -> BrowserTab {
   tab
 }
 
+// A touch screen has larger buttons, so a test of fit that starts here runs with one and without.
+pub fn open_each_device() -> BrowserTab {
+  tab = open_blank_tab()
+  if each(false, true) { tab.add_touch_screen() }
+  tab
+}
+
 // Animals are numbered from 1 here, as they are on the page.
 pub fn drawn_arm(tab: BrowserTab, number: Int, arm: Int) -> List<Trace> {
   spine = tab.attribute(css(".animal:nth-child({number}) .arm-{arm} .spine"), "d")

@@ -1,5 +1,5 @@
 import test_tabs { BrowserTab, css, open_blank_tab, wait }
-import ./playing { drawn_lines, open_game, pick, practice_in, study }
+import ./playing { drawn_lines, open_each_device, open_game, pick, practice_in, study }
 import ./point { Point }
 import ./tanks { Tank }
 import ./tracing { Trace, far_end, traces }
@@ -70,7 +70,9 @@ test "with reduced motion, the water starts still and the diagrams come at once"
 test "the animals fit a phone and a laptop, and keep clear of each other" {
   set_time_limit(2m)
   (width, height) = each((360, 740), (1366, 768))
-  tab = open_game()
+  tab = open_each_device()
+  tab.set_frame_rate(4)
+  tab.visit("/")
   tab.resize(width, height)
   for tank in [Tank.tide_pool, :kelp_forest, :abyss] {
     practice_in(tab, tank)

@@ -1,6 +1,6 @@
 // Whether a player can see all of each animal, on screens of many sizes.
-import test_tabs { BoundingBox, BrowserTab, css, open_blank_tab }
-import ./playing { pick, practice_in, study }
+import test_tabs { BoundingBox, BrowserTab, css }
+import ./playing { open_each_device, pick, practice_in, study }
 import ./recorded { dive_42 }
 import ./tanks { Tank }
 
@@ -10,7 +10,7 @@ data Screen { tab: BrowserTab, width: F64, height: F64 }
 
 // With reduced motion, everything is in its final place at once.
 fn open_screen(width: Int, height: Int) -> Screen {
-  tab = open_blank_tab()
+  tab = open_each_device()
   tab.set_reduced_motion(true)
   tab.resize(width, height)
   tab.visit("/?dive=42")
