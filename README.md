@@ -20,7 +20,8 @@ It's written in Stet, whose pages are experimental. It has been tried only in Ch
 - A dive that was saved or shared before repeats were ruled out may still have one, and so may a number typed into the address. Mending those would change what their saves and links stand for.
 - The best score is in the same save as the dive, so it goes with a save that can't be read.
 - Upright phones smaller than 360×640 may have to scroll for the closing chart.
-- Sideways phones may scroll too. Under 768 wide, the sign is below the first screen until the round ends, since beside the tank it would shrink the animals. Under 560 wide, it stays there, and the chart is too flat to read.
+- Sideways phones may scroll too. Under 768 wide, the sign is below the first screen until the round ends, since beside the tank it would shrink the animals. Under 560 wide, it stays there.
+- The sizes given here are for the browser's usual font of 16 pixels. With a font of up to 24, at 360 wide or more, the page may have to be scrolled down, but nothing is cut off at the sides.
 - In the close look an animal fills its frame, which is over 260 pixels wide at 360×640. In a sweep of 1,000 there, every curled animal's limbs spanned at least 256, but 29 of their diagrams were so tall that they spanned less than 240, and one just 214. On a smaller upright phone, the look may scroll.
 - A rare, crowded pose has a narrow gap. In a sweep of 55,000 poses no two limbs touched, but five came closer than the tests allow, with as little as 0.75% of the animal's radius between them.
 - If two tabs save within a few milliseconds, one move can be lost, since browsers have no lock on this storage.
@@ -113,6 +114,7 @@ That each limb starts where its parent ends is only tested.
 - The drawings show the patterns. The page's tests trace the SVG's lines, expect exactly one animal to differ, and play by what they find. No two animals share a pose, and no color or label marks the stranger.
 - Limbs stay apart, off the body and inside their frame, as they sway. That's measured along their middle lines, on fixed and generated poses.
 - The diagrams match limb for limb but for the lit twig, and the chart's pairs and counts are right.
+- With a font of 20 or 24 pixels, no word, button, tag or pearl is cut off at the sides, every button can be reached, and no part of the top bar covers another. test/fit.py measures each kind of screen in nine windows from 360 wide, and the top bar through a whole dive. The next four points are each measured with a mouse and with a touch screen, as far as they're about fit.
 - Each round starts with all its animals and the sign in view at 360×640, 360×740, 390×844, 844×390, 768×1024 and 1366×768. Each animal, and the chart, can be scrolled wholly into view on five screens, down to 320×568 and 568×320.
 - On an upright phone of 360×640 or more, a round ends with its animals, their tags, the chart and the sign all in view, and none covering another. The animals read in order, row by row, and are at least 80 pixels wide, and the chart is at least 150 tall. That's measured in every tank, won and lost, in a dive and in practice, on seven phones and a tablet.
 - On five sideways phones, down to 568×320, each round starts and ends with all its animals in view, and its chart is at least 70 pixels tall. No screen is cut off at the sides in 21 windows, and no tag covers an animal in ten. These tests use reduced motion, so they don't see the animals on their way.

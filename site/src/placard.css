@@ -45,6 +45,15 @@ p { margin: 0.15rem 0 0; color: var(--mist); font-size: 0.92rem; line-height: 1.
   h2 { font-size: 1.1rem; }
 }
 
+/* A touch screen's buttons are 0.75rem taller. That comes out of the padding, so the tank has as much room. */
+@media (max-width: 40rem) and (pointer: coarse) {
+  footer { row-gap: 0.35rem; padding-block: 0.45rem; }
+}
+
+@media (max-width: 40rem) and (max-height: 50rem) and (pointer: coarse) {
+  footer { bottom: 0.15rem; row-gap: 0.15rem; margin-bottom: 0.15rem; padding-block: 0.25rem 0.3rem; }
+}
+
 /* style.css puts the sign beside the tank in these two cases. */
 @media (min-width: 35rem) and (max-height: 35rem) {
   .over { flex-flow: column; align-items: stretch; width: auto; margin: 0 0.5rem 0.5rem 0; padding: 0.6rem 0.7rem; }

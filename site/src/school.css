@@ -94,6 +94,12 @@
   }
 }
 
+/* A large font brings a sideways phone here. The tags have to fit in a row, and a chart with no height would spill over the sign. */
+@media (orientation: landscape) and (width < 35rem) {
+  .lined-up { --chart-top: calc(var(--size) + 2.4rem); min-height: 19rem; }
+  .lined-up .tag { font-size: min(0.85rem, 14cqw / var(--count)); }
+}
+
 /* Here the sign moves in beside the tank as the round ends, so the animals make way at once. */
 @media (35rem <= width < 48rem) and (max-height: 35rem) and (prefers-reduced-motion: no-preference) {
   .lined-up :is(.animal, .tag) { transition-duration: 0.3s; transition-delay: 0s; }
@@ -134,7 +140,7 @@
     top: calc((var(--size) + var(--tag-room)) * var(--row));
   }
 
-  .lined-up .tag { top: calc(100% + 2px); }
+  .lined-up .tag { top: calc(100% + 2px); font-size: min(0.72rem, 4.2cqw); }
 }
 
 /* A short phone has no room for the zigzag above the sign, so four or five animals sit as on a die. */

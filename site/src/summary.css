@@ -13,7 +13,7 @@ section {
 h2 { margin: 0.3rem 0; font-size: 2.6rem; font-weight: 500; outline: none; }
 .tally { margin: 0; color: var(--mist); }
 ol { margin: 1.1rem 0; padding: 0; }
-li { display: flex; align-items: center; gap: 1.2rem; margin: 0; padding: 0.55rem 0; border-top: 1px solid var(--line); }
+li { display: flex; flex-wrap: wrap; align-items: center; justify-content: end; gap: 0.2rem 1.2rem; margin: 0; padding: 0.55rem 0; border-top: 1px solid var(--line); }
 b { flex: 1; font-weight: 400; }
 
 @media (orientation: portrait) {

@@ -16,7 +16,7 @@ em { color: var(--gold); }
 .progress p { margin: 0; font-size: 0.9rem; }
 .place { grid-area: place; color: var(--mist); }
 .place b { color: #fff; }
-.score { grid-area: score; display: flex; align-items: center; gap: 0.4em; }
+.score { grid-area: score; display: flex; align-items: center; gap: 0.4em; white-space: nowrap; }
 .track { grid-area: track; display: flex; gap: 2px; }
 .step { flex: 1; height: 4px; border-radius: 2px; background: #ffffff26; }
 .step:nth-child(even):not(:last-child) { margin-right: 6px; }
@@ -24,9 +24,18 @@ em { color: var(--gold); }
 .step.won { background: var(--gold); }
 .step.missed { background: #c4606b; }
 
+/* The title takes two lines before the tools take a row of their own. */
 @media (max-width: 56rem) {
-  header { grid-template: "title tools" "progress progress" / 1fr auto; column-gap: 0; padding: 0.4rem 0.8rem; }
-  h1 { font-size: 1.2rem; }
+  header { display: flex; flex-wrap: wrap; column-gap: 0; padding: 0.4rem 0.8rem; }
+  h1 { flex: 1 1 6.5rem; padding-block: 0.15rem; font-size: 1.2rem; line-height: 1; white-space: normal; text-wrap: balance; }
+  .tools { margin-left: auto; }
+  .progress { order: 1; width: 100%; min-width: 0; }
+}
+
+/* A touch screen's buttons are 0.75rem taller. That comes out of the padding, so the tank has as much room. */
+@media (max-width: 56rem) and (pointer: coarse) {
+  header { row-gap: 0; padding-block: 0 0.15rem; }
+  .tools { margin-right: -0.4rem; }
 }
 
 @media (forced-colors: active) {
