@@ -132,6 +132,12 @@ class Tab:
         self.wait_for("left => performance.timeOrigin != left", left)
         self.wait_for(until)
 
+    def go_back(self):
+        left = self.call("() => performance.timeOrigin")
+        history = self.send("Page.getNavigationHistory")
+        self.send("Page.navigateToHistoryEntry", entryId=history["entries"][history["currentIndex"] - 1]["id"])
+        self.wait_for("left => performance.timeOrigin != left", left)
+
     def screenshot(self):
         self.call(FINISH_FADES)
         return self.send("Page.captureScreenshot", optimizeForSpeed=True)["data"]

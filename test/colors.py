@@ -152,6 +152,42 @@ def check_ending(tab):
         assert hue_gap(color, arms[1, arm]) < 12, f"arm {arm} is {arms[1, arm]}, and on side {side} {color}"
 
 
+def check_unpaired(tab, drawings=TANK):
+    arms = tab.arm_colors(drawings)
+    assert all(hue_gap(color, arms[number, 0]) < 20 for (number, _), color in arms.items()), f"the arms are {arms}"
+
+
+def check_going_back(address):
+    """Back restores the very page that won the round, though the save has begun it again."""
+    screen = Screen(1366, 768, reduced_motion="no-preference")
+    with open_page(f"{address}/?dive=42", screen, PaintedTab) as tab:
+        straight = "numbers => [...document.querySelectorAll('.animal')].map(it => +!!it.querySelector('.ring')).join('') == numbers"
+        tab.press("1")
+        tab.wait_for(straight, "111")
+        first_page = tab.call("() => performance.timeOrigin")
+        tab.visit(f"{address}/?dive=7", until="() => !!document.querySelector(':modal')")
+        tab.call("() => [...document.querySelectorAll(':modal button')].find(it => it.textContent == 'Start it').click()")
+        tab.wait_for("() => !location.search")
+        tab.visit(f"{address}/?dive=42")
+        for _ in range(2):
+            tab.go_back()
+        assert tab.call("() => performance.timeOrigin") == first_page, "the page was loaded again"
+        tab.wait_for("() => document.querySelector('footer .pearls')?.ariaLabel == '3 pearls'")
+        assert tab.call(straight, "000"), "the fresh round's animals are straight"
+        fades = tab.call("() => document.getAnimations().map(it => it.transitionProperty)")
+        assert "stop-color" not in fades, "the arms' colors are still fading"
+
+        tab.press("s")
+        check_unpaired(tab)
+        tab.press("c")
+        check_unpaired(tab, CLOSE)
+        tab.click(".back", until=".aquarium:not(:has(.bench))")
+        tab.press("2")
+        tab.wait_for(straight, "010")
+        check_unpaired(tab)
+        check_ending(tab)
+
+
 def main():
     signal.signal(signal.SIGALRM, signal.default_int_handler)
     signal.alarm(480)
@@ -162,6 +198,8 @@ def main():
             print(check.__name__, *screen, flush=True)
             with open_dive_42(address, *screen) as tab:
                 check(tab)
+    print("check_going_back", flush=True)
+    check_going_back(address)
 
 
 main()

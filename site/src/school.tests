@@ -1,5 +1,5 @@
 import test_tabs { BrowserTab, css, open_blank_tab, wait }
-import ./playing { drawn_lines, open_each_device, open_game, pick, practice_in, study }
+import ./playing { drawn_lines, open_each_device, open_game, pick, practice_in, study, worth }
 import ./point { Point }
 import ./tanks { Tank }
 import ./tracing { Trace, far_end, traces }
@@ -116,4 +116,19 @@ test "a tag names an animal once it's known, and arms are colored in pairs only 
   pick(tab, each(1, 3))
   expect tab.texts(css(".tag span")) == ["stranger", "companion", "companion"]
   expect tab.count(css(".paired")) == 3
+}
+
+fn straight_animals(tab: BrowserTab) -> List<Int> {
+  [1, 2, 3].filter(number => is_straight(tab, number))
+}
+
+test "when the save is erased, the round that was won starts again with its animals curled" {
+  tab = open_game("/?dive=1")
+  pick(tab, 3)
+  wait(3s)
+  tab.store(:local, "odd-basket-star", none)
+  expect worth(tab) == "3 pearls" and straight_animals(tab) == []
+  pick(tab, 3)
+  wait(3s)
+  expect straight_animals(tab) == [1, 2, 3] and tab.texts(css(".score")) == ["3 pearls"]
 }
