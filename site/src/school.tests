@@ -1,4 +1,5 @@
-import test_tabs { BrowserTab, css, open_blank_tab, wait }
+import test_tabs { BrowserTab, css, open_blank_tab, open_tab, wait }
+import ./looking { close_lines, pair, show }
 import ./playing { drawn_lines, open_each_device, open_game, pick, practice_in, study, worth }
 import ./point { Point }
 import ./tanks { Tank }
@@ -131,4 +132,44 @@ test "when the save is erased, the round that was won starts again with its anim
   pick(tab, 3)
   wait(3s)
   expect straight_animals(tab) == [1, 2, 3] and tab.texts(css(".score")) == ["3 pearls"]
+}
+
+// Every way that the picks of dive 42's first round can stand. Its stranger is number 1.
+const pick_histories: List<List<Int>> = [[], [2], [3], [1], [2, 1], [3, 1], [2, 3], [3, 2]]
+
+fn save_after(picks: [Int]) -> Text? {
+  other = open_tab("/?dive=42", browser: "after {picks.map(number => "{number}").join("")}")
+  for number in picks { pick(other, number) }
+
+  save = other.stored(:local, "odd-basket-star")
+  other.close()
+  save
+}
+
+test "a round shows only what its own picks reveal, whatever the page showed of it before" {
+  set_time_limit(5m)
+  saves = pick_histories.map(picks => save_after(picks))
+  before = each(0..pick_histories.size)
+  tab = open_game("/?dive=42")
+  for after, picks in pick_histories {
+    if picks.has(1) or picks.size == 2 { continue }
+    tab.store(:local, "odd-basket-star", saves[before])
+    wait(3s)
+    tab.press("c")
+    tab.store(:local, "odd-basket-star", saves[after])
+    expect straight_animals(tab).all(number => picks.has(number)) and tab.count(css(".paired")) == 0
+
+    // A look that opened after the round had its stranger on the second side.
+    expect (pair(tab) != "") == (before == 0 or before == after)
+    if pair(tab) != "" { tab.press("escape") }
+    wait(3s)
+    expect straight_animals(tab) == picks
+    tab.press("c")
+    for number in 1..=3 {
+      show(tab, :first, number)
+      expect close_lines(tab, :first) == drawn_lines(tab, number)
+    }
+
+    tab.press("escape")
+  }
 }
