@@ -30,6 +30,8 @@ It's written in Stet, whose pages are experimental. It has been tried only in Ch
 
 Where the brief is silent, these are the choices made. An animal has five arms, and each fork splits in two. The center counts as a fork, so the order of the arms is no difference either. A *twig* is a fork with two bare tips, and it moves to a tip that's the same number of forks from the center: two in the first tank, and six in the last. In the first three tanks it moves to another arm. In the last two it stays on its arm, so counting each arm's tips doesn't find it.
 
+A save that's erased or replaced can take the round on the screen back to its start, as the browser's Back can show. It's then drawn anew, as after a reload, and an open close look closes.
+
 A reload keeps the dive, even before its first move, and the animals that are set aside in its current round. A new round or a new dive starts with none, and setting one aside doesn't put a dive under way. Practice isn't kept, and nor are its marks. A reload also keeps the player's last choice of still or moving water, and until they've chosen, the wish for reduced motion decides. The marks and that choice each have a key of their own, so one that can't be read is forgotten and takes nothing with it. A browser's tabs share all of these.
 
 The close look opens on the two lowest-numbered animals that are neither set aside nor picked, makes up the pair from the lowest-numbered others, and puts the lower number first. Choosing the other side's animal swaps the sides. It shows the animals as the tank had them when it opened, and the tank waits. Until the round ends, it tells nothing that the tank doesn't. A pick, a reload or a change of round closes it. While it's open, 1 to 5, L and N do nothing, and S and ? still work. Once the round is over, it opens on the first companion and then the stranger, curled as the round began, and nothing there can be ticked, picked or set aside. If another tab ends the round, an open look stays on its pair and shows the answer.
@@ -80,6 +82,7 @@ That each limb starts where its parent ends is only tested.
 - A round starts at three pearls. A new wrong pick costs exactly one, a second ends the round with none, and the lamp costs exactly one. The right pick pays what's left, which is at least one.
 - Repeating a wrong pick or the lamp, or picking an animal that isn't there, changes nothing. Nor does any move in a round that's over.
 - A round of a dive can't be skipped. A finished one leads to one fresh round, or to the surface after the tenth. That moving on saves just this step, and no other move with it, is only tested.
+- If a pick is taken back, the round counts as one to draw anew, and after a move it never does. That the page then curls its animals again is only tested.
 - Neither a move nor moving on takes away a pearl that's been won.
 - The best score changes only to that of a finished dive which beats it, and is never below that of the dive just finished.
 
@@ -123,6 +126,7 @@ That each limb starts where its parent ends is only tested.
 - Beside a button, a finger ticks what a mouse does and presses nothing, and on a button's edge it presses that. test/fingers.py tries three sizes of finger in every round of dive 42, on three phones.
 - The lamp and the eye make things much fainter, though the eye doesn't in the close look. Ticked limbs are gray, and stand out from shaded ones. When a round ends, the twigs are gold, and each arm has a color of its own, which its matches, the chart and the close look share. test/colors.py reads these from Chromium's pixels, in dive 42's first round on a laptop and a phone.
 - With forced colors, light and dark, plain limbs, twigs, the chart, the help's pictures, icons and pearls have a contrast of at least 3 to 1. Nothing shows through the close look, and its shaded, ticked and plain limbs differ. test/contrast.py reads these in each tank of dive 42, at 1200×700, on a white ground and a black one.
+- An open round shows only its own wrong picks straight, pairs no arms, and matches its close look, however the page had shown that round before. test/colors.py comes to one by the browser's Back.
 - A reload shows the same round, animals, cost, marks and water, after each kind of step. Unreadable marks, or an unreadable choice of water, leave the save as it was. Links, marks and a dive that doesn't beat the best score leave that alone.
 - The advice, ranks, saving, full storage, two tabs, links, keys, reduced motion, and that practice leaves a dive alone, with the animals that were set aside. A held key acts once.
 
@@ -139,7 +143,7 @@ It's all in site/src, apart from the scripts in test/ and slow/.
 | readback | The proof that a pose only reorders its pattern |
 | layout, rosette, pairing | The tidy diagrams |
 | sides, snapshot, frame, ticks | The close look's pair, its still drawings, and what a tap ticks |
-| game, motion, challenge, keys, wording | The page's state, links, keys and words |
+| game, showing, motion, challenge, keys, wording | The page's state, links, keys and words |
 | app, and the files that have a style sheet | The views |
 
 Of Stet's parts, the page uses the look, icons, dialog, toasts, tooltips and shortcuts. It leaves extra/zoomable, because its double click and drag would compete with the click that picks an animal or ticks a limb, and the browser's own zoom still works. The close look's numbers aren't widgets/tabs, whose arrow keys select each tab that they pass, which would swap the sides on the way. The help lists the keys in one line, where the shortcuts' sheet would take a row for each animal.

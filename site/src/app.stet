@@ -79,7 +79,7 @@ view Page() {
     if @shows_summary {
       <main><Summary/></main>
     } else {
-      <main class="tank"><School key={game.current.seed} on.key={press(value)}/></main>
+      <main class="tank"><School key={game.showing} on.key={press(value)}/></main>
       <Placard/>
     }
     if @shows_help { <Help on.close={@shows_help = false}/> }

@@ -20,9 +20,9 @@ pub fn open() { @is_open = true }
 
 fn close() { @is_open = false }
 
-// Another tab can move on, or start another dive.
+// Another tab can move on, or start a dive, which may be this one again.
 task close_with_round {
-  restart on game.current.seed
+  restart on game.showing
 
   close()
 }

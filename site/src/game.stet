@@ -5,6 +5,7 @@ import ./dive { DiveNumber, dive_numbers, has_no_repeats }
 import ./logbook { Logbook }
 import ./practice { Practice }
 import ./round { Move, Round }
+import ./showing { Showing }
 import ./tanks { Tank }
 import ./ticks { Owner, Ticks }
 import ./twig { Site }
@@ -32,6 +33,17 @@ pub live best = @logbook.value.best
 pub live is_practicing = @practice.round() is not none
 pub live current = @practice.round() else @progress.current
 pub live puzzle = @current.puzzle()
+
+// What's remembered about the round on the screen lasts until this changes. It has the seed as
+// well, since two rounds can be drawn before the task below has noted the first.
+pub live showing = (@current.seed, @shown.followed_by(@current).number)
+var shown = Showing(@current)
+
+task note_what_is_shown {
+  restart on @current
+
+  @shown = @shown.followed_by(@current)
+}
 
 pub live set_aside = (if @is_practicing { @practice_marks } else { @dive_marks.value })
   .filter(mark => mark.seed == @current.seed)
