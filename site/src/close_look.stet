@@ -59,12 +59,9 @@ pub view CloseLook(figures: [Figure], seconds: F64, on.key: KeyEvent) {
   // A browser aims a finger's events at any button that's near, and moves its click there too. So
   // only where it came down says what it meant.
   fn aim(pointer: PointerEvent) {
-    button = document.element_from_point(pointer.client_x, pointer.client_y)?.closest("button")
-    @touched = if (pointer.touch or pointer.pen) and button is none {
-      limb_at(pointer)
-    } else {
-      none
-    }
+    is_free_touch = (pointer.touch or pointer.pen)
+      and document.element_from_point(pointer.client_x, pointer.client_y)?.closest("button") is none
+    @touched = if is_free_touch { limb_at(pointer) } else { none }
   }
 
   // The bench hears a click before the button does. One that a key makes has a `detail` of 0.
