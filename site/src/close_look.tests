@@ -1,4 +1,4 @@
-import test_tabs { BrowserTab, css, wait }
+import test_tabs { BrowserTab, css, role, wait }
 import ./looking { close_arm, close_lines, open_still, pair, reach_round_9_of_dive_311, show, tips }
 import ./playing {
   drawn_lines, headline, open_each_device, open_game, pick, practice_in, study, worth,
@@ -279,4 +279,30 @@ test "both animals are large, and in view with all the controls, at every stage 
     expect faults_on_any_screen(tab) == []
     tab.press("escape")
   }
+}
+
+// Presses Escape once, and again only if the first press hid a tooltip.
+fn escape_from_look(tab: BrowserTab) {
+  had_tooltip = tab.count(role(:tooltip)) > 0
+  tab.press("escape")
+  wait(1s)
+  if had_tooltip and pair(tab) != "" {
+    expect tab.count(role(:tooltip)) == 0
+    tab.press("escape")
+  }
+
+  expect pair(tab) == ""
+}
+
+test "Escape closes the look when the pointer has come back to an eye that it clicked" {
+  set_time_limit(2m)
+  tab = open_still(1366, 768, 42)
+  tab.press("c")
+  tab.click(css(".first .aside"))
+  tab.hover(css(".back"))
+  tab.hover(css(".first .aside"))
+  wait(1s)
+  expect tab.texts(role(:tooltip)) == ["Bring back"]
+  escape_from_look(tab)
+  expect tab.texts(css(".set-aside b")) == ["1"] and worth(tab) == "3 pearls"
 }
