@@ -306,3 +306,20 @@ test "Escape closes the look when the pointer has come back to an eye that it cl
   escape_from_look(tab)
   expect tab.texts(css(".set-aside b")) == ["1"] and worth(tab) == "3 pearls"
 }
+
+test "Escape closes the look wherever the pointer rests, and however the focus came to be" {
+  set_time_limit(3m)
+  focusing = each("none", "click", "keys")
+  tab = open_still(1366, 768, 42)
+  for resting_place in [".first .aside", ".second .aside", ".back"] {
+    tab.press("c")
+    if focusing == "click" { tab.click(css(".first .aside")) }
+    if focusing == "keys" { tab.press_in(css(".first .aside"), "enter") }
+    for place in [".first .primary", resting_place] { tab.hover(css(place)) }
+
+    wait(1s)
+    escape_from_look(tab)
+  }
+
+  expect worth(tab) == "3 pearls"
+}
