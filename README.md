@@ -34,7 +34,7 @@ A save that's erased or replaced can take the round on the screen back to its st
 
 A reload keeps the dive, even before its first move, and the animals that are set aside in its current round. A new round or a new dive starts with none, and setting one aside doesn't put a dive under way. Practice isn't kept, and nor are its marks. A reload also keeps the player's last choice of still or moving water, and until they've chosen, the wish for reduced motion decides. The marks and that choice each have a key of their own, so one that can't be read is forgotten and takes nothing with it. A browser's tabs share all of these.
 
-The close look opens on the two lowest-numbered animals that are neither set aside nor picked, makes up the pair from the lowest-numbered others, and puts the lower number first. Choosing the other side's animal swaps the sides. It shows the animals as the tank had them when it opened, and the tank waits. Until the round ends, it tells nothing that the tank doesn't. A pick, a reload or a change of round closes it. While it's open, 1 to 5, L and N do nothing, and S and ? still work. Once the round is over, it opens on the first companion and then the stranger, curled as the round began, and nothing there can be ticked, picked or set aside. If another tab ends the round, an open look stays on its pair and shows the answer.
+The close look opens on the two lowest-numbered animals that are neither set aside nor picked, makes up the pair from the lowest-numbered others, and puts the lower number first. Choosing the other side's animal swaps the sides. It shows the animals as the tank had them when it opened, and the tank waits. Until the round ends, it tells nothing that the tank doesn't. A pick, a reload or a change of round closes it, and so does one press of Escape, even while a tooltip shows. While it's open, 1 to 5, L and N do nothing, and S and ? still work. Once the round is over, it opens on the first companion and then the stranger, curled as the round began, and nothing there can be ticked, picked or set aside. If another tab ends the round, an open look stays on its pair and shows the answer.
 
 A tap in the close look ticks the nearest limb whose edge is within 20 pixels, with all that grows from it and nothing else, and takes in any ticks beyond. A finger counts where its center comes down. On a button it presses that, and off the buttons a limb that's in reach comes first, even once the round is over and the tap does nothing. A tap on a ticked branch clears all of it. A wrongly picked animal can still be ticked. Ticked limbs are gray, in the tank too, and a dimmer gray on an arm that the lamp shades, so that neither hides the other. Ticks go when their round ends. Until then they're kept as the marks are, under a key of their own. Looking and ticking never change the pearls, the round or the best score, or put a dive under way.
 
@@ -128,7 +128,7 @@ That each limb starts where its parent ends is only tested.
 - With forced colors, light and dark, plain limbs, twigs, the chart, the help's pictures, icons and pearls have a contrast of at least 3 to 1. Nothing shows through the close look, and its shaded, ticked and plain limbs differ. test/contrast.py reads these in each tank of dive 42, at 1200×700, on a white ground and a black one.
 - An open round shows only its own wrong picks straight, pairs no arms, and matches its close look, however the page had shown that round before. test/colors.py comes to one by the browser's Back.
 - A reload shows the same round, animals, cost, marks and water, after each kind of step. Unreadable marks, or an unreadable choice of water, leave the save as it was. Links, marks and a dive that doesn't beat the best score leave that alone.
-- The advice, ranks, saving, full storage, two tabs, links, keys, reduced motion, and that practice leaves a dive alone, with the animals that were set aside. A held key acts once.
+- The advice, ranks, saving, full storage, two tabs, links, keys, reduced motion, and that practice leaves a dive alone, with the animals that were set aside. A held key acts once. Escape closes the close look wherever the pointer and the focus are.
 
 ## The code
 

@@ -27,6 +27,16 @@ task close_with_round {
   close()
 }
 
+// A tooltip keeps Escape from the dialog, and the key itself can bring up another, for a button
+// that was clicked and still has the focus. So the look hears it first, unless the help is over it.
+fn catch_escape() {
+  window.on_keydown(key => {
+    if key.key != "Escape" or not page.exists(".close-look:focus-within") { return }
+    key.stop_propagation()
+    close()
+  }, capture: true)
+}
+
 // `seconds` is how long the animals have drifted. Keys don't leave a dialog, so `on.key` has them.
 pub view CloseLook(figures: [Figure], seconds: F64, on.key: KeyEvent) {
   var sides = Sides(game.current, game.set_aside)
@@ -82,7 +92,10 @@ pub view CloseLook(figures: [Figure], seconds: F64, on.key: KeyEvent) {
   >
     <div
       class="bench"
-      on.mount={catch_touches(element)}
+      on.mount={
+        catch_touches(element)
+        catch_escape()
+      }
       on.pointerdown={aim(event)}
       // This keeps the focus off a button that the finger is only near.
       on.mousedown={if @touched is not none { event.prevent_default() }}
