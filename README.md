@@ -8,7 +8,7 @@ A puzzle in a web page. Several basket stars drift in a tank, each in its own po
 - **Look closer** shows two animals large and still. There a tap **ticks** off a limb that you've matched, and after the round it shows the twig on the curled animals. Both are free.
 - The keys are 1 to 5 to pick, L for the lamp, C to look closer, S to still the water, N to move on and ? for help.
 
-It's written in Stet, whose pages are experimental. It has been tried only in Chromium. The controls are labeled, but the puzzle itself needs sight.
+It's written in Stet, whose pages are experimental. It has been tried only in Chromium, whose emulation stands in for phones and for high contrast. The controls are labeled, but the puzzle itself needs sight.
 
     stet run --watch      # serves the page, and needs Node 22.15 or later
     stet prove            # proves the claims
@@ -17,7 +17,9 @@ It's written in Stet, whose pages are experimental. It has been tried only in Ch
 
 ## Limits
 
-- A dive that was saved or shared before repeats were ruled out may still have one, and so may a number typed into the address. Mending those would change what their saves and links stand for.
+- A dive's number keeps its ten puzzles. So a dive that was saved or shared before repeats were ruled out may still have one, and so may a number typed into the address.
+- A link asks only before it replaces a dive that's under way. It replaces a finished dive's summary, or a first round that has only ticks and marks, without asking.
+- A link that names no dive, such as `?dive=42.` with its full stop, is ignored.
 - The best score is in the same save as the dive, so it goes with a save that can't be read.
 - Upright phones smaller than 360×640 may have to scroll for the closing chart.
 - Sideways phones may scroll too. Under 768 wide, the sign is below the first screen until the round ends, since beside the tank it would shrink the animals. Under 560 wide, it stays there.
@@ -117,9 +119,10 @@ That each limb starts where its parent ends is only tested.
 - The drawings show the patterns. The page's tests trace the SVG's lines, expect exactly one animal to differ, and play by what they find. No two animals share a pose, and no color or label marks the stranger.
 - Limbs stay apart, off the body and inside their frame, as they sway. That's measured along their middle lines, on fixed and generated poses.
 - The diagrams match limb for limb but for the lit twig, and the chart's pairs and counts are right.
-- With a font of 20 or 24 pixels, no word, button, tag or pearl is cut off at the sides, every button can be reached, and no part of the top bar covers another. test/fit.py measures each kind of screen in nine windows from 360 wide, and the top bar through a whole dive. The next four points are each measured with a mouse and with a touch screen, as far as they're about fit.
+- Each fit below is measured both with a mouse and with a touch screen, whose buttons are larger.
+- With a font of 20 or 24 pixels, no word, button, tag or pearl is cut off at the sides, every button can be reached, and no part of the top bar covers another. test/fit.py measures each kind of screen in nine windows from 360 wide, and the top bar through a whole dive.
 - Each round starts with all its animals and the sign in view at 360×640, 360×740, 390×844, 844×390, 768×1024 and 1366×768. Each animal, and the chart, can be scrolled wholly into view on five screens, down to 320×568 and 568×320.
-- On an upright phone of 360×640 or more, a round ends with its animals, their tags, the chart and the sign all in view, and none covering another. The animals read in order, row by row, and are at least 80 pixels wide, and the chart is at least 150 tall. That's measured in every tank, won and lost, in a dive and in practice, on seven phones and a tablet.
+- On an upright phone of 360×640 or more, a round ends with its animals, their tags, the chart and the sign all in view, and none covering another. The animals read in order, row by row, and are at least 80 pixels wide, and the chart is at least 150 tall. That's measured in every tank, won and lost, in a dive and in practice, on seven phones and a tablet, and in one round on four more phones.
 - On five sideways phones, down to 568×320, each round starts and ends with all its animals in view, and its chart is at least 70 pixels tall. No screen is cut off at the sides in 21 windows, and no tag covers an animal in ten. These tests use reduced motion, so they don't see the animals on their way.
 - The close look draws each animal as the tank does, in every tank, and no color, label or order marks the stranger. After the round, the two drawings match but for their golden twigs. Both animals are large enough and in view with all the controls, none overlapping, on five phones, a tablet and a laptop. That's measured in a Tide Pool round and an Abyss round, before a miss, after one and at the end.
 - A tap on each limb of a curled and a straight animal of 29 tips grays just what grows from it, going by where the lines meet. A tap reaches 20 pixels on three screens. Ticks outlast a reload, a miss and practice, and go with their round or dive. Looking and ticking leave the save as it was, and so do unreadable ticks.
