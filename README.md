@@ -84,7 +84,7 @@ That each limb starts where its parent ends is only tested.
 - A round starts at three pearls. A new wrong pick costs exactly one, a second ends the round with none, and the lamp costs exactly one. The right pick pays what's left, which is at least one.
 - Repeating a wrong pick or the lamp, or picking an animal that isn't there, changes nothing. Nor does any move in a round that's over.
 - A round of a dive can't be skipped. A finished one leads to one fresh round, or to the surface after the tenth. That moving on saves just this step, and no other move with it, is only tested.
-- If a pick is taken back, the round counts as one to draw anew, and after a move it never does. That the page then curls its animals again is only tested.
+- If a picked animal can be picked again, or a finished round is open again, it counts as a round to draw anew. After a move it never does. That the page notes each round that it shows, and then curls the animals again, is only tested.
 - Neither a move nor moving on takes away a pearl that's been won.
 - The best score changes only to that of a finished dive which beats it, and is never below that of the dive just finished.
 
