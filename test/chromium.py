@@ -95,9 +95,10 @@ class Tab:
         self.call("selector => document.querySelector(selector).click()", selector)
         self.wait_for("selector => !!document.querySelector(selector)", until)
 
-    def click_at(self, point):
+    def click_at(self, point, pointer="mouse"):
+        press = {"x": point[0], "y": point[1], "button": "left", "clickCount": 1, "pointerType": pointer}
         for kind in ["mousePressed", "mouseReleased"]:
-            self.send("Input.dispatchMouseEvent", type=kind, x=point[0], y=point[1], button="left", clickCount=1)
+            self.send("Input.dispatchMouseEvent", type=kind, **press)
         self.settle()
 
     def press(self, *keys):

@@ -155,6 +155,24 @@ def check_finished_round(tab, address, radius):
         assert (tab.texts(".side h2"), tab.gray_counts()) == (["2", "1"], [0, 0]), f"{point} pressed a button"
 
 
+def check_pen_finger_and_mouse(tab, address, radius):
+    tab.start_afresh(f"{address}/?dive=42", Screen(390, 844, is_touch=True))
+    tab.look_closer(radius)
+    tip = (293, 608)
+    tab.click_at(tip, pointer="pen")
+    assert tab.gray_counts() == [0, 1], "a pen didn't tick the tip"
+    for expected in [[0, 0], [0, 1]]:
+        tab.tap(tip, radius)
+        assert tab.gray_counts() == expected, tab.gray_counts()
+
+    # A touch that the browser cancels ticks nothing, and doesn't take the next click from a mouse.
+    tab.touch("touchStart", tab.call(POINTS_ALONG, ".first .spine")[0][3], radius=radius)
+    tab.touch("touchCancel")
+    [box] = tab.boxes(".second .controls > button:last-child")
+    tab.click_at((box["x"] + box["width"] / 2, box["y"] + box["height"] / 2))
+    assert tab.gray_counts() == [0, 0], "a click was taken for the canceled touch"
+
+
 def main():
     signal.signal(signal.SIGALRM, signal.default_int_handler)
     signal.alarm(480)
@@ -164,7 +182,7 @@ def main():
         for size in [(360, 640), (390, 844), (844, 390)]:
             print("check_limbs_only_tick", *size, flush=True)
             check_limbs_only_tick(tab, address, *size)
-        for check in [check_tip_beside_clear_ticks, check_tip_beside_pick, check_buttons_still_press, check_finished_round]:
+        for check in [check_tip_beside_clear_ticks, check_tip_beside_pick, check_buttons_still_press, check_finished_round, check_pen_finger_and_mouse]:
             for radius in RADII:
                 print(check.__name__, radius, flush=True)
                 check(tab, address, radius)

@@ -65,3 +65,16 @@ test "a link to no dive, or to the one in hand, changes nothing" {
   tab.visit("/?dive={each("42", "-1", "100000", "squid", "")}")
   expect not tab.is_visible("Keep mine") and tab.texts(css(".score")) == ["3 pearls"]
 }
+
+test "a link's number may have a leading zero, or come with other parts of an address" {
+  link = each("/?dive=042", "/?from=ann&dive=42#top")
+  expect saved_dive(open_game(link)).contains(`"number":42,`)
+}
+
+test "a link that has picked up a sentence's full stop is ignored" {
+  tab = open_game("/?dive=20")
+  pick(tab, 2)
+  tab.visit("/?dive=42.")
+  expect not tab.is_visible("Keep mine") and tab.texts(css(".score")) == ["3 pearls"]
+  expect saved_dive(tab).contains(`"number":20,`)
+}

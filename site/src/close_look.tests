@@ -1,5 +1,8 @@
 import test_tabs { BrowserTab, css, role, wait }
-import ./looking { close_arm, close_lines, open_still, pair, reach_round_9_of_dive_311, show, tips }
+import ./looking {
+  close_arm, close_lines, gray_limbs, open_still, pair, reach_round_9_of_dive_311, show, tick_arm,
+  tips,
+}
 import ./playing {
   drawn_lines, headline, open_each_device, open_game, pick, practice_in, study, worth,
 }
@@ -219,6 +222,21 @@ test "in every tank, the animals match but for their golden twigs, and the lamp 
   expect stem(tab, :first) == stem(tab, :second) and tab.count(css(".shaded")) == 0
 }
 
+test "when another tab wins the round, the look stays on its pair and shows the answer" {
+  set_time_limit(2m)
+  tab = open_still(1366, 768, 42)
+  tab.click("Look closer")
+  show(tab, :second, 3)
+  tick_arm(tab, :first, 2)
+  expect gray_limbs(tab, ".first").size == 3
+  pick(open_still(1366, 768, 42), 1)
+  expect pair(tab) == "1, 3" and tab.texts(css(".role")) == ["stranger", "companion"]
+  expect Hand.all.all(hand => golden_limbs(tab, hand).size == 2)
+  expect tab.count(css(".side :is(.ticked, .primary)")) == 0
+  tab.press("escape")
+  expect pair(tab) == "" and headline(tab) == "Found it! You win 3 pearls."
+}
+
 // How wide the limbs themselves are on the screen.
 fn span(tab: BrowserTab, hand: Hand) -> F64 {
   arms = tab.bounding_boxes(css(".{hand.name} .arm"))
@@ -281,16 +299,10 @@ test "both animals are large, and in view with all the controls, at every stage 
   }
 }
 
-// Presses Escape once, and again only if the first press hid a tooltip.
+// One press is enough, even while a tooltip shows.
 fn escape_from_look(tab: BrowserTab) {
-  had_tooltip = tab.count(role(:tooltip)) > 0
   tab.press("escape")
   wait(1s)
-  if had_tooltip and pair(tab) != "" {
-    expect tab.count(role(:tooltip)) == 0
-    tab.press("escape")
-  }
-
   expect pair(tab) == ""
 }
 
@@ -322,4 +334,25 @@ test "Escape closes the look wherever the pointer rests, and however the focus c
   }
 
   expect worth(tab) == "3 pearls"
+}
+
+test "Escape closes only the topmost dialog, however often the look has been open" {
+  set_time_limit(2m)
+  tab = open_still(1366, 768, 42)
+  for _ in 0..5 {
+    tab.press("c")
+    escape_from_look(tab)
+  }
+
+  tab.press("c")
+  tab.click(css(".first .aside"))
+  tab.press("?")
+  expect tab.is_visible(css(".panel"))
+  tab.press("escape")
+  expect not tab.is_visible(css(".panel")) and pair(tab) == "1, 2"
+  escape_from_look(tab)
+  tab.click("Practice")
+  expect tab.is_visible(css(".tanks"))
+  tab.press("escape")
+  expect not tab.is_visible(css(".tanks"))
 }

@@ -1,4 +1,5 @@
 import test_tabs { BrowserTab, css, open_tab }
+import ./looking { open_still, pair }
 import ./playing { headline, open_game, pick, study }
 
 with test_tabs
@@ -120,4 +121,27 @@ test "a dive goes on in a browser that can't save it, and the page says so" {
 
   expect score(tab) == "6 pearls" and place(tab) == "Kelp Forest · Round 3 of 10"
   expect tab.has_text(css("body"), "couldn't be saved")
+}
+
+test "the summary ignores the keys that play, outlasts practice, and gives way to a link" {
+  set_time_limit(2m)
+  tab = open_still(1366, 768, 42)
+  for _ in 0..10 { play_round(tab, 0) }
+
+  summary = (tab.screen(), saved(tab))
+  expect tab.is_visible("30 of 30 pearls")
+  for key in ["1", "l", "c", "n"] {
+    tab.press(key)
+    expect (tab.screen(), saved(tab)) == summary
+  }
+
+  playing.practice_in(tab, :kelp_forest)
+  expect tab.count(css(".animal")) == 4 and pair(tab) == ""
+  tab.click("Back to the dive")
+  expect (tab.screen(), saved(tab)) == summary
+
+  tab.visit("/?dive=20")
+  expect not tab.is_visible("Keep mine")
+  expect place(tab) == "Tide Pool · Round 1 of 10" and score(tab) == "0 pearls"
+  expect saved(tab) is some(save) and save.ends_with(`"best":30}`)
 }

@@ -206,3 +206,36 @@ test "no tag covers an animal or another tag, at any stage of a round" {
     expect sizes_with_tags_in_the_way(tab) == []
   }
 }
+
+fn are_animals_as_wide_as(tab: BrowserTab, width: Int) -> Bool {
+  tab.bounding_boxes(css(".animal")).all(animal => (animal.width - F64(width)).abs() <= 1.0)
+}
+
+// The sign's width if it's beside the tank, or none if it's below.
+fn width_beside_tank(tab: BrowserTab) -> Int? {
+  (sign, tank) = (tab.bounding_box(css("footer")), tab.bounding_box(css(".tank")))
+  if sign.x < tank.x + tank.width { none } else { sign.width.round().to_int() }
+}
+
+test "each kind of phone, and a tablet, has its own size of animal and its place for the sign" {
+  set_time_limit(3m)
+
+  // After the window come the widths of an animal and of the sign, at the start and at the end.
+  ((width, height), animals, signs) = each(
+    ((360, 640), (152, 96), (none, none)),
+    ((360, 801), (173, 98), (none, none)),
+    ((700, 360), (149, 90), (none, some(184))),
+    ((844, 390), (170, 115), (some(184), some(184))),
+    ((768, 1024), (244, 139), (none, none)),
+  )
+
+  tab = open_screen(width, height).tab
+  for round in dive_42[..8] {
+    tab.press("{round.stranger}")
+    tab.press("n")
+  }
+
+  expect are_animals_as_wide_as(tab, animals.0) and width_beside_tank(tab) == signs.0
+  pick(tab, 3)
+  expect are_animals_as_wide_as(tab, animals.1) and width_beside_tank(tab) == signs.1
+}

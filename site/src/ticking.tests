@@ -4,7 +4,7 @@ import ./looking {
   arm_of, click_at, click_limb, close_lines, gray_counts, gray_limbs, open_still, pair, pixel_of,
   reach_round_9_of_dive_311, show, tick_arm,
 }
-import ./playing { pick, practice_in, worth }
+import ./playing { headline, pick, practice_in, study, worth }
 import ./point { Point }
 import ./sides { Hand }
 import ./tracing { Trace, far_end, traced_arms }
@@ -222,4 +222,37 @@ test "ticks still work in a browser that can't save them" {
   tick_arm(tab, :second, 4)
   tick_arm(tab, :first, 2)
   expect gray_counts(tab) == [3, 7, 0] and tab.has_text(css("body"), "couldn't be saved")
+}
+
+test "practice has its own ticks and marks, which go with its round and leave the dive's alone" {
+  set_time_limit(3m)
+  tab = open_still(1366, 768, 42)
+  tab.press("c")
+  tick_arm(tab, :second, 4)
+  tab.press("escape")
+  tab.click("Set aside number 3")
+
+  practice_in(tab, :tide_pool)
+  tab.press("c")
+  for hand in Hand.all { click_limb(tab, hand, close_lines(tab, hand)[0]) }
+
+  ticked = gray_limbs(tab, ".first")
+  expect ticked != [] and gray_limbs(tab, ".second") != []
+  tab.click(css(".second button", text: "Clear ticks"))
+  click_at(tab, Point { x: 683.0, y: 765.0 })
+  expect pair(tab) == "1, 2" and gray_limbs(tab, ".first") == ticked
+  expect gray_limbs(tab, ".second") == []
+  tab.click("Back to the tank")
+  expect worth(tab) == "3 pearls" and tab.is_enabled("Lamp (1 pearl)")
+
+  for target in ["Set aside number 2", "Lamp (1 pearl)"] { tab.click(target) }
+
+  pick(tab, study(tab).stranger)
+  expect headline(tab) == "Found it! You win 2 pearls."
+  tab.click("Another")
+  expect worth(tab) == "3 pearls" and tab.count(css(".ticked, .shaded, .set-aside")) == 0
+
+  tab.click("Back to the dive")
+  expect gray_counts(tab) == [0, 7, 0] and tab.texts(css(".set-aside b")) == ["3"]
+  expect tab.texts(css(".score")) == ["0 pearls"]
 }
