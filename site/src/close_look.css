@@ -1,4 +1,4 @@
-dialog.close-look.close-look {
+.close-look {
   width: 100%;
   max-width: none;
   height: 100%;
@@ -66,6 +66,6 @@ button:not(.primary) { border-color: var(--line); background: var(--glass); }
 }
 
 @media (forced-colors: active) {
-  dialog.close-look.close-look { background: Canvas; }
+  .close-look { background: Canvas; }
   .choices [aria-pressed="true"] { background: Highlight; color: HighlightText; }
 }

@@ -1,3 +1,6 @@
+/* The sign has four shapes: one row, narrow, short, and beside the tank. style.css lists the kinds of screen. */
+.sign-place { display: grid; grid-template-columns: 100%; container: sign-place / inline-size; pointer-events: none; }
+
 footer {
   display: flex;
   align-items: center;
@@ -9,6 +12,7 @@ footer {
   border: 1px solid var(--line);
   border-radius: 1.1rem;
   background: var(--glass);
+  pointer-events: auto;
 }
 
 [role="status"] { flex: 1; }
@@ -18,54 +22,53 @@ p { margin: 0.15rem 0 0; color: var(--mist); font-size: 0.92rem; line-height: 1.
 .worth { display: flex; align-items: center; justify-content: center; gap: 0.5em; color: var(--mist); }
 .lamp, .look { flex: none; border-color: var(--line); background: #ffffff10; }
 
-/* Where room is short, "Look closer" shares a row, and wraps before it would make the sign taller. */
-@media (max-width: 40rem), (max-height: 35rem) {
+/* Narrow or sideways. "Look closer" shares a row, and wraps before it would make the sign taller. */
+@media (max-width: 40rem), (min-width: 35rem) and (max-height: 35rem) {
   .corner { grid-auto-flow: column; }
   button { padding: 0 0.5em; }
   button, .worth { font-size: 0.82rem; }
   .look { line-height: 1.1; white-space: normal; }
 }
 
+/* Narrow. */
 @media (max-width: 40rem) {
-  footer { flex-wrap: wrap; column-gap: 0.4rem; margin-bottom: 0.5rem; padding: 0.7rem 0.9rem; }
+  footer {
+    flex-wrap: wrap;
+    gap: calc(0.6rem - 0.25rem * var(--touch)) 0.4rem;
+    margin-bottom: 0.5rem;
+    padding: calc(0.7rem - 0.25rem * var(--touch)) 0.9rem;
+  }
+
   [role="status"] { flex-basis: 100%; }
   h2 { font-size: 1.25rem; }
   p { font-size: 0.82rem; }
   .corner { flex: 1; grid-template-columns: auto auto; justify-content: space-between; }
   .primary { width: 7rem; }
+
+  /* Upright. On its side, a phone has no room for a whole animal above a sign that stays put. */
+  @media (orientation: portrait) {
+    .sign-place { position: sticky; bottom: 0; }
+  }
+
+  /* Short. */
+  @media (max-height: 50rem) {
+    footer {
+      row-gap: calc(0.3rem - 0.15rem * var(--touch));
+      margin-bottom: calc(0.5rem - 0.35rem * var(--touch));
+      padding-block: calc(0.4rem - 0.15rem * var(--touch)) calc(0.4rem - 0.1rem * var(--touch));
+    }
+
+    h2 { font-size: 1.1rem; }
+  }
 }
 
-/* On its side, a small phone has no room for a whole animal above a sign that stays put. */
-@media (max-width: 40rem) and (orientation: portrait) {
-  footer { position: sticky; bottom: 0.5rem; }
-}
-
-@media (max-width: 40rem) and (max-height: 50rem) {
-  footer { row-gap: 0.3rem; padding-block: 0.4rem; }
-  h2 { font-size: 1.1rem; }
-}
-
-/* A touch screen's buttons are 0.75rem taller. That comes out of the padding, so the tank has as much room. */
-@media (max-width: 40rem) and (pointer: coarse) {
-  footer { row-gap: 0.35rem; padding-block: 0.45rem; }
-}
-
-@media (max-width: 40rem) and (max-height: 50rem) and (pointer: coarse) {
-  footer { bottom: 0.15rem; row-gap: 0.15rem; margin-bottom: 0.15rem; padding-block: 0.25rem 0.3rem; }
-}
-
-/* style.css puts the sign beside the tank in these two cases. */
+/* Sideways. style.css decides when the sign goes beside the tank. Only there is its place this thin. */
 @media (min-width: 35rem) and (max-height: 35rem) {
-  .over { flex-flow: column; align-items: stretch; width: auto; margin: 0 0.5rem 0.5rem 0; padding: 0.6rem 0.7rem; }
-  .over h2 { font-size: 1.1rem; }
-  .over p { font-size: 0.82rem; }
-  .over .primary { width: auto; }
-  .over .corner { flex: none; width: auto; margin-left: 0; min-height: 2.5rem; }
-}
-
-@media (min-width: 48rem) and (max-height: 35rem) {
-  footer { flex-direction: column; align-items: stretch; width: auto; margin: 0 0.5rem 0.5rem 0; padding: 0.6rem 0.7rem; }
-  h2 { font-size: 1.1rem; }
-  p { font-size: 0.82rem; }
-  .corner { width: auto; margin-left: 0; min-height: 2.5rem; }
+  @container sign-place (width < 20rem) {
+    footer { flex-flow: column; align-items: stretch; width: auto; margin: 0 0.5rem 0.5rem 0; padding: 0.6rem 0.7rem; }
+    h2 { font-size: 1.1rem; }
+    p { font-size: 0.82rem; }
+    .corner { flex: none; width: auto; margin-left: 0; min-height: 2.5rem; }
+    .primary { width: auto; }
+  }
 }

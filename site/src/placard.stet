@@ -15,23 +15,25 @@ fn onward_label() -> Text {
 
 // The lamp is never where the onward button was, so a double click can't spend a pearl.
 pub view Placard() {
-  <footer class.over={game.current.is_over()}>
-    <div role="status">
-      <h2>{headline(game.current)}</h2>
-      <p>{advice(game.current, game.puzzle)}</p>
-    </div>
-    if not game.current.is_over() {
-      <button class="lamp" disabled={game.current.is_lamp_lit} on.click={game.play(:light_lamp)}>
-        <Icon name={icons.flashlight}/>"Lamp (1 pearl)"
-      </button>
-    }
-    <div class="corner">
-      <button class="look" on.click={close_look.open()}>"Look closer"</button>
-      if game.current.is_over() {
-        <button class="primary" autofocus on.click={game.move_on()}>{onward_label()}</button>
-      } else {
-        <span class="worth">"Worth" <Pearls count={game.current.at_stake()}/></span>
+  <div class="sign-place">
+    <footer class.over={game.current.is_over()}>
+      <div role="status">
+        <h2>{headline(game.current)}</h2>
+        <p>{advice(game.current, game.puzzle)}</p>
+      </div>
+      if not game.current.is_over() {
+        <button class="lamp" disabled={game.current.is_lamp_lit} on.click={game.play(:light_lamp)}>
+          <Icon name={icons.flashlight}/>"Lamp (1 pearl)"
+        </button>
       }
-    </div>
-  </footer>
+      <div class="corner">
+        <button class="look" on.click={close_look.open()}>"Look closer"</button>
+        if game.current.is_over() {
+          <button class="primary" autofocus on.click={game.move_on()}>{onward_label()}</button>
+        } else {
+          <span class="worth">"Worth" <Pearls count={game.current.at_stake()}/></span>
+        }
+      </div>
+    </footer>
+  </div>
 }

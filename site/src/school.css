@@ -1,3 +1,5 @@
+/* The rules for a laptop come first, and then those for the kinds of screen that style.css lists. */
+
 /* The animals zigzag across a box of a fixed shape. Each --size is the largest share of the box's width at which their circles don't overlap. */
 .school {
   position: relative;
@@ -71,12 +73,12 @@
 }
 
 /* When the round is over, the animals rise into a row, and leave room for the chart. */
-.lined-up { --size: min(46cqh, 92cqw / var(--count)); --chart-top: calc(46cqh + 2.4rem); }
+.lined-up { --size: min(46cqh, 92cqw / var(--count)); --chart-top: calc(46cqh + 2.4rem); --rise-time: 1.3s; --rise-delay: 1.1s; }
 .lined-up .animal { left: calc(50cqw + (var(--place) - var(--count) / 2 + 0.04) * var(--size) * 1.08); top: 0; }
 .lined-up .tag { left: 50%; top: 99%; translate: -50% 0; }
 
 @media (prefers-reduced-motion: no-preference) {
-  .lined-up :is(.animal, .tag) { transition: 1.3s 1.1s ease-in-out; transition-property: left, top, width, translate; }
+  .lined-up :is(.animal, .tag) { transition: var(--rise-time) var(--rise-delay) ease-in-out; transition-property: left, top, width, translate; }
 }
 
 @keyframes drift {
@@ -85,6 +87,7 @@
   to { translate: -0.5% -2%; }
 }
 
+/* Sideways. */
 @media (min-width: 35rem) and (max-height: 35rem) {
   .lined-up { --size: min(46cqh, 100cqh - 11rem, 92cqw / var(--count)); --chart-top: calc(var(--size) + 2.1rem); min-height: min(98cqh, 19rem); }
   .lined-up .animal { left: calc(100cqw * (var(--place) + 0.5) / var(--count) - var(--size) / 2); }
@@ -92,21 +95,32 @@
   @container (max-width: 34rem) {
     .lined-up .animal:not(.stranger) .tag span { display: none; }
   }
+
+  /* Small. The sign moves in beside the tank as the round ends, so the animals make way at once. */
+  @media (width < 48rem) {
+    .lined-up { --rise-time: 0.3s; --rise-delay: 0s; }
+  }
 }
 
-/* A large font brings a sideways phone here. The tags have to fit in a row, and a chart with no height would spill over the sign. */
+/* Tiny. A large font brings a sideways phone here. The tags have to fit in a row, and a chart with no height would spill over the sign. */
 @media (orientation: landscape) and (width < 35rem) {
   .lined-up { --chart-top: calc(var(--size) + 2.4rem); min-height: 19rem; }
   .lined-up .tag { font-size: min(0.85rem, 14cqw / var(--count)); }
 }
 
-/* Here the sign moves in beside the tank as the round ends, so the animals make way at once. */
-@media (35rem <= width < 48rem) and (max-height: 35rem) and (prefers-reduced-motion: no-preference) {
-  .lined-up :is(.animal, .tag) { transition-duration: 0.3s; transition-delay: 0s; }
-}
-
+/* Upright. */
 @media (orientation: portrait) {
-  .school { width: min(98cqw, max(20rem, (100dvh - 16.5rem) / 1.68)); margin-top: 0.8rem; aspect-ratio: 1 / 1.68; }
+  .school {
+    /* 16.5rem is left for the top bar, the sign and the margins around this box. */
+    --free-height: calc(100dvh - 16.5rem);
+
+    /* The box's height for each unit of its width, which is about the shape that a tall phone leaves free. The three sizes below were worked out for it, so they change with it. */
+    --tallness: 1.68;
+    width: min(98cqw, max(20rem, var(--free-height) / var(--tallness)));
+    margin-top: 0.8rem;
+    aspect-ratio: 1 / var(--tallness);
+  }
+
   .of-3 { --size: 63cqw; }
   .of-4 { --size: 56.8cqw; }
   .of-5 { --size: 54cqw; }
@@ -141,35 +155,37 @@
   }
 
   .lined-up .tag { top: calc(100% + 2px); font-size: min(0.72rem, 4.2cqw); }
-}
 
-/* A short phone has no room for the zigzag above the sign, so four or five animals sit as on a die. */
-@media (orientation: portrait) and (max-width: 40rem) and (max-height: 50rem) {
-  .school { align-self: start; width: min(98cqw, 22rem); }
-  .school:not(.lined-up) { height: max(min(108cqw, 24.2rem), 100dvh - 16.5rem); aspect-ratio: auto; }
-  .of-3:not(.lined-up) { --size: calc(35cqw + 16cqh); }
-  .of-4:not(.lined-up) { --size: 49cqw; }
-  .of-5:not(.lined-up) { --size: min(49cqw, 20.6cqw + 20.6cqh); }
+  /* Short. There's no room for the zigzag above the sign, so four or five animals sit as on a die. */
+  @media (max-width: 40rem) and (max-height: 50rem) {
+    .school { align-self: start; width: min(98cqw, 22rem); }
 
-  .school:not(.lined-up, .of-3) .animal {
-    left: calc((100cqw - var(--size)) * var(--across));
-    top: calc((100cqh - var(--size)) * var(--down));
+    /* 108cqw and 24.2rem are each a tenth more than the width above. So the box is never quite a square, and has room for tags between two rows. */
+    .school:not(.lined-up) { height: max(min(108cqw, 24.2rem), var(--free-height)); aspect-ratio: auto; }
+    .of-3:not(.lined-up) { --size: calc(35cqw + 16cqh); }
+    .of-4:not(.lined-up) { --size: 49cqw; }
+    .of-5:not(.lined-up) { --size: min(49cqw, 20.6cqw + 20.6cqh); }
+
+    .school:not(.lined-up, .of-3) .animal {
+      left: calc((100cqw - var(--size)) * var(--across));
+      top: calc((100cqh - var(--size)) * var(--down));
+    }
+
+    .school:not(.lined-up, .of-3) .tag { left: calc(var(--across) * 100%); translate: calc(var(--across) * -100%) -50%; }
+    .animal { --across: 0; --down: 0; }
+    .animal:nth-child(2), .animal:last-child { --across: 1; }
+    .animal:nth-child(n + 3) { --down: 1; }
+    .of-5 .animal:nth-child(3) { --across: 0.5; --down: 0.5; }
+    .of-5:not(.lined-up) .animal:nth-child(3) .tag { left: 0; top: 42%; translate: -100% -50%; }
+
+    /* The ending fills the tank, which style.css fits between the top bar and the sign. */
+    .lined-up { height: calc(100cqh - 0.8rem); aspect-ratio: auto; }
   }
 
-  .school:not(.lined-up, .of-3) .tag { left: calc(var(--across) * 100%); translate: calc(var(--across) * -100%) -50%; }
-  .animal { --across: 0; --down: 0; }
-  .animal:nth-child(2), .animal:last-child { --across: 1; }
-  .animal:nth-child(n + 3) { --down: 1; }
-  .of-5 .animal:nth-child(3) { --across: 0.5; --down: 0.5; }
-  .of-5:not(.lined-up) .animal:nth-child(3) .tag { left: 0; top: 42%; translate: -100% -50%; }
-
-  /* The ending fills the tank, which style.css fits between the top bar and the sign. */
-  .lined-up { height: calc(100cqh - 0.8rem); aspect-ratio: auto; }
-}
-
-/* On the shortest phones, three animals are larger in one row than in two. */
-@media (orientation: portrait) and (max-width: 40rem) and (max-height: 42rem) {
-  .of-3.lined-up { --columns: 3; --rows: 1; }
+  /* Shortest. Three animals are larger in one row than in two. */
+  @media (max-width: 40rem) and (max-height: 42rem) {
+    .of-3.lined-up { --columns: 3; --rows: 1; }
+  }
 }
 
 @media (forced-colors: active) {

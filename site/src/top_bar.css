@@ -24,18 +24,18 @@ em { color: var(--gold); }
 .step.won { background: var(--gold); }
 .step.missed { background: #c4606b; }
 
-/* The title takes two lines before the tools take a row of their own. */
+/* Medium, as style.css lists it. The title takes two lines before the tools take a row of their own. */
 @media (max-width: 56rem) {
-  header { display: flex; flex-wrap: wrap; column-gap: 0; padding: 0.4rem 0.8rem; }
-  h1 { flex: 1 1 6.5rem; padding-block: 0.15rem; font-size: 1.2rem; line-height: 1; white-space: normal; text-wrap: balance; }
-  .tools { margin-left: auto; }
-  .progress { order: 1; width: 100%; min-width: 0; }
-}
+  header {
+    display: flex;
+    flex-wrap: wrap;
+    gap: calc(0.1rem - 0.1rem * var(--touch)) 0;
+    padding: calc(0.4rem - 0.4rem * var(--touch)) 0.8rem calc(0.4rem - 0.25rem * var(--touch));
+  }
 
-/* A touch screen's buttons are 0.75rem taller. That comes out of the padding, so the tank has as much room. */
-@media (max-width: 56rem) and (pointer: coarse) {
-  header { row-gap: 0; padding-block: 0 0.15rem; }
-  .tools { margin-right: -0.4rem; }
+  h1 { flex: 1 1 6.5rem; padding-block: 0.15rem; font-size: 1.2rem; line-height: 1; white-space: normal; text-wrap: balance; }
+  .tools { margin-inline: auto calc(-0.4rem * var(--touch)); }
+  .progress { order: 1; width: 100%; min-width: 0; }
 }
 
 @media (forced-colors: active) {
