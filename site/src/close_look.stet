@@ -2,10 +2,10 @@
 import browser
 import page
 import widgets/dialog
+import ./appearance { SetAside, hue_of, ticked_limbs }
 import ./figure { Figure }
 import ./game
 import ./point { Point }
-import ./school { SetAside, hue_of, ticked_limbs }
 import ./sides { Hand, Sides }
 import ./snapshot { Snapshot }
 import ./star { CurledTwig, Rings, Star }
@@ -120,7 +120,7 @@ pub view CloseLook(figures: [Figure], seconds: F64, on.key: KeyEvent) {
               place="close"
               arms={snapshot.paths(ticked_limbs(animal, figures[animal]))}
               frame={snapshot.frame()}
-              shaded={school.shaded_arms}
+              shaded={appearance.shaded_arms}
               is_paired={game.current.is_over()}
             >
               if snapshot.is_straight { <Rings count={figures[animal].rosette.rings}/> }

@@ -62,7 +62,6 @@
   white-space: nowrap;
 }
 
-.aside { display: grid; place-items: center; width: 2.2rem; height: 2.2rem; margin: 0 -0.7em 0 -0.3em; padding: 0; border-radius: 50%; color: var(--mist); pointer-events: auto; }
 .set-aside .pick { opacity: 0.25; }
 
 .stranger .tag { border-color: var(--gold); background: var(--gold); color: #2a1d00; }
@@ -134,7 +133,6 @@
   .tag { top: 0; left: calc(var(--zigzag) * 100%); translate: calc(var(--zigzag) * -100%) -50%; height: 1.4rem; font-size: 0.72rem; }
   .of-3 .tag { top: 6%; }
   .school:not(.lined-up) .tag span { display: none; }
-  .aside { width: 1.8rem; }
 
   /* They line up in reading order, in at most two rows, and the chart has the rest of the box. */
   .lined-up {
@@ -186,8 +184,4 @@
   @media (max-width: 40rem) and (max-height: 42rem) {
     .of-3.lined-up { --columns: 3; --rows: 1; }
   }
-}
-
-@media (forced-colors: active) {
-  .aside[aria-pressed="true"] { background: Highlight; color: HighlightText; }
 }

@@ -1,5 +1,5 @@
 // The animals of one round, adrift in their tank.
-import icons { Icon }
+import ./appearance { SetAside, hue_of, ticked_limbs }
 import ./close_look { CloseLook }
 import ./comparison { Comparison }
 import ./figure { Figure, figure_of }
@@ -8,7 +8,6 @@ import ./motion
 import ./puzzle { Role }
 import ./rosette { Rosette }
 import ./star { LitTwig, MissingTwig, Rings, Star }
-import ./twig { Site }
 
 // The tank waits during a close look, so that the animals are the same in both.
 live is_drifting = not motion.is_still and not close_look.is_open
@@ -41,18 +40,6 @@ pub view School(on.key: KeyEvent) {
   }
 }
 
-// The color of an animal depends only on its place, so it's no clue.
-const hues = [32, 178, 345, 68, 300]
-
-pub fn hue_of(animal: Int) -> Int { hues[(animal + Int(game.current.tank)) % hues.size] }
-
-live is_lamp_shining = game.current.is_lamp_lit and not game.current.is_over()
-pub live shaded_arms: List<Int> = if @is_lamp_shining { game.puzzle.unchanged_arms() } else { [] }
-
-pub fn ticked_limbs(animal: Int, figure: Figure) -> List<Site> {
-  figure.sites().filter(limb => game.is_ticked(animal, limb))
-}
-
 view Animal(animal: Int, figure: Figure) {
   live is_set_aside = game.set_aside.has(animal)
   live ticked = ticked_limbs(animal, figure)
@@ -78,7 +65,7 @@ view Animal(animal: Int, figure: Figure) {
       <Star
         animal={animal}
         arms={figure.paths(@adrift.seconds, @straight.amount, ticked: @ticked)}
-        shaded={@shaded_arms}
+        shaded={appearance.shaded_arms}
         is_paired={game.current.is_over()}
       >
         if @straight.amount == 1.0 { <Marks rosette={figure.rosette} role={@role}/> }
@@ -101,17 +88,4 @@ view Marks(rosette: Rosette, role: Role) {
     <LitTwig points={rosette.twig(game.puzzle.twig(role))}/>
     if role == :stranger { <MissingTwig points={rosette.twig(game.puzzle.usual)}/> }
   }
-}
-
-// Setting an animal aside is only a note to oneself. It's free, and the animal can still be picked.
-pub view SetAside(animal: Int, is_on: Bool) {
-  <button
-    class="plain aside"
-    aria-label="Set aside number {animal + 1}"
-    aria-pressed={is_on}
-    data-tip={if is_on { "Bring back" } else { "Set aside" }}
-    on.click={game.toggle_aside(animal)}
-  >
-    <Icon name={if is_on { icons.eye_off } else { icons.eye }}/>
-  </button>
 }
