@@ -27,7 +27,7 @@
   -webkit-tap-highlight-color: transparent;
 }
 
-/* Any tap that isn't on a button goes to the bench, which looks for the nearest limb. */
+/* Any tap that isn't on a button goes to the bench, where tapping.stet looks for the nearest limb. */
 .side, .hint { pointer-events: none; }
 button { pointer-events: auto; }
 

@@ -5,14 +5,10 @@ import widgets/dialog
 import ./appearance { SetAside, hue_of, ticked_limbs }
 import ./figure { Figure }
 import ./game
-import ./point { Point }
 import ./sides { Hand, Sides }
 import ./snapshot { Snapshot }
 import ./star { CurledTwig, Rings, Star }
-import ./twig { Site }
-
-// How near to a limb a tap has to be, in pixels.
-const tap_reach = 20.0
+import ./tapping { TapArea }
 
 pub var is_open = false
 
@@ -27,60 +23,22 @@ task close_with_round {
   close()
 }
 
-// A tooltip keeps Escape from the dialog, and the key itself can bring up another, for a button
-// that was clicked and still has the focus. So the look hears it first, unless the help is over it.
-fn catch_escape() {
-  window.on_keydown(key => {
-    if key.key != "Escape" or not page.exists(".close-look:focus-within") { return }
-    key.stop_propagation()
-    close()
-  }, capture: true)
-}
-
 // `seconds` is how long the animals have drifted. Keys don't leave a dialog, so `on.key` has them.
 pub view CloseLook(figures: [Figure], seconds: F64, on.key: KeyEvent) {
   var sides = Sides(game.current, game.set_aside)
-
-  // The animal and limb that a finger has come down on, off the buttons.
-  var touched: (Int, Site)? = none
 
   fn snapshot_of(animal: Int) -> Snapshot {
     Snapshot(figures[animal], game.current, animal, seconds)
   }
 
-  // A tap just outside an animal's frame can be near its limbs, so this looks at both sides.
-  fn limb_at(pointer: PointerEvent) -> (Int, Site)? {
-    pixel = Point { x: pointer.client_x, y: pointer.client_y }
-    candidates = Hand.all.map(hand => {
-      box = page.rect(".side.{hand.name} .star") else panic("both sides are drawn")
-      (limb, gap) = snapshot_of(@sides.on(hand)).nearest_limb(pixel, box)
-      (@sides.on(hand), limb, gap)
-    })
-
-    (animal, limb, gap) = if candidates[0].2 <= candidates[1].2 {
-      candidates[0]
-    } else {
-      candidates[1]
-    }
-
-    if gap <= tap_reach { (animal, limb) } else { none }
-  }
-
-  // A browser aims a finger's events at any button that's near, and moves its click there too. So
-  // only where it came down says what it meant.
-  fn aim(pointer: PointerEvent) {
-    is_free_touch = (pointer.touch or pointer.pen)
-      and document.element_from_point(pointer.client_x, pointer.client_y)?.closest("button") is none
-    @touched = if is_free_touch { limb_at(pointer) } else { none }
-  }
-
-  // The bench hears a click before the button does. One that a key makes has a `detail` of 0.
-  fn catch_touches(bench: HTMLElement) {
-    bench.on_click(click => {
-      (animal, limb) = @touched.take() else return
-      if click.detail == 0 { return }
-      click.stop_propagation()
-      game.tap_limb(animal, limb)
+  // A tooltip keeps Escape from the dialog, and the key itself can bring up another, for a button
+  // that was clicked and still has the focus. So the look hears it first, unless the help is over
+  // it.
+  task catch_escape {
+    window.on_keydown(key => {
+      if key.key != "Escape" or not page.exists(".close-look:focus-within") { return }
+      key.stop_propagation()
+      close()
     }, capture: true)
   }
 
@@ -90,20 +48,11 @@ pub view CloseLook(figures: [Figure], seconds: F64, on.key: KeyEvent) {
     on.close={close()}
     on.keydown={on.key(event)}
   >
-    <div
+    <TapArea
       class="bench"
-      on.mount={
-        catch_touches(element)
-        catch_escape()
-      }
-      on.pointerdown={aim(event)}
-      // This keeps the focus off a button that the finger is only near.
-      on.mousedown={if @touched is not none { event.prevent_default() }}
-      on.click={
-        if event.target_is_self and limb_at(event) is some((animal, limb)) {
-          game.tap_limb(animal, limb)
-        }
-      }
+      sides={@sides}
+      snapshot_of={animal => snapshot_of(animal)}
+      on.tap={game.tap_limb(value.animal, value.limb)}
     >
       for hand in Hand.all {
         animal = @sides.on(hand)
@@ -134,7 +83,7 @@ pub view CloseLook(figures: [Figure], seconds: F64, on.key: KeyEvent) {
       }
       if not game.current.is_over() { <p class="hint">"Tap a limb to tick it off."</p> }
       <button class="back" autofocus on.click={close()}>"Back to the tank"</button>
-    </div>
+    </TapArea>
   </dialog.Dialog>
 }
 
