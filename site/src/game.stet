@@ -1,18 +1,15 @@
 // The state of the game. A dive is saved as it's dealt and after every move. Practice never is.
-import json { Json }
 import storage
 import ./dive { DiveNumber, dive_numbers, has_no_repeats }
 import ./logbook { Logbook }
+import ./marks { Marks, set_aside_in, toggle }
+import ./owners { Owner }
 import ./practice { Practice }
 import ./round { Move, Round }
 import ./showing { Showing }
 import ./tanks { Tank }
-import ./ticks { Owner, Ticks }
+import ./ticks { Ticks }
 import ./twig { Site }
-
-// An animal that's been set aside, in the round that has this seed.
-data Mark { seed: Int, animal: Int }
-Mark is Json
 
 // The dive that shows while there's no save. It can be played, if the save is erased while the page
 // is open, so it's the first that has no repeats.
@@ -20,13 +17,7 @@ const stand_in = 1
 expect has_no_repeats(stand_in)
 
 var practice = Practice()
-var practice_marks = List<Mark>()
-var practice_ticks = Ticks()
 live logbook = storage.slot("odd-basket-star", Logbook(stand_in))
-
-// The marks and the ticks each have their own key, so that nothing else depends on reading them.
-live dive_marks = storage.slot("odd-basket-star-marks", List<Mark>())
-live dive_ticks = storage.slot("odd-basket-star-ticks", Ticks())
 
 pub live progress = @logbook.value.dive
 pub live best = @logbook.value.best
@@ -44,12 +35,6 @@ task note_what_is_shown {
 
   @shown = @shown.followed_by(@current)
 }
-
-pub live set_aside = (if @is_practicing { @practice_marks } else { @dive_marks.value })
-  .filter(mark => mark.seed == @current.seed)
-  .map(mark => mark.animal)
-
-live ticks = if @is_practicing { @practice_ticks } else { @dive_ticks.value }
 
 // The stand-in shows until this has dealt a first dive and saved it, so that a reload finds it.
 task deal_first_dive {
@@ -83,56 +68,6 @@ pub fn move_on() {
   @logbook.change(it => it.move_on(shown_seed))
 }
 
-pub fn toggle_aside(animal: Int) {
-  mark = Mark { seed: @current.seed, animal }
-  if @is_practicing {
-    toggle(edit @practice_marks, mark)
-  } else {
-    @dive_marks.change(it => toggle(edit it, mark))
-  }
-}
-
-fn toggle(edit marks: List<Mark>, mark: Mark) {
-  if marks.has(mark) { marks.retain(other => other != mark) } else { marks.push(mark) }
-}
-
-// Ticks go when the round ends.
-pub fn is_ticked(animal: Int, limb: Site) -> Bool {
-  not @current.is_over() and @ticks.has(Owner { seed: @current.seed, animal }, limb)
-}
-
-pub fn tap_limb(animal: Int, limb: Site) {
-  // Ticking is free, and doesn't put a dive under way.
-  claim never uses Logbook.play
-  claim never uses Logbook.move_on
-
-  if @current.is_over() { return }
-  owner = Owner { seed: @current.seed, animal }
-  if @is_practicing {
-    @practice_ticks.tap(owner, limb)
-  } else {
-    @dive_ticks.change(it => it.tap(owner, limb))
-  }
-}
-
-pub fn clear_ticks(animal: Int) {
-  claim never uses Logbook.play
-  claim never uses Logbook.move_on
-
-  owner = Owner { seed: @current.seed, animal }
-  if @is_practicing {
-    @practice_ticks.clear(owner)
-  } else {
-    @dive_ticks.change(it => it.clear(owner))
-  }
-}
-
-// A new dive starts with no marks or ticks, even if one with the same number has had some.
-fn forget_notes() {
-  @dive_marks.set([])
-  @dive_ticks.set(Ticks())
-}
-
 pub fn start_dive(number: DiveNumber) {
   @logbook.change(it => it.start_dive(number))
   if not @progress.is_under_way() { forget_notes() }
@@ -153,3 +88,62 @@ pub fn practice_in(tank: Tank) {
 }
 
 pub fn end_practice() { @practice.end() }
+
+// The player's notes are marks and ticks. Practice has its own, and only `notes`, `change_marks`
+// and `change_ticks` choose between those and the dive's.
+data Notes { marks: Marks, ticks: Ticks }
+
+var practice_notes = Notes { marks: [], ticks: Ticks() }
+
+// The marks and the ticks each have their own key, so that nothing else depends on reading them.
+live dive_marks = storage.slot("odd-basket-star-marks", Marks())
+live dive_ticks = storage.slot("odd-basket-star-ticks", Ticks())
+live dive_notes = Notes { marks: @dive_marks.value, ticks: @dive_ticks.value }
+
+live notes = if @is_practicing { @practice_notes } else { @dive_notes }
+
+fn change_marks(change: pure fn(edit Marks)) {
+  if @is_practicing { change(edit @practice_notes.marks) } else { @dive_marks.change(change) }
+}
+
+fn change_ticks(change: pure fn(edit Ticks)) {
+  if @is_practicing { change(edit @practice_notes.ticks) } else { @dive_ticks.change(change) }
+}
+
+// A new dive starts with no marks or ticks, even if one with the same number has had some.
+fn forget_notes() {
+  @dive_marks.set([])
+  @dive_ticks.set(Ticks())
+}
+
+fn owner_of(animal: Int) -> Owner { Owner { seed: @current.seed, animal } }
+
+pub live set_aside = set_aside_in(@notes.marks, @current.seed)
+
+pub fn toggle_aside(animal: Int) {
+  owner = owner_of(animal)
+  change_marks(marks => toggle(edit marks, owner))
+}
+
+// Ticks go when the round ends.
+pub fn is_ticked(animal: Int, limb: Site) -> Bool {
+  not @current.is_over() and @notes.ticks.has(owner_of(animal), limb)
+}
+
+pub fn tap_limb(animal: Int, limb: Site) {
+  // Ticking is free, and doesn't put a dive under way.
+  claim never uses Logbook.play
+  claim never uses Logbook.move_on
+
+  if @current.is_over() { return }
+  owner = owner_of(animal)
+  change_ticks(ticks => ticks.tap(owner, limb))
+}
+
+pub fn clear_ticks(animal: Int) {
+  claim never uses Logbook.play
+  claim never uses Logbook.move_on
+
+  owner = owner_of(animal)
+  change_ticks(ticks => ticks.clear(owner))
+}

@@ -1,11 +1,8 @@
 // The limbs that the player has ticked off. Nothing here knows a pattern, so no tick is right or
 // wrong.
 import json { Json }
+import ./owners { Owner }
 import ./twig { Side, Site }
-
-// One animal of the round that has this seed.
-pub data Owner { seed: Int, animal: Int }
-pub Owner is Json
 
 // The limb that ends at `root`, with all that grows from it.
 data Branch { owner: Owner, root: Site }
