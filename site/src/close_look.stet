@@ -5,7 +5,7 @@ import widgets/dialog
 import ./appearance { SetAside, hue_of, ticked_limbs }
 import ./figure { Figure }
 import ./game
-import ./sides { Hand, Sides }
+import ./sides { Side, Sides }
 import ./snapshot { Snapshot }
 import ./star { CurledTwig, Rings, Star }
 import ./tapping { TapArea }
@@ -54,10 +54,10 @@ pub view CloseLook(figures: [Figure], seconds: F64, on.key: KeyEvent) {
       snapshot_of={animal => snapshot_of(animal)}
       on.tap={game.tap_limb(value.animal, value.limb)}
     >
-      for hand in Hand.all {
-        animal = @sides.on(hand)
+      for side in Side.all {
+        animal = @sides.on(side)
         snapshot = snapshot_of(animal)
-        <section class="side {hand.name}" aria-label="The {hand.name} side">
+        <section class="side {side.name}" aria-label="The {side.name} side">
           <div
             class="specimen"
             class.straight={snapshot.is_straight}
@@ -78,7 +78,7 @@ pub view CloseLook(figures: [Figure], seconds: F64, on.key: KeyEvent) {
               }
             </Star>
           </div>
-          <Controls hand={hand} animal={animal} on.choose={@sides.choose(hand, value)}/>
+          <Controls side={side} animal={animal} on.choose={@sides.choose(side, value)}/>
         </section>
       }
       if not game.current.is_over() { <p class="hint">"Tap a limb to tick it off."</p> }
@@ -87,7 +87,7 @@ pub view CloseLook(figures: [Figure], seconds: F64, on.key: KeyEvent) {
   </dialog.Dialog>
 }
 
-view Controls(hand: Hand, animal: Int, on.choose: Int) {
+view Controls(side: Side, animal: Int, on.choose: Int) {
   live can_pick = game.current.can_pick(animal)
 
   <div class="controls">
@@ -114,7 +114,7 @@ view Controls(hand: Hand, animal: Int, on.choose: Int) {
     <div class="choices">
       for choice in 0..game.current.tank.animals {
         <button
-          aria-label="Show number {choice + 1} on the {hand.name} side"
+          aria-label="Show number {choice + 1} on the {side.name} side"
           aria-pressed={choice == animal}
           on.click={on.choose(choice)}
         >

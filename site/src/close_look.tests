@@ -38,7 +38,7 @@ test "the look opens on the suspects, and its eyes and picks work as the tank's 
   pick(tab, 2)
   tab.press("c")
   expect pair(tab) == "3, 4"
-  for side in [".first", ".second"] { tab.click(css("{side} .aside")) }
+  for side in Side.all { tab.click(css(".{side.name} .aside")) }
 
   expect tab.count(css(".side [aria-pressed='true'].aside")) == 2
   tab.click("Back to the tank")
@@ -75,9 +75,9 @@ test "in every tank, each animal holds still in the pose that it had drifted to"
   tab.press("c")
   wait(1s)
   for animal, lines in drifted {
-    hand = Hand.all[animal % 2]
-    show(tab, hand, animal + 1)
-    expect close_lines(tab, hand) == lines
+    side = Side.all[animal % 2]
+    show(tab, side, animal + 1)
+    expect close_lines(tab, side) == lines
   }
 
   tab.press("escape")
@@ -86,9 +86,9 @@ test "in every tank, each animal holds still in the pose that it had drifted to"
   expect drawn_lines(tab, 1) != drifted[0]
 }
 
-fn lit_tips(tab: BrowserTab, hand: Hand) -> List<Int> {
-  lit = [0, 1, 2, 3, 4].filter(arm => tab.count(css(".{hand.name} .arm-{arm}.shaded")) == 0)
-  tips(lit.flat_map(arm => close_arm(tab, hand, arm)))
+fn lit_tips(tab: BrowserTab, side: Side) -> List<Int> {
+  lit = [0, 1, 2, 3, 4].filter(arm => tab.count(css(".{side.name} .arm-{arm}.shaded")) == 0)
+  tips(lit.flat_map(arm => close_arm(tab, side, arm)))
 }
 
 test "the lamp's shading shows in the look" {
@@ -161,10 +161,10 @@ test "the keys for the water and the help still work, and a held C opens the loo
 }
 
 // The limbs of a side that its one golden twig runs along.
-fn golden_limbs(tab: BrowserTab, hand: Hand) -> List<Trace> {
-  path = tab.attribute(css(".{hand.name} .twig"), "d") else panic("there's no twig")
+fn golden_limbs(tab: BrowserTab, side: Side) -> List<Trace> {
+  path = tab.attribute(css(".{side.name} .twig"), "d") else panic("there's no twig")
   [twig] = traces(path) else panic("there's more than one twig")
-  close_lines(tab, hand).filter(line => line.all(point => twig.has(point)))
+  close_lines(tab, side).filter(line => line.all(point => twig.has(point)))
 }
 
 // How many limbs lead from the body to this one.
@@ -174,9 +174,9 @@ fn forks_before(line: Trace, lines: [Trace]) -> Int {
 }
 
 // The pattern that's left if the golden twig is broken off.
-fn stem(tab: BrowserTab, hand: Hand) -> List<Text> {
-  twig = golden_limbs(tab, hand)
-  traced_arms(close_lines(tab, hand).filter(line => not twig.has(line)))
+fn stem(tab: BrowserTab, side: Side) -> List<Text> {
+  twig = golden_limbs(tab, side)
+  traced_arms(close_lines(tab, side).filter(line => not twig.has(line)))
 }
 
 test "after a loss, the look shows the twig on a companion and the stranger, curled as at first" {
@@ -193,9 +193,9 @@ test "after a loss, the look shows the twig on a companion and the stranger, cur
   expect pair(tab) == "1, 4" and tab.texts(css(".role")) == ["companion", "stranger"]
   expect close_lines(tab, :first) == at_first[0] and close_lines(tab, :second) == at_first[3]
   expect tab.count(css(".side .paired")) == 2 and stem(tab, :first) == stem(tab, :second)
-  for hand in Hand.all {
-    twig = golden_limbs(tab, hand)
-    arms = [0, 1, 2, 3, 4].map(arm => close_arm(tab, hand, arm))
+  for side in Side.all {
+    twig = golden_limbs(tab, side)
+    arms = [0, 1, 2, 3, 4].map(arm => close_arm(tab, side, arm))
     arm = arms.first_where(lines => lines.has(twig[0])) else panic("it's on no arm")
     expect tips(arm) == [11] and twig.map(line => forks_before(line, arm)) == [6, 6]
   }
@@ -231,15 +231,15 @@ test "when another tab wins the round, the look stays on its pair and shows the 
   expect gray_limbs(tab, ".first").size == 3
   pick(open_still(1366, 768, 42), 1)
   expect pair(tab) == "1, 3" and tab.texts(css(".role")) == ["stranger", "companion"]
-  expect Hand.all.all(hand => golden_limbs(tab, hand).size == 2)
+  expect Side.all.all(side => golden_limbs(tab, side).size == 2)
   expect tab.count(css(".side :is(.ticked, .primary)")) == 0
   tab.press("escape")
   expect pair(tab) == "" and headline(tab) == "Found it! You win 3 pearls."
 }
 
 // How wide the limbs themselves are on the screen.
-fn span(tab: BrowserTab, hand: Hand) -> F64 {
-  arms = tab.bounding_boxes(css(".{hand.name} .arm"))
+fn span(tab: BrowserTab, side: Side) -> F64 {
+  arms = tab.bounding_boxes(css(".{side.name} .arm"))
   var left = F64.infinity(), right = 0.0
   for arm in arms {
     left = min(left, arm.x)
@@ -274,8 +274,8 @@ fn faults_on_any_screen(tab: BrowserTab) -> List<Text> {
       faults.push("{width}x{height}: something spills")
     }
 
-    for hand in Hand.all {
-      if span(tab, hand) < F64(least) { faults.push("{width}x{height}: {span(tab, hand)} wide") }
+    for side in Side.all {
+      if span(tab, side) < F64(least) { faults.push("{width}x{height}: {span(tab, side)} wide") }
     }
   }
 

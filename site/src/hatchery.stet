@@ -5,7 +5,7 @@ import random { Rng }
 import ./branching { Limb, share_pattern, tip_count, total_tips }
 import ./puzzle { Puzzle, Role }
 import ./tanks { Tank }
-import ./twig { Side, Site, is_tip_at, sprout, with_twig }
+import ./twig { Site, Turn, is_tip_at, sprout, with_twig }
 
 pub const arm_count = 5
 
@@ -55,8 +55,8 @@ fn propose(tank: Tank, edit rng: Rng) -> Puzzle? {
   Puzzle.checked(stem, usual, moved)
 }
 
-fn random_route(ring: Int, edit rng: Rng) -> List<Side> {
-  List.filled_by(ring - 1, _ => if rng.float() < 0.5 { Side.left } else { Side.right })
+fn random_route(ring: Int, edit rng: Rng) -> List<Turn> {
+  List.filled_by(ring - 1, _ => if rng.float() < 0.5 { Turn.left } else { Turn.right })
 }
 
 fn suits(puzzle: Puzzle, tank: Tank) -> Bool {

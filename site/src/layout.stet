@@ -2,7 +2,7 @@
 // a limb gets the same place in every animal, and matching limbs line up.
 import ./branching { Limb }
 import ./puzzle { Puzzle }
-import ./twig { Side, Site, with_twig }
+import ./twig { Site, Turn, with_twig }
 
 pub fn with_both_twigs(puzzle: Puzzle) -> List<Limb> {
   with_twig(puzzle.arms(:companion), puzzle.moved)

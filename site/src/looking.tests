@@ -3,7 +3,7 @@ import test_tabs { BrowserTab, css, open_blank_tab }
 import ./dive { tank_for }
 import ./point { Point }
 import ./round { Round }
-import ./sides { Hand }
+import ./sides { Side }
 import ./tracing { Trace, traced_arms, traces }
 
 // With reduced motion, everything is in its final place at once.
@@ -25,16 +25,16 @@ pub fn reach_round_9_of_dive_311(tab: BrowserTab) {
 // The numbers that the sides show, such as "1, 2". It's empty if the look is closed.
 pub fn pair(tab: BrowserTab) -> Text { tab.texts(css(".side h2")).join(", ") }
 
-pub fn show(tab: BrowserTab, hand: Hand, number: Int) {
-  tab.click("Show number {number} on the {hand.name} side")
+pub fn show(tab: BrowserTab, side: Side, number: Int) {
+  tab.click("Show number {number} on the {side.name} side")
 }
 
-pub fn close_arm(tab: BrowserTab, hand: Hand, arm: Int) -> List<Trace> {
-  traces(tab.attribute(css(".{hand.name} .arm-{arm} .spine"), "d") else panic("it isn't drawn"))
+pub fn close_arm(tab: BrowserTab, side: Side, arm: Int) -> List<Trace> {
+  traces(tab.attribute(css(".{side.name} .arm-{arm} .spine"), "d") else panic("it isn't drawn"))
 }
 
-pub fn close_lines(tab: BrowserTab, hand: Hand) -> List<Trace> {
-  [0, 1, 2, 3, 4].flat_map(arm => close_arm(tab, hand, arm))
+pub fn close_lines(tab: BrowserTab, side: Side) -> List<Trace> {
+  [0, 1, 2, 3, 4].flat_map(arm => close_arm(tab, side, arm))
 }
 
 // How many tips each arm has, with the most first.
@@ -43,8 +43,8 @@ pub fn tips(lines: [Trace]) -> List<Int> {
 }
 
 // Where a point of a side's drawing is in the window, going by where the browser has put the body.
-pub fn pixel_of(tab: BrowserTab, hand: Hand, point: Point) -> Point {
-  body = tab.bounding_box(css(".{hand.name} .disc circle"))
+pub fn pixel_of(tab: BrowserTab, side: Side, point: Point) -> Point {
+  body = tab.bounding_box(css(".{side.name} .disc circle"))
   middle = Point { x: body.x + body.width / 2.0, y: body.y + body.height / 2.0 }
   middle + point * (body.width / body_width)
 }
@@ -57,8 +57,8 @@ pub fn click_at(tab: BrowserTab, pixel: Point) {
   tab.pointer_up()
 }
 
-pub fn click_limb(tab: BrowserTab, hand: Hand, limb: Trace) {
-  click_at(tab, pixel_of(tab, hand, limb[limb.size / 2]))
+pub fn click_limb(tab: BrowserTab, side: Side, limb: Trace) {
+  click_at(tab, pixel_of(tab, side, limb[limb.size / 2]))
 }
 
 // The limbs that are drawn gray within an element, such as ".first".
@@ -86,11 +86,11 @@ pub fn gray_counts(tab: BrowserTab) -> List<Int> {
 }
 
 // An arm's limbs, with the one at the body first.
-pub fn arm_of(tab: BrowserTab, hand: Hand, tip_count: Int) -> List<Trace> {
-  [0, 1, 2, 3, 4].map(arm => close_arm(tab, hand, arm)).first_where(arm => tips(arm) == [tip_count])
+pub fn arm_of(tab: BrowserTab, side: Side, tip_count: Int) -> List<Trace> {
+  [0, 1, 2, 3, 4].map(arm => close_arm(tab, side, arm)).first_where(arm => tips(arm) == [tip_count])
     else panic("no arm has that many tips")
 }
 
-pub fn tick_arm(tab: BrowserTab, hand: Hand, tip_count: Int) {
-  click_limb(tab, hand, arm_of(tab, hand, tip_count)[0])
+pub fn tick_arm(tab: BrowserTab, side: Side, tip_count: Int) {
+  click_limb(tab, side, arm_of(tab, side, tip_count)[0])
 }

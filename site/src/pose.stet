@@ -5,7 +5,7 @@ import random { Rng }
 import ./branching { Limb, total_tips }
 import ./curve { Curve }
 import ./point { Point, mix, polar }
-import ./twig { Side, Site, forks_lead_to_limb, has_limb, limb_at }
+import ./twig { Site, Turn, forks_lead_to_limb, has_limb, limb_at }
 
 // Every pose is scaled to reach this far from its center.
 pub const reach = 100.0
@@ -135,12 +135,12 @@ fn next_buds(parent: Bud, curve: Curve, edit rng: Rng) -> List<Bud> {
   [branch_bud(parent, curve, left, :left, hand), branch_bud(parent, curve, right, :right, -hand)]
 }
 
-fn branch_bud(parent: Bud, curve: Curve, limb: Limb, side: Side, hand: F64) -> Bud {
+fn branch_bud(parent: Bud, curve: Curve, limb: Limb, turn: Turn, hand: F64) -> Bud {
   width = parent.wedge.width * F64(limb.tips()) / F64(parent.limb.tips())
   middle = parent.wedge.middle + hand * (parent.wedge.width - width) / 2.0
   Bud {
     limb,
-    site: parent.site.then(side),
+    site: parent.site.then(turn),
     start: curve.end(),
     heading: curve.end_heading(),
     hand,
@@ -210,10 +210,10 @@ spec fn are_branches_of(parent: Bud, buds: [Bud]) -> Bool {
   [one, other] = buds else return false
   one.limb == left
     and one.site.arm == parent.site.arm
-    and one.site.route == parent.site.route + [Side.left]
+    and one.site.route == parent.site.route + [Turn.left]
     and other.limb == right
     and other.site.arm == parent.site.arm
-    and other.site.route == parent.site.route + [Side.right]
+    and other.site.route == parent.site.route + [Turn.right]
 }
 
 proof fn trunks_will_grow_all(arms: [Limb], buds: [Bud]) {

@@ -1,6 +1,6 @@
 import random
 
-fn heading(limbs: [PosedLimb], arm: Size, route: [Side]) -> F64 {
+fn heading(limbs: [PosedLimb], arm: Size, route: [Turn]) -> F64 {
   limb = limbs.first_where(it => it.site == Site { arm, route }) else panic("it wasn't placed")
   limb.curve.heading
 }

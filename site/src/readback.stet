@@ -3,7 +3,7 @@
 import ./branching { Limb, count_alike, tip_count }
 import ./pose { PosedLimb, is_pose_of }
 import ./reordering { Swaps, reordering_is_no_difference, reorders_into, swaps_into }
-import ./twig { Side, Site, has_limb, limb_at }
+import ./twig { Site, Turn, has_limb, limb_at }
 
 // The proof needs some limit, so that every route fits in a list. No tank comes near it.
 const most_tips = 1_000_000
@@ -57,36 +57,36 @@ spec fn arms_clockwise(pose: [PosedLimb]) -> [Int] {
 
 spec fn trunks(pose: [PosedLimb]) -> [PosedLimb] { pose.filter(limb => limb.site.route.is_empty()) }
 
-spec fn posed_at(pose: [PosedLimb], arm: Int, route: [Side]) -> PosedLimb? {
+spec fn posed_at(pose: [PosedLimb], arm: Int, route: [Turn]) -> PosedLimb? {
   pose.first_where(limb => limb.site.arm == arm and limb.site.route == route)
 }
 
 // Whether the fork at the end of this route has its right branch first, or none if it's a tip.
-spec fn is_swapped_at(pose: [PosedLimb], arm: Int, route: [Side]) -> Bool? {
+spec fn is_swapped_at(pose: [PosedLimb], arm: Int, route: [Turn]) -> Bool? {
   claim if result is not none { route.size < pose.sum(limb => limb.site.route.size) }
 
-  left = try posed_at(pose, arm, route + [Side.left])
-  right = try posed_at(pose, arm, route + [Side.right])
+  left = try posed_at(pose, arm, route + [Turn.left])
+  right = try posed_at(pose, arm, route + [Turn.right])
   right.curve.heading < left.curve.heading
 }
 
-spec fn limb_from(pose: [PosedLimb], arm: Int, route: [Side]) -> Limb {
+spec fn limb_from(pose: [PosedLimb], arm: Int, route: [Turn]) -> Limb {
   decreases pose.sum(limb => limb.site.route.size) - route.size
 
   is_swapped = is_swapped_at(pose, arm, route) else return :tip
-  left = limb_from(pose, arm, route + [Side.left])
-  right = limb_from(pose, arm, route + [Side.right])
+  left = limb_from(pose, arm, route + [Turn.left])
+  right = limb_from(pose, arm, route + [Turn.right])
   if is_swapped { :fork(right, left) } else { :fork(left, right) }
 }
 
-spec fn swaps_from(pose: [PosedLimb], arm: Int, route: [Side]) -> Swaps {
+spec fn swaps_from(pose: [PosedLimb], arm: Int, route: [Turn]) -> Swaps {
   decreases pose.sum(limb => limb.site.route.size) - route.size
 
   is_swapped = is_swapped_at(pose, arm, route) else return :keep
   :here(
     is_swapped,
-    swaps_from(pose, arm, route + [Side.left]),
-    swaps_from(pose, arm, route + [Side.right]),
+    swaps_from(pose, arm, route + [Turn.left]),
+    swaps_from(pose, arm, route + [Turn.right]),
   )
 }
 

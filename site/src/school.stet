@@ -68,7 +68,7 @@ view Animal(animal: Int, figure: Figure) {
         shaded={appearance.shaded_arms}
         is_paired={game.current.is_over()}
       >
-        if @straight.amount == 1.0 { <Marks rosette={figure.rosette} role={@role}/> }
+        if @straight.amount == 1.0 { <RingsAndTwigs rosette={figure.rosette} role={@role}/> }
       </Star>
     </button>
     <p class="tag">
@@ -82,7 +82,7 @@ view Animal(animal: Int, figure: Figure) {
   </div>
 }
 
-view Marks(rosette: Rosette, role: Role) {
+view RingsAndTwigs(rosette: Rosette, role: Role) {
   <Rings count={rosette.rings}/>
   if game.current.is_over() {
     <LitTwig points={rosette.twig(game.puzzle.twig(role))}/>

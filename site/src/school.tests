@@ -14,7 +14,7 @@ fn is_straight(tab: BrowserTab, number: Int) -> Bool {
   }))
 }
 
-fn mark(tab: BrowserTab, number: Int, name: Str) -> Trace {
+fn drawn_twig(tab: BrowserTab, number: Int, name: Str) -> Trace {
   path = tab.attribute(css(".animal:nth-child({number}) .{name}"), "d") else panic("it isn't drawn")
   traces(path)[0]
 }
@@ -41,9 +41,9 @@ test "the diagrams match limb for limb, apart from the twig that's lit" {
   expect study(tab) == lineup and is_straight(tab, lineup.stranger)
   for companion in lineup.companions {
     expect is_straight(tab, companion)
-    expect differs_by(tab, lineup.stranger, companion, mark(tab, lineup.stranger, "twig"))
-    expect differs_by(tab, companion, lineup.stranger, mark(tab, companion, "twig"))
-    expect mark(tab, lineup.stranger, "missing-twig") == mark(tab, companion, "twig")
+    expect differs_by(tab, lineup.stranger, companion, drawn_twig(tab, lineup.stranger, "twig"))
+    expect differs_by(tab, companion, lineup.stranger, drawn_twig(tab, companion, "twig"))
+    expect drawn_twig(tab, lineup.stranger, "missing-twig") == drawn_twig(tab, companion, "twig")
   }
 }
 

@@ -1,13 +1,13 @@
 // Which two animals the close look shows.
 import ./round { Round }
 
-pub type Hand = first | second
+pub type Side = first | second
 
 pub type Sides { first: Int, second: Int }
   claim @first != @second
 
-pub fn Sides.on(self, hand: Hand) -> Int {
-  if hand == :first { @first } else { @second }
+pub fn Sides.on(self, side: Side) -> Int {
+  if side == :first { @first } else { @second }
 }
 
 pub fn Sides.new(round: Round, set_aside: [Int]) -> Sides {
@@ -57,15 +57,15 @@ pub proof fn the_sides_are_no_clue(round: Round, other: Round, set_aside: [Int])
   claim Sides(round, set_aside) == Sides(other, set_aside)
 }
 
-pub fn Sides.choose(edit self, hand: Hand, animal: Int) {
-  claim @on(hand) == animal
+pub fn Sides.choose(edit self, side: Side, animal: Int) {
+  claim @on(side) == animal
 
   // The other side keeps its animal, unless that's the one chosen, and then they swap.
-  claim every other: Hand {
-    other == hand or @on(other) == old @on(if old @on(other) == animal { hand } else { other })
+  claim every other: Side {
+    other == side or @on(other) == old @on(if old @on(other) == animal { side } else { other })
   }
 
-  self = match hand {
+  self = match side {
     :first => Sides { first: animal, second: if animal == @second { @first } else { @second } }
     :second => Sides { first: if animal == @first { @second } else { @first }, second: animal }
   }

@@ -5,7 +5,7 @@ import ./paths { line_through, tenths }
 import ./point { Point }
 import ./rosette { ring_radius }
 
-// The children are marks to draw over the animal. `place` tells two drawings of one animal apart.
+// The children are drawn over the animal. `place` tells two drawings of one animal apart.
 pub view Star(
   animal: Int,
   arms: [ArmPaths],

@@ -10,7 +10,7 @@
 import browser
 import page
 import ./point { Point }
-import ./sides { Hand, Sides }
+import ./sides { Side, Sides }
 import ./snapshot { Snapshot }
 import ./twig { Site }
 
@@ -33,9 +33,9 @@ pub view TapArea(
 
   // A tap just outside an animal's frame can be near its limbs, so this looks at both sides.
   fn tap_at(x: F64, y: F64) -> Tap? {
-    candidates = Hand.all.map(hand => {
-      animal = sides.on(hand)
-      box = page.rect(".side.{hand.name} .star") else panic("both sides are drawn")
+    candidates = Side.all.map(side => {
+      animal = sides.on(side)
+      box = page.rect(".side.{side.name} .star") else panic("both sides are drawn")
       (limb, gap) = snapshot_of(animal).nearest_limb(Point { x, y }, box)
       (Tap { animal, limb }, gap)
     })

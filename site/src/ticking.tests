@@ -6,7 +6,7 @@ import ./looking {
 }
 import ./playing { headline, pick, practice_in, study, worth }
 import ./point { Point }
-import ./sides { Hand }
+import ./sides { Side }
 import ./tracing { Trace, far_end, traced_arms }
 
 with test_tabs
@@ -51,13 +51,13 @@ test "every limb of the largest animals ticks just what grows from it, curled or
   pick(tab, 2)
   tab.press("c")
   show(tab, :second, 2)
-  hand = each(Hand.all)
-  lines = close_lines(tab, hand)
+  side = each(Side.all)
+  lines = close_lines(tab, side)
   expect lines.size == 53
   for limb in lines {
-    click_limb(tab, hand, limb)
-    expect are_same(gray_limbs(tab, ".{hand.name}"), growth(limb, lines))
-    tab.click(css(".{hand.name} button", text: "Clear ticks"))
+    click_limb(tab, side, limb)
+    expect are_same(gray_limbs(tab, ".{side.name}"), growth(limb, lines))
+    tab.click(css(".{side.name} button", text: "Clear ticks"))
   }
 }
 
@@ -234,7 +234,7 @@ test "practice has its own ticks and marks, which go with its round and leave th
 
   practice_in(tab, :tide_pool)
   tab.press("c")
-  for hand in Hand.all { click_limb(tab, hand, close_lines(tab, hand)[0]) }
+  for side in Side.all { click_limb(tab, side, close_lines(tab, side)[0]) }
 
   ticked = gray_limbs(tab, ".first")
   expect ticked != [] and gray_limbs(tab, ".second") != []

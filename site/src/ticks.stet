@@ -2,7 +2,7 @@
 // wrong.
 import json { Json }
 import ./owners { Owner }
-import ./twig { Side, Site }
+import ./twig { Site, Turn }
 
 // The limb that ends at `root`, with all that grows from it.
 data Branch { owner: Owner, root: Site }
@@ -78,7 +78,7 @@ spec fn grows_from(limb: Site, root: Site) -> Bool {
   limb.arm == root.arm and leads_back_to(limb.route, root.route)
 }
 
-spec fn leads_back_to(route: [Side], root: [Side]) -> Bool {
+spec fn leads_back_to(route: [Turn], root: [Turn]) -> Bool {
   claim result == (root.size <= route.size and route[..root.size] == root)
 
   route == root or (not route.is_empty() and leads_back_to(route[..route.size - 1], root))

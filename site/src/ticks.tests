@@ -1,10 +1,10 @@
 const owner = Owner { seed: 420, animal: 1 }
 
-// A limb is named by the sides that lead to it, so "" is at the body and "lr" is two forks out.
+// A limb is named by the turns that lead to it, so "" is at the body and "lr" is two forks out.
 const names: List<Text> = ["", "l", "r", "ll", "lr", "rl", "rr", "lll", "llr"]
 
 fn site_named(name: Str) -> Site {
-  Site { arm: 0, route: name.bytes.map(c => if c == 'l' { Side.left } else { Side.right }) }
+  Site { arm: 0, route: name.bytes.map(c => if c == 'l' { Turn.left } else { Turn.right }) }
 }
 
 fn after_taps(taps: [Text]) -> List<Text> {

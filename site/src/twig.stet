@@ -3,17 +3,18 @@
 import json { Json }
 import ./branching { Limb, tip_count }
 
-pub type Side = left | right
-pub Side is Json
+// Which branch a route takes at a fork.
+pub type Turn = left | right
+pub Turn is Json
 
-// The end of a limb, which is reached by following an arm and taking these sides at its forks.
-pub data Site { arm: Size, route: List<Side> }
+// The end of a limb, which is reached by following an arm and taking these turns at its forks.
+pub data Site { arm: Size, route: List<Turn> }
 pub Site is Json
 
 // Which fork this is, counting out from the center. An arm's first fork is on ring 1.
 pub fn Site.ring(self) -> Int { @route.size + 1 }
 
-pub fn Site.then(self, side: Side) -> Site { Site { arm: @arm, route: @route + [side] } }
+pub fn Site.then(self, turn: Turn) -> Site { Site { arm: @arm, route: @route + [turn] } }
 
 pub fn Site.parent(self) -> Site? {
   if @route.is_empty() { return none }
@@ -24,24 +25,24 @@ pub fn is_tip_at(arms: [Limb], site: Site) -> Bool {
   site.arm < arms.size and leads_to_tip(arms[site.arm], site.route)
 }
 
-fn leads_to_tip(limb: Limb, route: [Side]) -> Bool {
+fn leads_to_tip(limb: Limb, route: [Turn]) -> Bool {
   :fork(left, right) = limb else return route.is_empty()
-  side = route.first() else return false
-  if side == :left { leads_to_tip(left, route[1..]) } else { leads_to_tip(right, route[1..]) }
+  turn = route.first() else return false
+  if turn == :left { leads_to_tip(left, route[1..]) } else { leads_to_tip(right, route[1..]) }
 }
 
 // The part of a limb that lies at the end of a route, if the limb reaches that far.
-pub spec fn limb_at(limb: Limb, route: [Side]) -> Limb? {
-  side = route.last() else return limb
+pub spec fn limb_at(limb: Limb, route: [Turn]) -> Limb? {
+  turn = route.last() else return limb
   some(:fork(left, right)) = limb_at(limb, route[..route.size - 1]) else return none
-  if side == :left { left } else { right }
+  if turn == :left { left } else { right }
 }
 
-pub spec fn has_limb(arms: [Limb], arm: Int, route: [Side]) -> Bool {
+pub spec fn has_limb(arms: [Limb], arm: Int, route: [Turn]) -> Bool {
   0 <= arm < arms.size and limb_at(arms[arm], route) is not none
 }
 
-pub proof fn forks_lead_to_limb(limb: Limb, route: [Side], steps: Int) {
+pub proof fn forks_lead_to_limb(limb: Limb, route: [Turn], steps: Int) {
   require limb_at(limb, route) is not none and 0 <= steps < route.size
   claim limb_at(limb, route[..steps]) is some(:fork(_, _))
 
@@ -69,7 +70,7 @@ pub fn with_twig(stem: [Limb], site: Site) -> List<Limb> {
 
 // Makes sure that there's a fork at the end of the route, and grows any that are missing on the
 // way.
-pub fn sprout(limb: Limb, route: [Side]) -> Limb {
+pub fn sprout(limb: Limb, route: [Turn]) -> Limb {
   claim if leads_to_tip(limb, route) { tip_count(result) == tip_count(limb) + 1 }
   claim tip_count(result) <= tip_count(limb) + route.size + 1
 
@@ -100,7 +101,7 @@ pub proof fn inner_rings_agree(stem: [Limb], one: Site, other: Site, arm: Size) 
   agree_through(rings, stem[arm], with_twig(stem, one)[arm], with_twig(stem, other)[arm])
 }
 
-proof fn sprout_keeps_inner_rings(limb: Limb, route: [Side]) {
+proof fn sprout_keeps_inner_rings(limb: Limb, route: [Turn]) {
   require leads_to_tip(limb, route)
   claim agree_for(route.size, limb, sprout(limb, route))
 
