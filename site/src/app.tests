@@ -1,6 +1,6 @@
 import test_tabs { css, wait }
 import ./keys
-import ./playing { drawn_lines, headline, open_game, pick, practice_in, study }
+import ./helpers/playing { drawn_lines, headline, open_game, pick, practice_in, study }
 
 with test_tabs
 

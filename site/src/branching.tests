@@ -1,4 +1,4 @@
-import ./spelling { spelled, spellings }
+import ./helpers/spelling { spelled, spellings }
 
 fn all_limbs(tips: Int) -> List<Limb> {
   if tips == 1 { return [:tip] }

@@ -1,9 +1,9 @@
 import test_tabs { BrowserTab, css, open_tab }
-import ./playing { drawn_lines, open_game, pick, study }
-import ./recorded { RecordedRound, dive_42 }
+import ./helpers/playing { drawn_lines, open_game, pick, study }
+import ./helpers/recorded { RecordedRound, dive_42 }
 import ./round { puzzle_for }
-import ./spelling { spellings }
-import ./tracing { traced_arms }
+import ./helpers/spelling { spellings }
+import ./helpers/tracing { traced_arms }
 
 with test_tabs
 

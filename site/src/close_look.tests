@@ -1,13 +1,13 @@
 import test_tabs { BrowserTab, css, role, wait }
-import ./looking {
+import ./helpers/looking {
   close_arm, close_lines, gray_limbs, open_still, pair, reach_round_9_of_dive_311, show, tick_arm,
   tips,
 }
-import ./playing {
+import ./helpers/playing {
   drawn_lines, headline, open_each_device, open_game, pick, practice_in, study, worth,
 }
 import ./tanks { Tank }
-import ./tracing { Trace, far_end, traced_arms, traces }
+import ./helpers/tracing { Trace, far_end, traced_arms, traces }
 
 with test_tabs
 

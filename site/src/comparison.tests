@@ -1,7 +1,7 @@
 import test_tabs { BrowserTab, css }
-import ./playing { drawn_arm, open_game, pick, practice_in, study }
+import ./helpers/playing { drawn_arm, open_game, pick, practice_in, study }
 import ./tanks { Tank }
-import ./tracing { Trace, far_end, traced_arms, traces }
+import ./helpers/tracing { Trace, far_end, traced_arms, traces }
 import ./point { Point }
 
 with test_tabs

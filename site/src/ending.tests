@@ -1,8 +1,8 @@
 // How a round ends on a screen that's upright: all of it in view, and the animals in order.
 import test_tabs { BoundingBox, BrowserTab, css, wait }
 import ./dive { tank_for }
-import ./playing { headline, open_each_device, pick, practice_in, study }
-import ./recorded { dive_42 }
+import ./helpers/playing { headline, open_each_device, pick, practice_in, study }
+import ./helpers/recorded { dive_42 }
 import ./round { Round }
 import ./tanks { Tank }
 

@@ -1,6 +1,6 @@
 import test_tabs { BrowserTab, css, open_tab }
-import ./looking { open_still, pair }
-import ./playing { headline, open_game, pick, study }
+import ./helpers/looking { open_still, pair }
+import ./helpers/playing { headline, open_game, pick, study }
 
 with test_tabs
 

@@ -1,4 +1,4 @@
-import ./spelling { spellings }
+import ./helpers/spelling { spellings }
 
 // The limb without any fork that's beyond this many rings.
 fn trimmed(limb: Limb, rings: Int) -> Limb {

@@ -1,7 +1,7 @@
 import test_tabs { BrowserTab, css }
-import ./playing { drawn_arm, open_game, pick, practice_in, study, worth }
+import ./helpers/playing { drawn_arm, open_game, pick, practice_in, study, worth }
 import ./tanks { Tank }
-import ./tracing { traced_arms }
+import ./helpers/tracing { traced_arms }
 
 with test_tabs
 

@@ -1,4 +1,4 @@
-import ./spelling { Patterns, both_patterns }
+import ./helpers/spelling { Patterns, both_patterns }
 import ./tanks { Tank }
 
 // Dive 7's first two rounds are the same puzzle, and dive 29's share only one pattern.

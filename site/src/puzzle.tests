@@ -1,5 +1,5 @@
 import ./round { puzzle_for }
-import ./spelling { both_patterns }
+import ./helpers/spelling { both_patterns }
 import ./tanks { Tank }
 
 const two = Limb.fork(:tip, :tip)

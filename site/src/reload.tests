@@ -1,8 +1,8 @@
 // What a reload keeps.
 import random
 import test_tabs { BrowserTab, css, open_blank_tab, open_tab, wait }
-import ./playing { drawn_lines, open_game, pick, practice_in }
-import ./tracing { traced_arms }
+import ./helpers/playing { drawn_lines, open_game, pick, practice_in }
+import ./helpers/tracing { traced_arms }
 
 with test_tabs
 

@@ -3,11 +3,11 @@ import json
 import test_tabs { BrowserTab, css, open_blank_tab, open_tab }
 import ./dive { Dive, has_no_repeats }
 import ./logbook { Logbook }
-import ./playing {
+import ./helpers/playing {
   drawn_lines, drawn_patterns, headline, open_game, pick, practice_in, study, worth,
 }
-import ./spelling { Patterns, both_patterns }
-import ./tracing { traced_arms }
+import ./helpers/spelling { Patterns, both_patterns }
+import ./helpers/tracing { traced_arms }
 
 with test_tabs
 

@@ -1,9 +1,11 @@
 import test_tabs { BrowserTab, css, open_blank_tab, open_tab, wait }
-import ./looking { close_lines, pair, show }
-import ./playing { drawn_lines, open_each_device, open_game, pick, practice_in, study, worth }
+import ./helpers/looking { close_lines, pair, show }
+import ./helpers/playing {
+  drawn_lines, open_each_device, open_game, pick, practice_in, study, worth,
+}
 import ./point { Point }
 import ./tanks { Tank }
-import ./tracing { Trace, far_end, traces }
+import ./helpers/tracing { Trace, far_end, traces }
 
 with test_tabs
 

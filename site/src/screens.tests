@@ -1,7 +1,7 @@
 // Whether a player can see all of each animal, on screens of many sizes.
 import test_tabs { BoundingBox, BrowserTab, css }
-import ./playing { open_each_device, pick, practice_in, study }
-import ./recorded { dive_42 }
+import ./helpers/playing { open_each_device, pick, practice_in, study }
+import ./helpers/recorded { dive_42 }
 import ./tanks { Tank }
 
 with test_tabs

@@ -1,7 +1,7 @@
 import test_tabs { BrowserTab, css }
-import ./playing { drawn_lines, headline, open_game, pick, practice_in, study }
+import ./helpers/playing { drawn_lines, headline, open_game, pick, practice_in, study }
 import ./tanks { Tank }
-import ./tracing { traced_arms }
+import ./helpers/tracing { traced_arms }
 
 with test_tabs
 

@@ -1,13 +1,13 @@
 // Ticking limbs off in the close look.
 import test_tabs { BrowserTab, css, open_blank_tab, wait }
-import ./looking {
+import ./helpers/looking {
   arm_of, click_at, click_limb, close_lines, gray_counts, gray_limbs, open_still, pair, pixel_of,
   reach_round_9_of_dive_311, show, tick_arm,
 }
-import ./playing { headline, pick, practice_in, study, worth }
+import ./helpers/playing { headline, pick, practice_in, study, worth }
 import ./point { Point }
 import ./sides { Side }
-import ./tracing { Trace, far_end, traced_arms }
+import ./helpers/tracing { Trace, far_end, traced_arms }
 
 with test_tabs
 

@@ -1,7 +1,7 @@
 // Helpers for the page's tests, which find the stranger by reading the drawings.
 import test_tabs { BrowserTab, css, open_blank_tab }
 import ./spelling { Patterns }
-import ./tanks { Tank }
+import ../tanks { Tank }
 import ./tracing { Trace, traced_arms, traces }
 
 pub fn open_game(address: Str = "/") -> BrowserTab {

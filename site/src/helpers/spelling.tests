@@ -1,5 +1,5 @@
-import ./branching { Limb }
-import ./puzzle { Puzzle }
+import ../branching { Limb }
+import ../puzzle { Puzzle }
 
 // A second opinion on sameness: the pattern is spelled out, with the branches of each fork sorted.
 pub fn spelled(limb: Limb) -> Text {

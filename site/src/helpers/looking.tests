@@ -1,9 +1,9 @@
 // Helpers for the tests of the close look.
 import test_tabs { BrowserTab, css, open_blank_tab }
-import ./dive { tank_for }
-import ./point { Point }
-import ./round { Round }
-import ./sides { Side }
+import ../dive { tank_for }
+import ../point { Point }
+import ../round { Round }
+import ../sides { Side }
 import ./tracing { Trace, traced_arms, traces }
 
 // With reduced motion, everything is in its final place at once.

@@ -1,5 +1,5 @@
 // Reads a drawing back as a player would, from nothing but where its lines meet.
-import ./point { Point }
+import ../point { Point }
 
 pub type Trace = List<Point>
 
