@@ -1,6 +1,7 @@
 import test_tabs { css, wait }
+import ./helpers/opening { open_game }
+import ./helpers/playing { drawn_lines, headline, pick, practice_in, study }
 import ./keys
-import ./helpers/playing { drawn_lines, headline, open_game, pick, practice_in, study }
 
 with test_tabs
 
@@ -90,8 +91,7 @@ test "keys pick nothing while the help is open" {
 }
 
 test "a double click that closes a dialog doesn't pick the animal behind it" {
-  tab = open_game()
-  tab.resize(1366, 768)
+  tab = open_game(size: (1366, 768))
   middle = tab.bounding_box("Basket star 2")
   tab.click("Practice")
   choice = tab.bounding_box(css(".tanks .in-tide_pool"))

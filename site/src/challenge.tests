@@ -1,16 +1,17 @@
-import test_tabs { BrowserTab, css, open_tab }
-import ./helpers/playing { drawn_lines, open_game, pick, study }
+import test_tabs { BrowserTab, css }
+import ./helpers/opening { open_game }
+import ./helpers/playing { drawn_lines, pick, study }
 import ./helpers/recorded { RecordedRound, dive_42 }
-import ./round { puzzle_for }
 import ./helpers/spelling { spellings }
 import ./helpers/tracing { traced_arms }
+import ./round { puzzle_for }
 
 with test_tabs
 
 fn saved_dive(tab: BrowserTab) -> Text { tab.stored(:local, "odd-basket-star") else "" }
 
 test "a link gives two people the same dive" {
-  (mine, yours) = (open_game("/?dive=42"), open_tab("/?dive=42", browser: "friend"))
+  (mine, yours) = (open_game("/?dive=42"), open_game("/?dive=42", browser: "friend"))
   expect saved_dive(mine).contains(`"number":42,`) and saved_dive(mine) == saved_dive(yours)
   stranger = spellings(puzzle_for(:tide_pool, 420).arms(:stranger))
   expect traced_arms(drawn_lines(yours, study(mine).stranger)) == stranger

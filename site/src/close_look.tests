@@ -1,13 +1,12 @@
 import test_tabs { BrowserTab, css, role, wait }
 import ./helpers/looking {
-  close_arm, close_lines, gray_limbs, open_still, pair, reach_round_9_of_dive_311, show, tick_arm,
-  tips,
+  close_arm, close_lines, gray_limbs, pair, reach_round_9_of_dive_311, show, tick_arm, tips,
 }
-import ./helpers/playing {
-  drawn_lines, headline, open_each_device, open_game, pick, practice_in, study, worth,
-}
-import ./tanks { Tank }
+import ./helpers/measuring { any_overlap, is_in_view }
+import ./helpers/opening { Pointer, open_game }
+import ./helpers/playing { drawn_lines, headline, pick, practice_in, study, worth }
 import ./helpers/tracing { Trace, far_end, traced_arms, traces }
+import ./tanks { Tank }
 
 with test_tabs
 
@@ -57,7 +56,7 @@ test "the look opens on the suspects, and its eyes and picks work as the tank's 
 }
 
 test "a wrong pick closes the look too, and costs one pearl even by a double click" {
-  tab = open_still(360, 640, 42)
+  tab = open_game("/?dive=42", size: (360, 640), motion: :reduced)
   tab.double_click("Look closer")
   expect pair(tab) == "1, 2"
   tab.double_click("Pick number 2")
@@ -224,12 +223,12 @@ test "in every tank, the animals match but for their golden twigs, and the lamp 
 
 test "when another tab wins the round, the look stays on its pair and shows the answer" {
   set_time_limit(2m)
-  tab = open_still(1366, 768, 42)
+  tab = open_game("/?dive=42", size: (1366, 768), motion: :reduced)
   tab.click("Look closer")
   show(tab, :second, 3)
   tick_arm(tab, :first, 2)
   expect gray_limbs(tab, ".first").size == 3
-  pick(open_still(1366, 768, 42), 1)
+  pick(open_game("/?dive=42", size: (1366, 768), motion: :reduced), 1)
   expect pair(tab) == "1, 3" and tab.texts(css(".role")) == ["stranger", "companion"]
   expect Side.all.all(side => golden_limbs(tab, side).size == 2)
   expect tab.count(css(".side :is(.ticked, .primary)")) == 0
@@ -260,15 +259,11 @@ fn faults_on_any_screen(tab: BrowserTab) -> List<Text> {
   for (width, height, least) in screens {
     tab.resize(width, height)
     parts = tab.bounding_boxes(css(".bench :is(.star, button, h2, p)"))
-    for i, part in parts {
-      is_in_view =
-        0.0 <= part.x <= F64(width) - part.width and 0.0 <= part.y <= F64(height) - part.height
-      if not is_in_view { faults.push("{width}x{height}: part {i} is off the screen") }
-      if parts[..i].any(other => other.overlaps(part)) {
-        faults.push("{width}x{height}: part {i} overlaps")
-      }
+    if not parts.all(part => is_in_view(part, (width, height))) {
+      faults.push("{width}x{height}: something is off the screen")
     }
 
+    if any_overlap(parts) { faults.push("{width}x{height}: one part covers another") }
     if tab.bounding_box(css(".bench")).height > F64(height)
         or tab.overflows_horizontally(css(".bench, .bench button")) {
       faults.push("{width}x{height}: something spills")
@@ -285,9 +280,7 @@ fn faults_on_any_screen(tab: BrowserTab) -> List<Text> {
 test "both animals are large, and in view with all the controls, at every stage of a round" {
   set_time_limit(5m)
   dive = each(42, 311)
-  tab = open_each_device()
-  tab.set_reduced_motion(true)
-  tab.visit("/?dive={dive}")
+  tab = open_game("/?dive={dive}", pointer: each(Pointer.all), motion: :reduced)
   if dive == 311 { reach_round_9_of_dive_311(tab) }
   for key in ["l", "2", "{study(tab).stranger}"] {
     tab.press(key)
@@ -308,7 +301,7 @@ fn escape_from_look(tab: BrowserTab) {
 
 test "Escape closes the look when the pointer has come back to an eye that it clicked" {
   set_time_limit(2m)
-  tab = open_still(1366, 768, 42)
+  tab = open_game("/?dive=42", size: (1366, 768), motion: :reduced)
   tab.press("c")
   tab.click(css(".first .aside"))
   tab.hover(css(".back"))
@@ -322,7 +315,7 @@ test "Escape closes the look when the pointer has come back to an eye that it cl
 test "Escape closes the look wherever the pointer rests, and however the focus came to be" {
   set_time_limit(3m)
   focusing = each("none", "click", "keys")
-  tab = open_still(1366, 768, 42)
+  tab = open_game("/?dive=42", size: (1366, 768), motion: :reduced)
   for resting_place in [".first .aside", ".second .aside", ".back"] {
     tab.press("c")
     if focusing == "click" { tab.click(css(".first .aside")) }
@@ -338,7 +331,7 @@ test "Escape closes the look wherever the pointer rests, and however the focus c
 
 test "Escape closes only the topmost dialog, however often the look has been open" {
   set_time_limit(2m)
-  tab = open_still(1366, 768, 42)
+  tab = open_game("/?dive=42", size: (1366, 768), motion: :reduced)
   for _ in 0..5 {
     tab.press("c")
     escape_from_look(tab)

@@ -1,8 +1,9 @@
 import test_tabs { BrowserTab, css }
-import ./helpers/playing { drawn_arm, open_game, pick, practice_in, study }
-import ./tanks { Tank }
+import ./helpers/opening { open_game }
+import ./helpers/playing { drawn_arm, pick, practice_in, study }
 import ./helpers/tracing { Trace, far_end, traced_arms, traces }
 import ./point { Point }
+import ./tanks { Tank }
 
 with test_tabs
 

@@ -1,7 +1,7 @@
 import codec
 import sha256
-import ./round { puzzle_for }
 import ./helpers/spelling { both_patterns, spellings }
+import ./round { puzzle_for }
 
 test "a round can't be skipped, and moving on twice moves on once" {
   var dive = Dive(7)

@@ -1,20 +1,14 @@
 // How a round ends on a screen that's upright: all of it in view, and the animals in order.
 import test_tabs { BoundingBox, BrowserTab, css, wait }
 import ./dive { tank_for }
-import ./helpers/playing { headline, open_each_device, pick, practice_in, study }
+import ./helpers/measuring { any_overlap, is_in_view }
+import ./helpers/opening { Pointer, open_game }
+import ./helpers/playing { headline, pick, practice_in, study }
 import ./helpers/recorded { dive_42 }
 import ./round { Round }
 import ./tanks { Tank }
 
 with test_tabs
-
-fn open_phone(width: Int, height: Int, address: Str) -> BrowserTab {
-  tab = open_each_device()
-  tab.set_frame_rate(4)
-  tab.resize(width, height)
-  tab.visit(address)
-  tab
-}
 
 // Whether `next` is to the right of `box` in the same row, or in a row that's wholly below it.
 fn is_read_before(box: BoundingBox, next: BoundingBox) -> Bool {
@@ -26,15 +20,11 @@ fn faults_of_ending(tab: BrowserTab, width: Int, height: Int) -> List<Text> {
   chart = tab.bounding_box(css(".comparison"))
   parts = animals + [chart] + tab.bounding_boxes(css(".tag, header, footer"))
   var faults = List<Text>()
-  for i, part in parts {
-    if not (0.0 <= part.x <= F64(width) - part.width
-        and 0.0 <= part.y <= F64(height) - part.height) {
-      faults.push("something is off the screen")
-    }
-
-    if parts[..i].any(other => other.overlaps(part)) { faults.push("one part covers another") }
+  if not parts.all(part => is_in_view(part, (width, height))) {
+    faults.push("something is off the screen")
   }
 
+  if any_overlap(parts) { faults.push("one part covers another") }
   for i in 1..animals.size {
     if not is_read_before(animals[i - 1], animals[i]) {
       faults.push("number {i + 1} is out of order")
@@ -56,7 +46,7 @@ fn faults_of_ending(tab: BrowserTab, width: Int, height: Int) -> List<Text> {
 
 test "a small phone shows a round's three animals in order, with the chart and the sign" {
   set_time_limit(2m)
-  tab = open_phone(360, 640, "/?dive=42")
+  tab = open_game("/?dive=42", size: (360, 640), pointer: each(Pointer.all))
   pick(tab, 1)
   wait(3s)
   expect faults_of_ending(tab, 360, 640) == []
@@ -66,7 +56,7 @@ test "a small phone shows a round's three animals in order, with the chart and t
 test "a small phone shows a lost round's five animals in order, with the chart and the sign" {
   set_time_limit(3m)
   (width, height) = each((360, 640), (390, 664))
-  tab = open_phone(width, height, "/?dive=311")
+  tab = open_game("/?dive=311", size: (width, height), pointer: each(Pointer.all))
   for round in 0..8 {
     tab.press("{Round(tank_for(round), 3110 + round).stranger + 1}")
     tab.press("n")
@@ -95,14 +85,6 @@ fn faults_on_any_screen(tab: BrowserTab) -> List<Text> {
   faults
 }
 
-// With reduced motion, everything is in its final place at once.
-fn open_without_motion() -> BrowserTab {
-  tab = open_each_device()
-  tab.set_reduced_motion(true)
-  tab.visit("/?dive=42")
-  tab
-}
-
 fn end_round(tab: BrowserTab, stranger: Int, is_won: Bool) {
   picks = if is_won { [stranger][..] } else { [1, 2, 3].filter(number => number != stranger)[..2] }
   for number in picks { tab.press("{number}") }
@@ -110,7 +92,7 @@ fn end_round(tab: BrowserTab, stranger: Int, is_won: Bool) {
 
 test "a dive's rounds end wholly in view and in order, won or lost, in every tank" {
   set_time_limit(10m)
-  tab = open_without_motion()
+  tab = open_game("/?dive=42", pointer: each(Pointer.all), motion: :reduced)
   for i, round in dive_42 {
     end_round(tab, round.stranger, i % 2 == 0)
     expect faults_on_any_screen(tab) == []
@@ -120,7 +102,7 @@ test "a dive's rounds end wholly in view and in order, won or lost, in every tan
 
 test "practice rounds end wholly in view and in order, won or lost, in every tank" {
   set_time_limit(10m)
-  tab = open_without_motion()
+  tab = open_game("/?dive=42", pointer: each(Pointer.all), motion: :reduced)
   for tank in Tank.all {
     practice_in(tab, tank)
     for is_won in [true, false] {
@@ -133,7 +115,7 @@ test "practice rounds end wholly in view and in order, won or lost, in every tan
 
 test "on a tall phone, the sign is clear of round 9's chart" {
   set_time_limit(2m)
-  tab = open_without_motion()
+  tab = open_game("/?dive=42", pointer: each(Pointer.all), motion: :reduced)
   for round in dive_42[..8] {
     tab.press("{round.stranger}")
     tab.press("n")

@@ -1,7 +1,7 @@
-import ./round { puzzle_for }
 import ./helpers/spelling { spellings }
-import ./tanks { Tank }
 import ./helpers/tracing { gap_to_body, narrowest_gap, traced_arms, traces }
+import ./round { puzzle_for }
+import ./tanks { Tank }
 
 test "a swaying animal shows its pattern, inside its frame, with no limbs touching" {
   set_time_limit(2m)

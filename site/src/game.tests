@@ -1,6 +1,7 @@
-import test_tabs { BrowserTab, css, open_tab }
-import ./helpers/looking { open_still, pair }
-import ./helpers/playing { headline, open_game, pick, study }
+import test_tabs { BrowserTab, css }
+import ./helpers/looking { pair }
+import ./helpers/opening { open_game }
+import ./helpers/playing { headline, pick, study }
 
 with test_tabs
 
@@ -79,7 +80,7 @@ fn leave_behind(tab: BrowserTab, ahead: BrowserTab) {
 }
 
 test "a tab that has fallen behind doesn't pick in a round that it hasn't shown" {
-  (tab, ahead) = (open_game("/?dive=42"), open_tab("/?dive=42", browser: "other"))
+  (tab, ahead) = (open_game("/?dive=42"), open_game("/?dive=42", browser: "other"))
   play_round(ahead, 0)
   leave_behind(tab, ahead)
   pick(tab, study(tab).stranger)
@@ -89,7 +90,7 @@ test "a tab that has fallen behind doesn't pick in a round that it hasn't shown"
 
 test "an old summary doesn't replace a dive that has since begun" {
   set_time_limit(2m)
-  (tab, ahead) = (open_game("/?dive=42"), open_tab("/?dive=7", browser: "other"))
+  (tab, ahead) = (open_game("/?dive=42"), open_game("/?dive=7", browser: "other"))
   for _ in 0..10 { play_round(tab, 0) }
 
   play_round(ahead, 0)
@@ -104,7 +105,7 @@ test "an old summary doesn't replace a dive that has since begun" {
 test "no key in a tab that has fallen behind changes a round that it hasn't shown" {
   set_time_limit(2m)
   (behind, further) = each(("", "1n"), ("1", "1n3"), ("", "l1n2"))
-  (tab, ahead) = (open_game("/?dive=42"), open_tab("/?dive={each(42, 43)}", browser: "other"))
+  (tab, ahead) = (open_game("/?dive=42"), open_game("/?dive={each(42, 43)}", browser: "other"))
   for key in behind.chars { tab.press("{key}") }
 
   for key in further.chars { ahead.press("{key}") }
@@ -125,7 +126,7 @@ test "a dive goes on in a browser that can't save it, and the page says so" {
 
 test "the summary ignores the keys that play, outlasts practice, and gives way to a link" {
   set_time_limit(2m)
-  tab = open_still(1366, 768, 42)
+  tab = open_game("/?dive=42", size: (1366, 768), motion: :reduced)
   for _ in 0..10 { play_round(tab, 0) }
 
   summary = (tab.screen(), saved(tab))

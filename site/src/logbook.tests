@@ -1,6 +1,7 @@
 // Saves that are written out by hand, as the first release wrote them. They're all of dive 42.
 import test_tabs { BrowserTab, css }
-import ./helpers/playing { headline, open_game, study }
+import ./helpers/opening { open_game }
+import ./helpers/playing { headline, study }
 import ./helpers/recorded { dive_42 }
 
 with test_tabs

@@ -1,7 +1,8 @@
-import test_tabs { BrowserTab, css }
-import ./helpers/playing { drawn_arm, open_game, pick, practice_in, study, worth }
-import ./tanks { Tank }
+import test_tabs { css }
+import ./helpers/opening { open_game }
+import ./helpers/playing { drawn_arm, pick, practice_in, study, worth }
 import ./helpers/tracing { traced_arms }
+import ./tanks { Tank }
 
 with test_tabs
 
@@ -57,9 +58,8 @@ test "setting an animal aside is free, can be undone and lasts for one round" {
 }
 
 test "the lamp doesn't appear under a pointer that has just moved on" {
-  tab = open_game()
   (width, height) = each((360, 800), (1280, 800), (844, 390))
-  tab.resize(width, height)
+  tab = open_game(size: (width, height))
   pick(tab, study(tab).stranger)
   onward = tab.bounding_box("Next round")
   tab.click("Next round")

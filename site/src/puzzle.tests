@@ -1,5 +1,5 @@
-import ./round { puzzle_for }
 import ./helpers/spelling { both_patterns }
+import ./round { puzzle_for }
 import ./tanks { Tank }
 
 const two = Limb.fork(:tip, :tip)

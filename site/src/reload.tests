@@ -1,7 +1,8 @@
 // What a reload keeps.
 import random
-import test_tabs { BrowserTab, css, open_blank_tab, open_tab, wait }
-import ./helpers/playing { drawn_lines, open_game, pick, practice_in }
+import test_tabs { BrowserTab, css, wait }
+import ./helpers/opening { open_game }
+import ./helpers/playing { drawn_lines, pick, practice_in }
 import ./helpers/tracing { traced_arms }
 
 with test_tabs
@@ -47,9 +48,7 @@ test "a first visit's dive outlasts a reload, and a mark doesn't put it under wa
 }
 
 test "the dive that replaces an unreadable save outlasts a reload, and a second tab shows it too" {
-  tab = open_blank_tab()
-  tab.store(:local, "odd-basket-star", "squid")
-  tab.visit("/")
+  tab = open_game(before_loading: it => it.store(:local, "odd-basket-star", "squid"))
   dealt = patterns(tab)
   tab.reload()
   expect patterns(tab) == dealt and patterns(open_game()) == dealt
@@ -57,16 +56,13 @@ test "the dive that replaces an unreadable save outlasts a reload, and a second 
 }
 
 test "two first visitors are dealt different dives" {
-  (mine, yours) = (open_game(), open_tab("/", browser: "friend"))
+  (mine, yours) = (open_game(), open_game(browser: "friend"))
   expect patterns(mine) != patterns(yours)
 }
 
 test "the wish for reduced motion decides about the water until the player has chosen" {
   set_time_limit(2m)
-  tab = open_blank_tab()
-  tab.set_frame_rate(4)
-  tab.set_reduced_motion(true)
-  tab.visit("/")
+  tab = open_game(motion: :reduced)
   expect not is_water_moving(tab)
   tab.reload()
   expect not is_water_moving(tab)
@@ -130,7 +126,7 @@ test "two tabs share their marks" {
 
 test "a tab that has fallen behind doesn't disturb the marks of a round that it hasn't shown" {
   tab = open_game("/?dive=42")
-  ahead = open_tab("/?dive={each(42, 43)}", browser: "other")
+  ahead = open_game("/?dive={each(42, 43)}", browser: "other")
   for key in ["1", "2", "n"] { ahead.press(key) }
 
   ahead.click("Set aside number 2")
@@ -142,9 +138,7 @@ test "a tab that has fallen behind doesn't disturb the marks of a round that it 
 }
 
 test "marks and the pause still work in a browser that can't save them" {
-  tab = open_blank_tab()
-  tab.set_storage_full(true)
-  tab.visit("/?dive=42")
+  tab = open_game("/?dive=42", before_loading: it => it.set_storage_full(true))
   for target in ["Set aside number 1", "Set aside number 3", "Still the water"] {
     tab.click(target)
   }

@@ -1,13 +1,12 @@
 // The page doesn't set the same puzzle twice.
 import json
-import test_tabs { BrowserTab, css, open_blank_tab, open_tab }
+import test_tabs { BrowserTab, css }
 import ./dive { Dive, has_no_repeats }
-import ./logbook { Logbook }
-import ./helpers/playing {
-  drawn_lines, drawn_patterns, headline, open_game, pick, practice_in, study, worth,
-}
+import ./helpers/opening { open_game }
+import ./helpers/playing { drawn_lines, drawn_patterns, headline, pick, practice_in, study, worth }
 import ./helpers/spelling { Patterns, both_patterns }
 import ./helpers/tracing { traced_arms }
+import ./logbook { Logbook }
 
 with test_tabs
 
@@ -63,7 +62,7 @@ test "fifty first visits are each dealt ten different puzzles" {
   set_time_limit(3m)
   var numbers = Set<Int>()
   for visitor in 0..50 {
-    tab = open_tab("/", browser: "visitor {visitor}")
+    tab = open_game(browser: "visitor {visitor}")
     dive = finished(saved_logbook(tab)).dive
     expect count_puzzles(rounds_of(dive)) == 10
     numbers.add(dive.number)
@@ -107,8 +106,7 @@ test "a friend's link to a later dive has the same ten puzzles and strangers" {
   tab.click("Challenge a friend")
   copied = tab.copied() else panic("nothing was copied")
   (_, some(query)) = copied.cut_last('?') else panic("there's no link")
-  friend = open_tab("/?{query}", browser: "friend")
-  friend.set_frame_rate(4)
+  friend = open_game("/?{query}", browser: "friend")
   expect play_dive(friend) == mine and count_puzzles(mine) == 10
 }
 
@@ -125,10 +123,7 @@ test "a save that's lost while the page is open leaves a dive with no repeats" {
 
 test "a first visit in a browser that can't save has no repeats" {
   set_time_limit(3m)
-  tab = open_blank_tab()
-  tab.set_frame_rate(4)
-  tab.set_storage_full(true)
-  tab.visit("/")
+  tab = open_game(before_loading: it => it.set_storage_full(true))
   expect count_puzzles(play_dive(tab)) == 10
 }
 

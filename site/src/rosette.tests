@@ -1,7 +1,7 @@
+import ./helpers/tracing { narrowest_gap, traces }
 import ./paths { line_through }
 import ./round { puzzle_for }
 import ./tanks { Tank }
-import ./helpers/tracing { narrowest_gap, traces }
 
 test "no lines of a diagram touch, even with the twig at both sites" {
   set_time_limit(2m)

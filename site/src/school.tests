@@ -1,11 +1,11 @@
-import test_tabs { BrowserTab, css, open_blank_tab, open_tab, wait }
+import test_tabs { BrowserTab, css, wait }
 import ./helpers/looking { close_lines, pair, show }
-import ./helpers/playing {
-  drawn_lines, open_each_device, open_game, pick, practice_in, study, worth,
-}
+import ./helpers/measuring { are_apart }
+import ./helpers/opening { Pointer, open_game }
+import ./helpers/playing { drawn_lines, pick, practice_in, study, worth }
+import ./helpers/tracing { Trace, far_end, traces }
 import ./point { Point }
 import ./tanks { Tank }
-import ./helpers/tracing { Trace, far_end, traces }
 
 with test_tabs
 
@@ -60,9 +60,7 @@ test "a miss straightens that animal alone, and doesn't give the twig away" {
 }
 
 test "with reduced motion, the water starts still and the diagrams come at once" {
-  tab = open_blank_tab()
-  tab.set_reduced_motion(true)
-  tab.visit("/")
+  tab = open_game(motion: :reduced)
   at_first = drawn_lines(tab, 1)
   wait(1s)
   expect drawn_lines(tab, 1) == at_first
@@ -73,18 +71,12 @@ test "with reduced motion, the water starts still and the diagrams come at once"
 test "the animals fit a phone and a laptop, and keep clear of each other" {
   set_time_limit(2m)
   (width, height) = each((360, 740), (1366, 768))
-  tab = open_each_device()
-  tab.set_frame_rate(4)
-  tab.visit("/")
-  tab.resize(width, height)
+  tab = open_game(size: (width, height), pointer: each(Pointer.all))
   for tank in [Tank.tide_pool, :kelp_forest, :abyss] {
     practice_in(tab, tank)
     boxes = List.filled_by(tank.animals, i => tab.bounding_box(css(".animal:nth-child({i + 1})")))
     expect not tab.overflows_horizontally(css("html"))
-    for i, box in boxes {
-      expect box.x >= 0.0 and box.x + box.width <= F64(width)
-      expect boxes[..i].all(other => (box.x - other.x).hypot(box.y - other.y) >= box.width - 1.0)
-    }
+    expect boxes.all(box => box.x >= 0.0 and box.x + box.width <= F64(width)) and are_apart(boxes)
   }
 }
 
@@ -140,7 +132,7 @@ test "when the save is erased, the round that was won starts again with its anim
 const pick_histories: List<List<Int>> = [[], [2], [3], [1], [2, 1], [3, 1], [2, 3], [3, 2]]
 
 fn save_after(picks: [Int]) -> Text? {
-  other = open_tab("/?dive=42", browser: "after {picks.map(number => "{number}").join("")}")
+  other = open_game("/?dive=42", browser: "after {picks.map(number => "{number}").join("")}")
   for number in picks { pick(other, number) }
 
   save = other.stored(:local, "odd-basket-star")

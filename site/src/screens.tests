@@ -1,91 +1,66 @@
 // Whether a player can see all of each animal, on screens of many sizes.
 import test_tabs { BoundingBox, BrowserTab, css }
-import ./helpers/playing { open_each_device, pick, practice_in, study }
+import ./helpers/measuring { any_overlap, are_apart, is_in_view }
+import ./helpers/opening { Pointer, WindowSize, open_game }
+import ./helpers/playing { pick, practice_in, study }
 import ./helpers/recorded { dive_42 }
 import ./tanks { Tank }
 
 with test_tabs
 
-data Screen { tab: BrowserTab, width: F64, height: F64 }
-
-// With reduced motion, everything is in its final place at once.
-fn open_screen(width: Int, height: Int) -> Screen {
-  tab = open_each_device()
-  tab.set_reduced_motion(true)
-  tab.resize(width, height)
-  tab.visit("/?dive=42")
-  Screen { tab, width: F64(width), height: F64(height) }
+fn is_clear(tab: BrowserTab, size: WindowSize, box: BoundingBox) -> Bool {
+  is_in_view(box, size)
+    and not tab.bounding_boxes(css("header, footer")).any(cover => cover.overlaps(box))
 }
 
-fn overlap(a: BoundingBox, b: BoundingBox) -> Bool {
-  a.x < b.x + b.width and b.x < a.x + a.width and a.y < b.y + b.height and b.y < a.y + a.height
+fn can_scroll_to(tab: BrowserTab, size: WindowSize, target: Str) -> Bool {
+  tab.scroll_by(css("html"), 0.0, tab.bounding_box(target).y.floor() - 1.0)
+  is_clear(tab, size, tab.bounding_box(target))
 }
 
-fn Screen.shows_all_of(self, box: BoundingBox) -> Bool {
-  0.0 <= box.x <= @width - box.width
-    and 0.0 <= box.y <= @height - box.height
-    and not @tab.bounding_boxes(css("header, footer")).any(cover => overlap(cover, box))
-}
-
-fn Screen.can_scroll_to(self, target: Str) -> Bool {
-  @tab.scroll_by(css("html"), 0.0, @tab.bounding_box(target).y.floor() - 1.0)
-  @shows_all_of(@tab.bounding_box(target))
-}
-
-fn Screen.unreachable_animals(self) -> List<Int> {
-  numbers = List.filled_by(@tab.count(css(".animal")), i => Int(i + 1))
-  numbers.filter(number => not @can_scroll_to(css(".animal:nth-child({number})")))
+fn unreachable_animals(tab: BrowserTab, size: WindowSize) -> List<Int> {
+  numbers = List.filled_by(tab.count(css(".animal")), i => Int(i + 1))
+  numbers.filter(number => not can_scroll_to(tab, size, css(".animal:nth-child({number})")))
 }
 
 test "each animal, and the chart, can be brought wholly into view at every stage of a round" {
   set_time_limit(5m)
-  (width, height) = each((360, 640), (844, 390), (320, 568), (568, 320), (768, 1024))
-  screen = open_screen(width, height)
-  tab = screen.tab
+  size = each((360, 640), (844, 390), (320, 568), (568, 320), (768, 1024))
+  tab = open_game("/?dive=42", size: size, pointer: each(Pointer.all), motion: :reduced)
   for tank in [Tank.tide_pool, :kelp_forest, :abyss] {
     practice_in(tab, tank)
     lineup = study(tab)
-    expect screen.unreachable_animals() == []
+    expect unreachable_animals(tab, size) == []
     tab.click("Lamp (1 pearl)")
     pick(tab, lineup.companions[0])
-    expect screen.unreachable_animals() == []
+    expect unreachable_animals(tab, size) == []
     pick(tab, lineup.stranger)
-    expect screen.unreachable_animals() == [] and screen.can_scroll_to(css(".comparison"))
+    expect unreachable_animals(tab, size) == [] and can_scroll_to(tab, size, css(".comparison"))
   }
 }
 
-fn Screen.hidden(self, selector: Str) -> List<BoundingBox> {
-  @tab.bounding_boxes(css(selector)).filter(box => not @shows_all_of(box))
-}
-
-fn are_apart(circles: [BoundingBox]) -> Bool {
-  for i, one in circles {
-    if circles[..i].any(other => (one.x - other.x).hypot(one.y - other.y) < one.width - 1.0) {
-      return false
-    }
-  }
-
-  true
+fn hidden(tab: BrowserTab, size: WindowSize, selector: Str) -> List<BoundingBox> {
+  tab.bounding_boxes(css(selector)).filter(box => not is_clear(tab, size, box))
 }
 
 test "each round of a dive starts with all of its animals, their tags and the sign in view" {
   set_time_limit(5m)
-  (width, height) = each((360, 640), (360, 740), (390, 844), (844, 390), (768, 1024), (1366, 768))
-  screen = open_screen(width, height)
-  tab = screen.tab
+  size = each((360, 640), (360, 740), (390, 844), (844, 390), (768, 1024), (1366, 768))
+  tab = open_game("/?dive=42", size: size, pointer: each(Pointer.all), motion: :reduced)
   for round in dive_42 {
-    expect screen.hidden(".animal, .tag") == []
+    expect hidden(tab, size, ".animal, .tag") == []
     expect are_apart(tab.bounding_boxes(css(".animal")))
     sign = tab.bounding_box(css("footer"))
-    expect sign.y + sign.height <= screen.height and not tab.overflows_horizontally(css("footer"))
+    expect sign.y + sign.height <= F64(size.1) and not tab.overflows_horizontally(css("footer"))
     pick(tab, round.stranger)
     tab.click(css("footer .primary"))
   }
 }
 
 // The page clips what's beyond its sides, so no scrolling brings these into view.
-fn Screen.cut_off(self, selector: Str) -> List<BoundingBox> {
-  @tab.bounding_boxes(css(selector)).filter(box => box.x < -1.0 or box.x + box.width > @width + 1.0)
+fn cut_off(tab: BrowserTab, size: WindowSize, selector: Str) -> List<BoundingBox> {
+  tab.bounding_boxes(css(selector))
+    .filter(box => box.x < -1.0 or box.x + box.width > F64(size.0) + 1.0)
 }
 
 fn finish_dive(tab: BrowserTab) {
@@ -97,19 +72,19 @@ fn finish_dive(tab: BrowserTab) {
 
 test "a phone on its side shows the whole width of a dive's summary" {
   set_time_limit(2m)
-  screen = open_screen(667, 375)
-  finish_dive(screen.tab)
-  expect screen.cut_off(".tally, .pearls, .summary button") == []
+  size = (667, 375)
+  tab = open_game("/?dive=42", size: size, pointer: each(Pointer.all), motion: :reduced)
+  finish_dive(tab)
+  expect cut_off(tab, size, ".tally, .pearls, .summary button") == []
 }
 
-fn sizes_that_cut_off(tab: BrowserTab) -> List<(Int, Int)> {
-  var sizes = List<(Int, Int)>()
+fn sizes_that_cut_off(tab: BrowserTab) -> List<WindowSize> {
+  var sizes = List<WindowSize>()
   for width in [320, 480, 568, 667, 800, 900, 1366] {
     for height in [320, 600, 1000] {
       tab.resize(width, height)
-      screen = Screen { tab, width: F64(width), height: F64(height) }
-      cut_off = screen.cut_off("h1, h2, p, button, figure, section, .trophy")
-      if not cut_off.is_empty() { sizes.push((width, height)) }
+      cut = cut_off(tab, (width, height), "h1, h2, p, button, figure, section, .trophy")
+      if not cut.is_empty() { sizes.push((width, height)) }
     }
   }
 
@@ -118,7 +93,7 @@ fn sizes_that_cut_off(tab: BrowserTab) -> List<(Int, Int)> {
 
 test "nothing is cut off at the sides, on any screen and in a window of any shape" {
   set_time_limit(5m)
-  tab = open_screen(1366, 768).tab
+  tab = open_game("/?dive=42", size: (1366, 768), pointer: each(Pointer.all), motion: :reduced)
   expect sizes_that_cut_off(tab) == []
   for (opener, closer) in [("How to play", "Back to the tank"), ("Practice", "Cancel")] {
     tab.click(opener)
@@ -135,22 +110,22 @@ test "nothing is cut off at the sides, on any screen and in a window of any shap
 
 test "a phone on its side shows the animals straighten, and then those of the next round" {
   set_time_limit(2m)
-  screen = open_screen(667, 375)
-  screen.tab.press("1")
-  expect screen.hidden(".animal") == []
-  screen.tab.click("Next round")
-  expect screen.hidden(".animal") == []
+  size = (667, 375)
+  tab = open_game("/?dive=42", size: size, pointer: each(Pointer.all), motion: :reduced)
+  tab.press("1")
+  expect hidden(tab, size, ".animal") == []
+  tab.click("Next round")
+  expect hidden(tab, size, ".animal") == []
 }
 
 test "on a phone's side, every round starts and ends with its animals in view, and a legible chart" {
   set_time_limit(5m)
-  (width, height) = each((568, 320), (667, 375), (750, 340), (800, 280), (844, 390))
-  screen = open_screen(width, height)
-  tab = screen.tab
+  size = each((568, 320), (667, 375), (750, 340), (800, 280), (844, 390))
+  tab = open_game("/?dive=42", size: size, pointer: each(Pointer.all), motion: :reduced)
   for round in dive_42 {
-    expect screen.hidden(".animal") == []
+    expect hidden(tab, size, ".animal") == []
     tab.press("{round.stranger}")
-    expect screen.hidden(".animal, .tag, .comparison") == []
+    expect hidden(tab, size, ".animal, .tag, .comparison") == []
 
     // It has up to 14 rows of forks, whose lines are 3 thick.
     expect tab.bounding_boxes(css(".pair svg")).all(chart => chart.height >= 70.0)
@@ -159,7 +134,7 @@ test "on a phone's side, every round starts and ends with its animals in view, a
 
   // The summary has to be scrolled to reach this button.
   tab.click("Dive again")
-  expect screen.hidden(".animal") == []
+  expect hidden(tab, size, ".animal") == []
 }
 
 // A tag has round ends, and an animal's limbs fill a circle that's 86% as wide as its box.
@@ -171,20 +146,18 @@ fn covers(tag: BoundingBox, animal: BoundingBox) -> Bool {
 
 fn are_tags_clear(tab: BrowserTab) -> Bool {
   (tags, animals) = (tab.bounding_boxes(css(".tag")), tab.bounding_boxes(css(".animal")))
-  tags.all(tag => {
-    tags.count(other => overlap(tag, other)) == 1 and not animals.any(animal => covers(tag, animal))
-  })
+  not any_overlap(tags) and not tags.any(tag => animals.any(animal => covers(tag, animal)))
 }
 
 test "the tag of a miss doesn't cover the animals that are left to study" {
-  tab = open_screen(768, 360).tab
+  tab = open_game("/?dive=42", size: (768, 360), pointer: each(Pointer.all), motion: :reduced)
   practice_in(tab, :abyss)
   pick(tab, study(tab).companions[1])
   expect are_tags_clear(tab)
 }
 
-fn sizes_with_tags_in_the_way(tab: BrowserTab) -> List<(Int, Int)> {
-  var sizes = List<(Int, Int)>()
+fn sizes_with_tags_in_the_way(tab: BrowserTab) -> List<WindowSize> {
+  var sizes = List<WindowSize>()
   upright = [(320, 568), (390, 844), (768, 1024)]
   sideways = [(568, 320), (750, 340), (800, 280), (844, 390), (700, 650), (800, 600), (1366, 768)]
   for (width, height) in upright[..] + sideways {
@@ -197,7 +170,7 @@ fn sizes_with_tags_in_the_way(tab: BrowserTab) -> List<(Int, Int)> {
 
 test "no tag covers an animal or another tag, at any stage of a round" {
   set_time_limit(5m)
-  tab = open_screen(1366, 768).tab
+  tab = open_game("/?dive=42", size: (1366, 768), pointer: each(Pointer.all), motion: :reduced)
   practice_in(tab, each(Tank.tide_pool, Tank.kelp_forest, Tank.abyss))
   lineup = study(tab)
   expect sizes_with_tags_in_the_way(tab) == []
@@ -221,7 +194,7 @@ test "each kind of phone, and a tablet, has its own size of animal and its place
   set_time_limit(3m)
 
   // After the window come the widths of an animal and of the sign, at the start and at the end.
-  ((width, height), animals, signs) = each(
+  (size, animals, signs) = each(
     ((360, 640), (152, 96), (none, none)),
     ((360, 801), (173, 98), (none, none)),
     ((700, 360), (149, 90), (none, some(184))),
@@ -229,7 +202,7 @@ test "each kind of phone, and a tablet, has its own size of animal and its place
     ((768, 1024), (244, 139), (none, none)),
   )
 
-  tab = open_screen(width, height).tab
+  tab = open_game("/?dive=42", size: size, pointer: each(Pointer.all), motion: :reduced)
   for round in dive_42[..8] {
     tab.press("{round.stranger}")
     tab.press("n")

@@ -1,7 +1,8 @@
 import test_tabs { BrowserTab, css }
-import ./helpers/playing { drawn_lines, headline, open_game, pick, practice_in, study }
-import ./tanks { Tank }
+import ./helpers/opening { open_game }
+import ./helpers/playing { drawn_lines, headline, pick, practice_in, study }
 import ./helpers/tracing { traced_arms }
+import ./tanks { Tank }
 
 with test_tabs
 

@@ -1,13 +1,14 @@
 // Ticking limbs off in the close look.
-import test_tabs { BrowserTab, css, open_blank_tab, wait }
+import test_tabs { css, wait }
 import ./helpers/looking {
-  arm_of, click_at, click_limb, close_lines, gray_counts, gray_limbs, open_still, pair, pixel_of,
+  arm_of, click_at, click_limb, close_lines, gray_counts, gray_limbs, pair, pixel_of,
   reach_round_9_of_dive_311, show, tick_arm,
 }
+import ./helpers/opening { open_game }
 import ./helpers/playing { headline, pick, practice_in, study, worth }
+import ./helpers/tracing { Trace, far_end, traced_arms }
 import ./point { Point }
 import ./sides { Side }
-import ./helpers/tracing { Trace, far_end, traced_arms }
 
 with test_tabs
 
@@ -26,7 +27,7 @@ fn are_same(one: [Trace], other: [Trace]) -> Bool {
 
 test "a tap ticks a branch, one nearer the body takes it in, and one on its tip clears it all" {
   set_time_limit(2m)
-  tab = open_still(360, 640, 42)
+  tab = open_game("/?dive=42", size: (360, 640), motion: :reduced)
   save = tab.stored(:local, "odd-basket-star")
   tab.click("Look closer")
   arm = arm_of(tab, :second, 4)
@@ -46,7 +47,7 @@ test "a tap ticks a branch, one nearer the body takes it in, and one on its tip 
 
 test "every limb of the largest animals ticks just what grows from it, curled or straight" {
   set_time_limit(10m)
-  tab = open_still(360, 640, 311)
+  tab = open_game("/?dive=311", size: (360, 640), motion: :reduced)
   reach_round_9_of_dive_311(tab)
   pick(tab, 2)
   tab.press("c")
@@ -64,8 +65,8 @@ test "every limb of the largest animals ticks just what grows from it, curled or
 // The first animal's lowest point is in a tip, and has nothing of that animal below it.
 test "a tap reaches 20 pixels on any screen, even from outside the animal's frame" {
   set_time_limit(2m)
-  (width, height) = each((390, 844), (844, 390), (1366, 768))
-  tab = open_still(width, height, 42)
+  size = each((390, 844), (844, 390), (1366, 768))
+  tab = open_game("/?dive=42", size: size, motion: :reduced)
   tab.press("c")
   lowest = close_lines(tab, :first).flat_map(line => line).max_by(point => point.y.ordered_bits())
     else panic("nothing is drawn")
@@ -78,11 +79,7 @@ test "a tap reaches 20 pixels on any screen, even from outside the animal's fram
 
 test "a finger ticks too, and ticks follow their animal from side to side" {
   set_time_limit(2m)
-  tab = open_blank_tab()
-  tab.add_touch_screen()
-  tab.set_reduced_motion(true)
-  tab.resize(360, 640)
-  tab.visit("/?dive=42")
+  tab = open_game("/?dive=42", size: (360, 640), pointer: :touch, motion: :reduced)
   tab.press("c")
   pixel = pixel_of(tab, :first, arm_of(tab, :first, 2)[0][4])
   tab.finger_down(css(".bench"), pixel.x, pixel.y)
@@ -96,9 +93,7 @@ test "a finger ticks too, and ticks follow their animal from side to side" {
 
 test "ticks land on the limbs of an animal that has drifted" {
   set_time_limit(2m)
-  tab = open_blank_tab()
-  tab.set_frame_rate(4)
-  tab.visit("/?dive=42")
+  tab = open_game("/?dive=42")
   wait(8s)
   tab.press("c")
   for tip in arm_of(tab, :second, 4).filter(line => line.size > 8) {
@@ -111,7 +106,7 @@ test "ticks land on the limbs of an animal that has drifted" {
 
 test "ticking is free under the lamp too, and nothing is ticked once the round is over" {
   set_time_limit(2m)
-  tab = open_still(1366, 768, 42)
+  tab = open_game("/?dive=42", size: (1366, 768), motion: :reduced)
   for key in ["l", "c"] { tab.press(key) }
 
   tick_arm(tab, :first, 2)
@@ -129,7 +124,7 @@ const key_of_ticks = "odd-basket-star-ticks"
 
 test "a reload keeps the ticks and closes the look, and ticks don't put a dive under way" {
   set_time_limit(2m)
-  tab = open_still(360, 640, 42)
+  tab = open_game("/?dive=42", size: (360, 640), motion: :reduced)
   tab.click("Look closer")
   tick_arm(tab, :second, 4)
   tick_arm(tab, :first, 2)
@@ -147,7 +142,7 @@ test "a reload keeps the ticks and closes the look, and ticks don't put a dive u
 
 test "ticks outlast practice and a miss, and unreadable ones take nothing with them" {
   set_time_limit(3m)
-  tab = open_still(360, 640, 42)
+  tab = open_game("/?dive=42", size: (360, 640), motion: :reduced)
   tab.click("Set aside number 3")
   tab.press("c")
   tick_arm(tab, :second, 4)
@@ -181,7 +176,7 @@ test "ticks outlast practice and a miss, and unreadable ones take nothing with t
 
 test "a lost round's ticks are gone from its look, and from the next round" {
   set_time_limit(3m)
-  tab = open_still(1366, 768, 311)
+  tab = open_game("/?dive=311", size: (1366, 768), motion: :reduced)
   reach_round_9_of_dive_311(tab)
   tab.press("c")
   tick_arm(tab, :first, 11)
@@ -201,7 +196,8 @@ test "a lost round's ticks are gone from its look, and from the next round" {
 
 test "two tabs share their ticks, and neither loses one that it hadn't heard of" {
   set_time_limit(2m)
-  (tab, other) = (open_still(360, 640, 42), open_still(360, 640, 42))
+  tab = open_game("/?dive=42", size: (360, 640), motion: :reduced)
+  other = open_game("/?dive=42", size: (360, 640), motion: :reduced)
   for one in [tab, other] { one.press("c") }
 
   tick_arm(other, :second, 4)
@@ -216,7 +212,7 @@ test "two tabs share their ticks, and neither loses one that it hadn't heard of"
 
 test "ticks still work in a browser that can't save them" {
   set_time_limit(2m)
-  tab = open_still(1366, 768, 42)
+  tab = open_game("/?dive=42", size: (1366, 768), motion: :reduced)
   tab.set_storage_full(true)
   tab.press("c")
   tick_arm(tab, :second, 4)
@@ -226,7 +222,7 @@ test "ticks still work in a browser that can't save them" {
 
 test "practice has its own ticks and marks, which go with its round and leave the dive's alone" {
   set_time_limit(3m)
-  tab = open_still(1366, 768, 42)
+  tab = open_game("/?dive=42", size: (1366, 768), motion: :reduced)
   tab.press("c")
   tick_arm(tab, :second, 4)
   tab.press("escape")

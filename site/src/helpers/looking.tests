@@ -1,19 +1,10 @@
 // Helpers for the tests of the close look.
-import test_tabs { BrowserTab, css, open_blank_tab }
+import test_tabs { BrowserTab, css }
 import ../dive { tank_for }
 import ../point { Point }
 import ../round { Round }
 import ../sides { Side }
 import ./tracing { Trace, traced_arms, traces }
-
-// With reduced motion, everything is in its final place at once.
-pub fn open_still(width: Int, height: Int, dive: Int) -> BrowserTab {
-  tab = open_blank_tab()
-  tab.set_reduced_motion(true)
-  tab.resize(width, height)
-  tab.visit("/?dive={dive}")
-  tab
-}
 
 pub fn reach_round_9_of_dive_311(tab: BrowserTab) {
   for round in 0..8 {

@@ -1,22 +1,8 @@
 // Helpers for the page's tests, which find the stranger by reading the drawings.
-import test_tabs { BrowserTab, css, open_blank_tab }
-import ./spelling { Patterns }
+import test_tabs { BrowserTab, css }
 import ../tanks { Tank }
+import ./spelling { Patterns }
 import ./tracing { Trace, traced_arms, traces }
-
-pub fn open_game(address: Str = "/") -> BrowserTab {
-  tab = open_blank_tab()
-  tab.set_frame_rate(4)
-  tab.visit(address)
-  tab
-}
-
-// A touch screen has larger buttons, so a test of fit that starts here runs with one and without.
-pub fn open_each_device() -> BrowserTab {
-  tab = open_blank_tab()
-  if each(false, true) { tab.add_touch_screen() }
-  tab
-}
 
 // Animals are numbered from 1 here, as they are on the page.
 pub fn drawn_arm(tab: BrowserTab, number: Int, arm: Int) -> List<Trace> {
