@@ -1,6 +1,7 @@
 import test_tabs { css, wait }
 import ./helpers/opening { open_game }
 import ./helpers/playing { drawn_lines, headline, pick, practice_in, study }
+import ./helpers/saving { saved }
 import ./keys
 
 with test_tabs
@@ -131,7 +132,7 @@ test "no shortcut acts again while its key is held, even in the next round" {
   tab.key_down(key)
   pick(tab, 1)
   if key != "n" { tab.click("Next round") }
-  before = (tab.stored(:local, "odd-basket-star"), tab.count(css(".still")))
+  before = (saved(tab), tab.count(css(".still")))
   tab.key_repeat(key)
-  expect (tab.stored(:local, "odd-basket-star"), tab.count(css(".still"))) == before
+  expect (saved(tab), tab.count(css(".still"))) == before
 }

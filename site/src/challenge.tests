@@ -2,13 +2,14 @@ import test_tabs { BrowserTab, css }
 import ./helpers/opening { open_game }
 import ./helpers/playing { drawn_lines, pick, study }
 import ./helpers/recorded { RecordedRound, dive_42 }
+import ./helpers/saving { saved }
 import ./helpers/spelling { spellings }
 import ./helpers/tracing { traced_arms }
 import ./round { puzzle_for }
 
 with test_tabs
 
-fn saved_dive(tab: BrowserTab) -> Text { tab.stored(:local, "odd-basket-star") else "" }
+fn saved_dive(tab: BrowserTab) -> Text { saved(tab) else "" }
 
 test "a link gives two people the same dive" {
   (mine, yours) = (open_game("/?dive=42"), open_game("/?dive=42", browser: "friend"))
@@ -53,11 +54,11 @@ test "a link asks before it replaces a dive that's under way, and asks only once
 test "a link asks even if the only move so far was a miss or the lamp, and Escape means no" {
   tab = open_game("/?dive=42")
   tab.press(each("2", "l"))
-  saved = saved_dive(tab)
+  save = saved_dive(tab)
   tab.visit("/?dive=43")
   expect tab.is_visible("Keep mine")
   tab.press("escape")
-  expect not tab.is_visible("Keep mine") and saved_dive(tab) == saved
+  expect not tab.is_visible("Keep mine") and saved_dive(tab) == save
 }
 
 test "a link to no dive, or to the one in hand, changes nothing" {

@@ -1,18 +1,19 @@
 import test_tabs { BrowserTab, css, role, wait }
-import ./helpers/looking {
-  close_arm, close_lines, gray_limbs, pair, reach_round_9_of_dive_311, show, tick_arm, tips,
-}
+import ./helpers/looking { close_arm, close_lines, gray_limbs, pair, show, tick_arm }
 import ./helpers/measuring { any_overlap, is_in_view }
 import ./helpers/opening { Pointer, open_game }
-import ./helpers/playing { drawn_lines, headline, pick, practice_in, study, worth }
-import ./helpers/tracing { Trace, far_end, traced_arms, traces }
+import ./helpers/playing {
+  drawn_lines, headline, pick, practice_in, reach_round_9_of_dive_311, set_aside, study, worth,
+}
+import ./helpers/saving { saved }
+import ./helpers/tracing { Trace, far_end, tips, traced_arms, traces }
 import ./tanks { Tank }
 
 with test_tabs
 
 test "the look shows two animals, which can be switched, and the keys that play do nothing" {
   tab = open_game("/?dive=42")
-  save = tab.stored(:local, "odd-basket-star")
+  save = saved(tab)
   tab.click("Look closer")
   expect pair(tab) == "1, 2"
   expect tips(close_lines(tab, :first)) == [4, 4, 3, 3, 2]
@@ -26,7 +27,7 @@ test "the look shows two animals, which can be switched, and the keys that play 
   expect pair(tab) == "3, 1"
   tab.press("escape")
   expect pair(tab) == "" and tab.is_enabled("Lamp (1 pearl)") and worth(tab) == "3 pearls"
-  expect tab.stored(:local, "odd-basket-star") == save and tab.is_focused("Look closer")
+  expect saved(tab) == save and tab.is_focused("Look closer")
 }
 
 test "the look opens on the suspects, and its eyes and picks work as the tank's do" {
@@ -41,7 +42,7 @@ test "the look opens on the suspects, and its eyes and picks work as the tank's 
 
   expect tab.count(css(".side [aria-pressed='true'].aside")) == 2
   tab.click("Back to the tank")
-  expect tab.texts(css(".set-aside b")) == ["1", "3", "4"]
+  expect set_aside(tab) == ["1", "3", "4"]
   wait(3s)
   tab.press("c")
   expect pair(tab) == "1, 5"
@@ -309,7 +310,7 @@ test "Escape closes the look when the pointer has come back to an eye that it cl
   wait(1s)
   expect tab.texts(role(:tooltip)) == ["Bring back"]
   escape_from_look(tab)
-  expect tab.texts(css(".set-aside b")) == ["1"] and worth(tab) == "3 pearls"
+  expect set_aside(tab) == ["1"] and worth(tab) == "3 pearls"
 }
 
 test "Escape closes the look wherever the pointer rests, and however the focus came to be" {

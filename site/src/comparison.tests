@@ -1,6 +1,7 @@
 import test_tabs { BrowserTab, css }
 import ./helpers/opening { open_game }
 import ./helpers/playing { drawn_arm, pick, practice_in, study }
+import ./helpers/spelling { spelled_tips }
 import ./helpers/tracing { Trace, far_end, traced_arms, traces }
 import ./point { Point }
 import ./tanks { Tank }
@@ -16,7 +17,7 @@ fn check_half(tab: BrowserTab, arm: Int, role: Str, number: Int) -> Int {
   pattern =
     traced_arms(charted(tab, arm, ".of-{role} .limbs") + charted(tab, arm, ".of-{role} .twig"))
   expect pattern == traced_arms(drawn_arm(tab, number, arm))
-  pattern[0].bytes.count(c => c == '.')
+  spelled_tips(pattern)[0]
 }
 
 test "the chart shows the animals' own arms, counts their tips and threads those that match" {

@@ -1,11 +1,11 @@
 // How a round ends on a screen that's upright: all of it in view, and the animals in order.
 import test_tabs { BoundingBox, BrowserTab, css, wait }
-import ./dive { tank_for }
 import ./helpers/measuring { any_overlap, is_in_view }
 import ./helpers/opening { Pointer, open_game }
-import ./helpers/playing { headline, pick, practice_in, study }
+import ./helpers/playing {
+  headline, pick, practice_in, reach_round_9_of_dive_311, study, win_rounds_of_dive_42,
+}
 import ./helpers/recorded { dive_42 }
-import ./round { Round }
 import ./tanks { Tank }
 
 with test_tabs
@@ -57,11 +57,7 @@ test "a small phone shows a lost round's five animals in order, with the chart a
   set_time_limit(3m)
   (width, height) = each((360, 640), (390, 664))
   tab = open_game("/?dive=311", size: (width, height), pointer: each(Pointer.all))
-  for round in 0..8 {
-    tab.press("{Round(tank_for(round), 3110 + round).stranger + 1}")
-    tab.press("n")
-  }
-
+  reach_round_9_of_dive_311(tab)
   pick(tab, 1)
   pick(tab, 2)
   wait(3s)
@@ -116,11 +112,7 @@ test "practice rounds end wholly in view and in order, won or lost, in every tan
 test "on a tall phone, the sign is clear of round 9's chart" {
   set_time_limit(2m)
   tab = open_game("/?dive=42", pointer: each(Pointer.all), motion: :reduced)
-  for round in dive_42[..8] {
-    tab.press("{round.stranger}")
-    tab.press("n")
-  }
-
+  win_rounds_of_dive_42(tab, 8)
   tab.press("{dive_42[8].stranger}")
   for (width, height) in [(360, 804), (375, 812), (390, 844), (393, 852)] {
     tab.resize(width, height)

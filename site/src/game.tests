@@ -2,6 +2,7 @@ import test_tabs { BrowserTab, css }
 import ./helpers/looking { pair }
 import ./helpers/opening { open_game }
 import ./helpers/playing { headline, pick, study }
+import ./helpers/saving { marks_key, save_key, saved }
 
 with test_tabs
 
@@ -65,18 +66,16 @@ test "two tabs play the same dive" {
 test "a save that can't be read gives a fresh dive" {
   tab = open_game()
   play_round(tab, 0)
-  saved = tab.stored(:local, "odd-basket-star") else panic("nothing was saved")
-  tab.store(:local, "odd-basket-star", saved.replace(`"stranger":`, `"stranger":9`))
+  save = saved(tab) else panic("nothing was saved")
+  tab.store(:local, save_key, save.replace(`"stranger":`, `"stranger":9`))
   tab.reload()
   pick(tab, study(tab).stranger)
   expect headline(tab) == "Found it! You win 3 pearls." and score(tab) == "3 pearls"
 }
 
-fn saved(tab: BrowserTab) -> Text? { tab.stored(:local, "odd-basket-star") }
-
 // Gives a tab the save that was made elsewhere, without telling it, as if it had been frozen.
 fn leave_behind(tab: BrowserTab, ahead: BrowserTab) {
-  tab.store(:local, "odd-basket-star", saved(ahead), is_heard: false)
+  tab.store(:local, save_key, saved(ahead), is_heard: false)
 }
 
 test "a tab that has fallen behind doesn't pick in a round that it hasn't shown" {
@@ -96,7 +95,7 @@ test "an old summary doesn't replace a dive that has since begun" {
   play_round(ahead, 0)
   ahead.click("Set aside number 2")
   leave_behind(tab, ahead)
-  tab.store(:local, "odd-basket-star-marks", ahead.stored(:local, "odd-basket-star-marks"))
+  tab.store(:local, marks_key, ahead.stored(:local, marks_key))
   tab.click("Dive again")
   expect place(tab) == "Tide Pool · Round 2 of 10" and saved(tab) == saved(ahead)
   expect tab.texts(css(".set-aside b")) == ["2"]

@@ -1,4 +1,4 @@
-import ./helpers/spelling { spellings }
+import ./helpers/spelling { spelled_tips, spellings }
 
 // The limb without any fork that's beyond this many rings.
 fn trimmed(limb: Limb, rings: Int) -> Limb {
@@ -12,9 +12,7 @@ fn seen_to_ring(arms: [Limb], ring: Int) -> List<Text> {
   spellings(arms.map(arm => trimmed(arm, ring)))
 }
 
-fn counted_tips(arms: [Limb]) -> List<Int> {
-  spellings(arms).map(arm => Int(arm.bytes.count(c => c == '.'))).sorted()
-}
+fn counted_tips(arms: [Limb]) -> List<Int> { spelled_tips(spellings(arms)) }
 
 test "the stranger first differs on its tank's ring, and has as many tips" (tank: Tank, seed: u32) {
   var rng = random.new(seed)

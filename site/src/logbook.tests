@@ -3,6 +3,7 @@ import test_tabs { BrowserTab, css }
 import ./helpers/opening { open_game }
 import ./helpers/playing { headline, study }
 import ./helpers/recorded { dive_42 }
+import ./helpers/saving { save_key, saved, unread_save_key }
 
 with test_tabs
 
@@ -29,7 +30,7 @@ fn wins(count: Size) -> List<Text> { List.filled(count, Text(won)) }
 
 fn open_save(save: Str) -> BrowserTab {
   tab = open_game()
-  tab.store(:local, "odd-basket-star", save)
+  tab.store(:local, save_key, save)
   tab.reload()
   tab
 }
@@ -77,7 +78,7 @@ test "a save that no play could produce gives a fresh dive" {
 
   // The refused text is kept beside the fresh dive, even after a move.
   tab.click("Lamp (1 pearl)")
-  expect tab.stored(:local, "odd-basket-star.unread") == save
+  expect tab.stored(:local, unread_save_key) == save
 }
 
 fn finish_with_no_pearls(tab: BrowserTab) {
@@ -98,7 +99,7 @@ test "taking up a link keeps the best score" {
 }
 
 fn saves_best_of_21(tab: BrowserTab) -> Bool {
-  save = tab.stored(:local, "odd-basket-star") else return false
+  save = saved(tab) else return false
   save.ends_with(`"best":21}`)
 }
 

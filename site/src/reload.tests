@@ -2,12 +2,12 @@
 import random
 import test_tabs { BrowserTab, css, wait }
 import ./helpers/opening { open_game }
-import ./helpers/playing { drawn_lines, pick, practice_in }
+import ./helpers/playing { drawn_lines, pick, practice_in, set_aside }
+import ./helpers/saving { marks_key, save_key, saved, unread_save_key, water_key }
+import ./helpers/stepping { Step, can_mark, take_step }
 import ./helpers/tracing { traced_arms }
 
 with test_tabs
-
-fn set_aside(tab: BrowserTab) -> List<Text> { tab.texts(css(".set-aside b")) }
 
 fn is_water_moving(tab: BrowserTab) -> Bool {
   at_first = drawn_lines(tab, 1)
@@ -48,11 +48,11 @@ test "a first visit's dive outlasts a reload, and a mark doesn't put it under wa
 }
 
 test "the dive that replaces an unreadable save outlasts a reload, and a second tab shows it too" {
-  tab = open_game(before_loading: it => it.store(:local, "odd-basket-star", "squid"))
+  tab = open_game(before_loading: it => it.store(:local, save_key, "squid"))
   dealt = patterns(tab)
   tab.reload()
   expect patterns(tab) == dealt and patterns(open_game()) == dealt
-  expect tab.stored(:local, "odd-basket-star.unread") == "squid"
+  expect tab.stored(:local, unread_save_key) == "squid"
 }
 
 test "two first visitors are dealt different dives" {
@@ -82,11 +82,11 @@ test "a choice of water that can't be read is forgotten, and the dive is kept" {
   tab = open_game("/?dive=42")
   for key in ["1", "n", "2", "s"] { tab.press(key) }
 
-  save = tab.stored(:local, "odd-basket-star")
-  expect tab.stored(:local, "odd-basket-star-still") == "true"
-  tab.store(:local, "odd-basket-star-still", each("", "tru", "7"))
+  save = saved(tab)
+  expect tab.stored(:local, water_key) == "true"
+  tab.store(:local, water_key, each("", "tru", "7"))
   tab.reload()
-  expect is_water_moving(tab) and tab.stored(:local, "odd-basket-star") == save
+  expect is_water_moving(tab) and saved(tab) == save
   expect tab.texts(css(".place, .score")) == ["Tide Pool · Round 2 of 10", "3 pearls"]
   tab.press("s")
   tab.reload()
@@ -98,11 +98,11 @@ test "marks that can't be read are forgotten, and the dive is kept" {
   for key in ["1", "n", "2"] { tab.press(key) }
 
   tab.click("Set aside number 1")
-  save = tab.stored(:local, "odd-basket-star")
-  marks = tab.stored(:local, "odd-basket-star-marks") else panic("no marks were saved")
-  tab.store(:local, "odd-basket-star-marks", each("", marks[..9], marks.replace("421", "true")))
+  save = saved(tab)
+  marks = tab.stored(:local, marks_key) else panic("no marks were saved")
+  tab.store(:local, marks_key, each("", marks[..9], marks.replace("421", "true")))
   tab.reload()
-  expect set_aside(tab) == [] and tab.stored(:local, "odd-basket-star") == save
+  expect set_aside(tab) == [] and saved(tab) == save
   expect tab.texts(css(".place, .score")) == ["Tide Pool · Round 2 of 10", "3 pearls"]
   tab.click("Set aside number 3")
   tab.reload()
@@ -147,15 +147,6 @@ test "marks and the pause still work in a browser that can't save them" {
   expect tab.has_text(css("body"), "couldn't be saved")
 }
 
-type Step =
-  | mark(Int)
-  | choose(Int)
-  | light_lamp
-  | move_on
-  | toggle_water
-  | mark_in_practice(Int)
-  | follow_link(Int, is_accepted: Bool)
-
 const every_step: List<Step> = [
   :mark(1), :mark(2), :mark(3), :choose(1), :choose(2), :choose(3), :light_lamp, :move_on,
   :toggle_water, :mark_in_practice(2), :follow_link(42, true), :follow_link(43, true),
@@ -165,45 +156,19 @@ const every_step: List<Step> = [
 // What the player has asked for so far. A first visit's dive has no link.
 data Wishes { marks: Set<Int> = Set(), is_still: Bool = false, link: Int? = none }
 
-fn can_mark(tab: BrowserTab, number: Int) -> Bool { tab.is_visible("Set aside number {number}") }
-
-fn take_step(tab: BrowserTab, step: Step, edit wishes: Wishes) {
+fn Wishes.note(edit self, step: Step) {
   match step {
-    :mark(number) => if can_mark(tab, number) {
-      tab.click("Set aside number {number}")
-      if wishes.marks.has(number) {
-        _ = wishes.marks.swap_remove(number)
-      } else {
-        wishes.marks.add(number)
-      }
+    :mark(number) => if @marks.has(number) {
+      _ = @marks.swap_remove(number)
+    } else {
+      @marks.add(number)
     }
-    :choose(number) => tab.press("{number}")
-    :light_lamp => tab.press("l")
-    :move_on => {
-      if tab.is_visible(css("footer .primary")) { wishes.marks = Set() }
-      tab.press("n")
+    :move_on => @marks = Set()
+    :toggle_water => @is_still = not @is_still
+    :follow_link(number, _) => if @link != some(number) {
+      self = Wishes { is_still: @is_still, link: number }
     }
-    :toggle_water => {
-      tab.press("s")
-      wishes.is_still = not wishes.is_still
-    }
-    :mark_in_practice(number) => {
-      practice_in(tab, :tide_pool)
-      tab.click("Set aside number {number}")
-      expect set_aside(tab) == ["{number}"]
-      tab.click("Back to the dive")
-    }
-    :follow_link(number, is_accepted) => {
-      tab.visit("/?dive={number}")
-      is_asked = tab.is_visible("Keep mine")
-      if is_asked {
-        tab.click(if is_accepted { "Start it" } else { "Keep mine" })
-      }
-
-      if wishes.link != some(number) and (is_accepted or not is_asked) {
-        wishes = Wishes { is_still: wishes.is_still, link: number }
-      }
-    }
+    :choose(_) | :light_lamp | :mark_in_practice(_) => {}
   }
 }
 
@@ -211,7 +176,7 @@ fn check_reloads(steps: [Step]) {
   tab = open_game()
   var wishes = Wishes {}
   for step in steps {
-    take_step(tab, step, edit wishes)
+    if take_step(tab, step) { wishes.note(step) }
     before = (tab.screen(), patterns(tab))
     tab.reload()
     expect (tab.screen(), patterns(tab)) == before

@@ -4,8 +4,9 @@ import test_tabs { BrowserTab, css }
 import ./dive { Dive, has_no_repeats }
 import ./helpers/opening { open_game }
 import ./helpers/playing { drawn_lines, drawn_patterns, headline, pick, practice_in, study, worth }
+import ./helpers/saving { save_key, saved }
 import ./helpers/spelling { Patterns, both_patterns }
-import ./helpers/tracing { traced_arms }
+import ./helpers/tracing { tips, traced_arms }
 import ./logbook { Logbook }
 
 with test_tabs
@@ -38,7 +39,7 @@ fn play_dive(tab: BrowserTab, reloads: Bool = false) -> List<Seen> {
 fn count_puzzles(rounds: [Seen]) -> Int { Set.of(rounds.map(seen => seen.patterns)).size }
 
 fn saved_logbook(tab: BrowserTab) -> Logbook {
-  text = tab.stored(:local, "odd-basket-star") else panic("nothing was saved")
+  text = saved(tab) else panic("nothing was saved")
   json.try_decode<Logbook>(text) else panic("the save can't be read")
 }
 
@@ -85,7 +86,7 @@ test "two hundred more dives have no repeats, and are as varied as ever" {
   var dives = List<List<Seen>>()
   var logbook = finished(saved_logbook(tab))
   for _ in 0..200 {
-    tab.store(:local, "odd-basket-star", json.encode(logbook))
+    tab.store(:local, save_key, json.encode(logbook))
     tab.click("Dive again")
     logbook = finished(saved_logbook(tab))
     dives.push(rounds_of(logbook.dive))
@@ -100,7 +101,7 @@ test "two hundred more dives have no repeats, and are as varied as ever" {
 test "a friend's link to a later dive has the same ten puzzles and strangers" {
   set_time_limit(3m)
   tab = open_game()
-  tab.store(:local, "odd-basket-star", json.encode(finished(saved_logbook(tab))))
+  tab.store(:local, save_key, json.encode(finished(saved_logbook(tab))))
   tab.click("Dive again")
   mine = play_dive(tab)
   tab.click("Challenge a friend")
@@ -115,7 +116,7 @@ test "a save that's lost while the page is open leaves a dive with no repeats" {
   set_time_limit(3m)
   (left, number) = each((none, 1), (some("squid"), 42))
   tab = open_game("/?dive=42")
-  tab.store(:local, "odd-basket-star", left)
+  tab.store(:local, save_key, left)
   tab.press("l")
   dive = finished(saved_logbook(tab)).dive
   expect dive.number == number and count_puzzles(rounds_of(dive)) == 10
@@ -127,19 +128,15 @@ test "a first visit in a browser that can't save has no repeats" {
   expect count_puzzles(play_dive(tab)) == 10
 }
 
-fn tips_by_arm(tab: BrowserTab, number: Int) -> List<Int> {
-  arms = traced_arms(drawn_lines(tab, number))
-  arms.map(arm => Int(arm.bytes.count(c => c == '.'))).sorted().reversed()
-}
-
 test "dive 29's first two rounds share only one pattern, which is no repeat" {
   tab = open_game("/?dive=29")
   companions = traced_arms(drawn_lines(tab, 1))
   expect study(tab).stranger == 3
-  expect tips_by_arm(tab, 1) == [4, 4, 3, 3, 2] and tips_by_arm(tab, 3) == [4, 3, 3, 3, 3]
+  expect tips(drawn_lines(tab, 1)) == [4, 4, 3, 3, 2]
+    and tips(drawn_lines(tab, 3)) == [4, 3, 3, 3, 3]
   pick(tab, 3)
   tab.click("Next round")
-  expect study(tab).stranger == 1 and tips_by_arm(tab, 1) == [4, 4, 4, 2, 2]
+  expect study(tab).stranger == 1 and tips(drawn_lines(tab, 1)) == [4, 4, 4, 2, 2]
   expect traced_arms(drawn_lines(tab, 2)) == companions
   expect has_no_repeats(29)
 }

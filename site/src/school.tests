@@ -3,6 +3,7 @@ import ./helpers/looking { close_lines, pair, show }
 import ./helpers/measuring { are_apart }
 import ./helpers/opening { Pointer, open_game }
 import ./helpers/playing { drawn_lines, pick, practice_in, study, worth }
+import ./helpers/saving { save_key, saved }
 import ./helpers/tracing { Trace, far_end, traces }
 import ./point { Point }
 import ./tanks { Tank }
@@ -121,7 +122,7 @@ test "when the save is erased, the round that was won starts again with its anim
   tab = open_game("/?dive=1")
   pick(tab, 3)
   wait(3s)
-  tab.store(:local, "odd-basket-star", none)
+  tab.store(:local, save_key, none)
   expect worth(tab) == "3 pearls" and straight_animals(tab) == []
   pick(tab, 3)
   wait(3s)
@@ -135,7 +136,7 @@ fn save_after(picks: [Int]) -> Text? {
   other = open_game("/?dive=42", browser: "after {picks.map(number => "{number}").join("")}")
   for number in picks { pick(other, number) }
 
-  save = other.stored(:local, "odd-basket-star")
+  save = saved(other)
   other.close()
   save
 }
@@ -147,10 +148,10 @@ test "a round shows only what its own picks reveal, whatever the page showed of 
   tab = open_game("/?dive=42")
   for after, picks in pick_histories {
     if picks.has(1) or picks.size == 2 { continue }
-    tab.store(:local, "odd-basket-star", saves[before])
+    tab.store(:local, save_key, saves[before])
     wait(3s)
     tab.press("c")
-    tab.store(:local, "odd-basket-star", saves[after])
+    tab.store(:local, save_key, saves[after])
     expect straight_animals(tab).all(number => picks.has(number)) and tab.count(css(".paired")) == 0
 
     // A look that opened after the round had its stranger on the second side.

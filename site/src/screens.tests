@@ -2,7 +2,7 @@
 import test_tabs { BoundingBox, BrowserTab, css }
 import ./helpers/measuring { any_overlap, are_apart, is_in_view }
 import ./helpers/opening { Pointer, WindowSize, open_game }
-import ./helpers/playing { pick, practice_in, study }
+import ./helpers/playing { pick, practice_in, study, win_rounds_of_dive_42 }
 import ./helpers/recorded { dive_42 }
 import ./tanks { Tank }
 
@@ -63,18 +63,11 @@ fn cut_off(tab: BrowserTab, size: WindowSize, selector: Str) -> List<BoundingBox
     .filter(box => box.x < -1.0 or box.x + box.width > F64(size.0) + 1.0)
 }
 
-fn finish_dive(tab: BrowserTab) {
-  for round in dive_42 {
-    tab.press("{round.stranger}")
-    tab.press("n")
-  }
-}
-
 test "a phone on its side shows the whole width of a dive's summary" {
   set_time_limit(2m)
   size = (667, 375)
   tab = open_game("/?dive=42", size: size, pointer: each(Pointer.all), motion: :reduced)
-  finish_dive(tab)
+  win_rounds_of_dive_42(tab, 10)
   expect cut_off(tab, size, ".tally, .pearls, .summary button") == []
 }
 
@@ -101,7 +94,7 @@ test "nothing is cut off at the sides, on any screen and in a window of any shap
     tab.click(closer)
   }
 
-  finish_dive(tab)
+  win_rounds_of_dive_42(tab, 10)
   expect sizes_that_cut_off(tab) == []
   practice_in(tab, :abyss)
   pick(tab, study(tab).stranger)
@@ -203,11 +196,7 @@ test "each kind of phone, and a tablet, has its own size of animal and its place
   )
 
   tab = open_game("/?dive=42", size: size, pointer: each(Pointer.all), motion: :reduced)
-  for round in dive_42[..8] {
-    tab.press("{round.stranger}")
-    tab.press("n")
-  }
-
+  win_rounds_of_dive_42(tab, 8)
   expect are_animals_as_wide_as(tab, animals.0) and width_beside_tank(tab) == signs.0
   pick(tab, 3)
   expect are_animals_as_wide_as(tab, animals.1) and width_beside_tank(tab) == signs.1

@@ -1,7 +1,9 @@
 import test_tabs { BrowserTab, css }
 import ./helpers/opening { open_game }
-import ./helpers/playing { drawn_lines, headline, pick, practice_in, study }
-import ./helpers/tracing { traced_arms }
+import ./helpers/playing { drawn_lines, headline, pick, practice_in, set_aside, study }
+import ./helpers/saving { saved }
+import ./helpers/stepping { Step, take_step }
+import ./helpers/tracing { tips }
 import ./tanks { Tank }
 
 with test_tabs
@@ -14,8 +16,8 @@ test "each tank has the animals and tips that it's listed with" {
   animals = tab.count(css(".animal"))
   tab.click("Practice")
   for number in 1..=animals {
-    tips = traced_arms(drawn_lines(tab, number)).join("").bytes.count(c => c == '.')
-    listing = "{animals} animals · {tips} tips · twig {Int(tank) + 2} forks from the center"
+    count = tips(drawn_lines(tab, number)).sum()
+    listing = "{animals} animals · {count} tips · twig {Int(tank) + 2} forks from the center"
     expect tab.texts(css(".tanks small"))[Int(tank)] == listing
   }
 }
@@ -45,38 +47,25 @@ test "an animal that was set aside in the dive still is after some practice" {
   practice_in(tab, :tide_pool)
   expect tab.count(css(".set-aside")) == 0
   tab.click("Back to the dive")
-  expect tab.texts(css(".set-aside b")) == ["2"]
+  expect set_aside(tab) == ["2"]
 }
 
-type Step = set_aside(Int) | choose(Int) | light_lamp | move_on
-
-const steps: List<Step> = [:set_aside(2), :choose(1), :choose(2), :light_lamp, :move_on]
-
-fn take_step(tab: BrowserTab, step: Step) {
-  match step {
-    :set_aside(number) => {
-      if tab.is_visible("Set aside number {number}") { tab.click("Set aside number {number}") }
-    }
-    :choose(number) => tab.press("{number}")
-    :light_lamp => tab.press("l")
-    :move_on => tab.press("n")
-  }
-}
+const steps: List<Step> = [:mark(2), :choose(1), :choose(2), :light_lamp, :move_on]
 
 // The score and the sign, how each animal is marked, and the save.
 fn dive_as_left(tab: BrowserTab) -> (List<Text>, List<Text?>, Text?) {
   marks = [1, 2, 3].map(number => tab.attribute(css(".animal:nth-child({number})"), "class"))
-  (tab.texts(css("header, footer")), marks, tab.stored(:local, "odd-basket-star"))
+  (tab.texts(css("header, footer")), marks, saved(tab))
 }
 
 test "whatever is done in practice, the dive looks the same afterward, and its save is untouched" {
   set_time_limit(2m)
   tab = open_game("/?dive=42")
-  for step in [Step.set_aside(3), each(steps)] { take_step(tab, step) }
+  for step in [Step.mark(3), each(steps)] { _ = take_step(tab, step) }
 
   before = dive_as_left(tab)
   practice_in(tab, :tide_pool)
-  for step in [Step.set_aside(1), each(steps), :choose(3), :move_on] { take_step(tab, step) }
+  for step in [Step.mark(1), each(steps), :choose(3), :move_on] { _ = take_step(tab, step) }
 
   tab.click("Back to the dive")
   expect dive_as_left(tab) == before

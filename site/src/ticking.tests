@@ -1,11 +1,14 @@
 // Ticking limbs off in the close look.
 import test_tabs { css, wait }
 import ./helpers/looking {
-  arm_of, click_at, click_limb, close_lines, gray_counts, gray_limbs, pair, pixel_of,
-  reach_round_9_of_dive_311, show, tick_arm,
+  arm_of, click_at, click_limb, close_lines, gray_counts, gray_limbs, pair, pixel_of, show,
+  tick_arm,
 }
 import ./helpers/opening { open_game }
-import ./helpers/playing { headline, pick, practice_in, study, worth }
+import ./helpers/playing {
+  headline, pick, practice_in, reach_round_9_of_dive_311, set_aside, study, worth,
+}
+import ./helpers/saving { saved, ticks_key }
 import ./helpers/tracing { Trace, far_end, traced_arms }
 import ./point { Point }
 import ./sides { Side }
@@ -28,7 +31,7 @@ fn are_same(one: [Trace], other: [Trace]) -> Bool {
 test "a tap ticks a branch, one nearer the body takes it in, and one on its tip clears it all" {
   set_time_limit(2m)
   tab = open_game("/?dive=42", size: (360, 640), motion: :reduced)
-  save = tab.stored(:local, "odd-basket-star")
+  save = saved(tab)
   tab.click("Look closer")
   arm = arm_of(tab, :second, 4)
   [tip, branch] =
@@ -42,7 +45,7 @@ test "a tap ticks a branch, one nearer the body takes it in, and one on its tip 
   expect gray_counts(tab) == [0, 7, 0] and pair(tab) == "1, 2"
   click_limb(tab, :second, tip)
   expect gray_counts(tab) == [0, 0, 0] and gray_limbs(tab, ".second") == []
-  expect tab.stored(:local, "odd-basket-star") == save
+  expect saved(tab) == save
 }
 
 test "every limb of the largest animals ticks just what grows from it, curled or straight" {
@@ -120,8 +123,6 @@ test "ticking is free under the lamp too, and nothing is ticked once the round i
   expect tab.texts(css(".place")) == ["Tide Pool · Round 2 of 10"] and gray_counts(tab) == [0, 0, 0]
 }
 
-const key_of_ticks = "odd-basket-star-ticks"
-
 test "a reload keeps the ticks and closes the look, and ticks don't put a dive under way" {
   set_time_limit(2m)
   tab = open_game("/?dive=42", size: (360, 640), motion: :reduced)
@@ -147,25 +148,25 @@ test "ticks outlast practice and a miss, and unreadable ones take nothing with t
   tab.press("c")
   tick_arm(tab, :second, 4)
   ticked = gray_limbs(tab, ".second")
-  saved = tab.stored(:local, key_of_ticks) else panic("no ticks were saved")
+  ticks = tab.stored(:local, ticks_key) else panic("no ticks were saved")
   tab.press("escape")
   practice_in(tab, :tide_pool)
   expect gray_counts(tab) == [0, 0, 0]
   tab.press("c")
   click_limb(tab, :first, close_lines(tab, :first)[0])
   tab.click(css(".second button", text: "Clear ticks"))
-  expect gray_counts(tab)[0] > 0 and tab.stored(:local, key_of_ticks) == saved
+  expect gray_counts(tab)[0] > 0 and tab.stored(:local, ticks_key) == ticks
   tab.reload()
   expect gray_counts(tab) == [0, 7, 0] and gray_limbs(tab, ".animal:nth-child(2)") == ticked
   pick(tab, 2)
   straight = gray_limbs(tab, ".animal:nth-child(2)")
   expect straight != ticked and traced_arms(straight) == traced_arms(ticked)
   expect gray_counts(tab) == [0, 7, 0] and worth(tab) == "2 pearls"
-  for unreadable in ["", saved[..9], saved.replace("420", "true")] {
-    tab.store(:local, key_of_ticks, unreadable)
+  for unreadable in ["", ticks[..9], ticks.replace("420", "true")] {
+    tab.store(:local, ticks_key, unreadable)
     tab.reload()
     expect gray_counts(tab) == [0, 0, 0] and worth(tab) == "2 pearls"
-    expect tab.texts(css(".set-aside b")) == ["3"]
+    expect set_aside(tab) == ["3"]
   }
 
   tab.press("c")
@@ -183,10 +184,10 @@ test "a lost round's ticks are gone from its look, and from the next round" {
   expect gray_counts(tab) == [21, 0, 0, 0, 0]
   for key in ["escape", "1", "2", "c"] { tab.press(key) }
 
-  saved = tab.stored(:local, key_of_ticks)
+  ticks = tab.stored(:local, ticks_key)
   tick_arm(tab, :second, 11)
   expect pair(tab) == "1, 4" and tab.count(css(".ticked")) == 0
-  expect tab.stored(:local, key_of_ticks) == saved
+  expect tab.stored(:local, ticks_key) == ticks
   for key in ["escape", "n"] { tab.press(key) }
 
   tab.reload()
@@ -202,10 +203,10 @@ test "two tabs share their ticks, and neither loses one that it hadn't heard of"
 
   tick_arm(other, :second, 4)
   expect gray_counts(tab) == [0, 7, 0]
-  unheard = other.stored(:local, key_of_ticks)
+  unheard = other.stored(:local, ticks_key)
   tab.click(css(".second button", text: "Clear ticks"))
   expect gray_counts(other) == [0, 0, 0]
-  tab.store(:local, key_of_ticks, unheard, is_heard: false)
+  tab.store(:local, ticks_key, unheard, is_heard: false)
   tick_arm(tab, :first, 2)
   expect gray_counts(tab) == [3, 7, 0] and gray_counts(other) == [3, 7, 0]
 }
@@ -249,6 +250,6 @@ test "practice has its own ticks and marks, which go with its round and leave th
   expect worth(tab) == "3 pearls" and tab.count(css(".ticked, .shaded, .set-aside")) == 0
 
   tab.click("Back to the dive")
-  expect gray_counts(tab) == [0, 7, 0] and tab.texts(css(".set-aside b")) == ["3"]
+  expect gray_counts(tab) == [0, 7, 0] and set_aside(tab) == ["3"]
   expect tab.texts(css(".score")) == ["0 pearls"]
 }

@@ -1,17 +1,8 @@
 // Helpers for the tests of the close look.
 import test_tabs { BrowserTab, css }
-import ../dive { tank_for }
 import ../point { Point }
-import ../round { Round }
 import ../sides { Side }
-import ./tracing { Trace, traced_arms, traces }
-
-pub fn reach_round_9_of_dive_311(tab: BrowserTab) {
-  for round in 0..8 {
-    tab.press("{Round(tank_for(round), 3110 + round).stranger + 1}")
-    tab.press("n")
-  }
-}
+import ./tracing { Trace, tips, traces }
 
 // The numbers that the sides show, such as "1, 2". It's empty if the look is closed.
 pub fn pair(tab: BrowserTab) -> Text { tab.texts(css(".side h2")).join(", ") }
@@ -26,11 +17,6 @@ pub fn close_arm(tab: BrowserTab, side: Side, arm: Int) -> List<Trace> {
 
 pub fn close_lines(tab: BrowserTab, side: Side) -> List<Trace> {
   [0, 1, 2, 3, 4].flat_map(arm => close_arm(tab, side, arm))
-}
-
-// How many tips each arm has, with the most first.
-pub fn tips(lines: [Trace]) -> List<Int> {
-  traced_arms(lines).map(arm => Int(arm.bytes.count(c => c == '.'))).sorted().reversed()
 }
 
 // Where a point of a side's drawing is in the window, going by where the browser has put the body.

@@ -1,6 +1,9 @@
 // Helpers for the page's tests, which find the stranger by reading the drawings.
 import test_tabs { BrowserTab, css }
+import ../dive { tank_for }
+import ../round { Round }
 import ../tanks { Tank }
+import ./recorded { dive_42 }
 import ./spelling { Patterns }
 import ./tracing { Trace, traced_arms, traces }
 
@@ -39,7 +42,24 @@ pub fn headline(tab: BrowserTab) -> Text { tab.texts(css("footer h2")).join("") 
 
 pub fn worth(tab: BrowserTab) -> Text? { tab.attribute(css("footer .pearls"), "aria-label") }
 
+pub fn set_aside(tab: BrowserTab) -> List<Text> { tab.texts(css(".set-aside b")) }
+
 pub fn practice_in(tab: BrowserTab, tank: Tank) {
   tab.click("Practice")
   tab.click(css(".tanks .in-{tank.name}"))
+}
+
+// Wins the first rounds of dive 42, and moves on from each.
+pub fn win_rounds_of_dive_42(tab: BrowserTab, count: Size) {
+  for round in dive_42[..count] {
+    tab.press("{round.stranger}")
+    tab.press("n")
+  }
+}
+
+pub fn reach_round_9_of_dive_311(tab: BrowserTab) {
+  for round in 0..8 {
+    tab.press("{Round(tank_for(round), 3110 + round).stranger + 1}")
+    tab.press("n")
+  }
 }

@@ -9,6 +9,11 @@ pub fn spelled(limb: Limb) -> Text {
 
 pub fn spellings(arms: [Limb]) -> List<Text> { arms.map(spelled).sorted() }
 
+// How many tips each of these spelled arms has, with the most first.
+pub fn spelled_tips(arms: [Text]) -> List<Int> {
+  arms.map(arm => Int(arm.bytes.count(c => c == '.'))).sorted().reversed()
+}
+
 // A puzzle as a player remembers it: both patterns, sorted so that either could be the stranger's.
 pub type Patterns = List<List<Text>>
 

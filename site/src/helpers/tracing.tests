@@ -1,5 +1,6 @@
 // Reads a drawing back as a player would, from nothing but where its lines meet.
 import ../point { Point }
+import ./spelling { spelled_tips }
 
 pub type Trace = List<Point>
 
@@ -21,6 +22,8 @@ pub fn far_end(line: Trace) -> Point { line[line.size - 1] }
 pub fn traced_arms(lines: [Trace]) -> List<Text> {
   lines.filter(line => is_trunk(line, lines)).map(root => traced_limb(root, lines)).sorted()
 }
+
+pub fn tips(lines: [Trace]) -> List<Int> { spelled_tips(traced_arms(lines)) }
 
 fn is_trunk(line: Trace, lines: [Trace]) -> Bool {
   not lines.any(other => far_end(other) == line[0])
