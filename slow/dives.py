@@ -7,11 +7,11 @@ It takes about a quarter of an hour, so the gate leaves it out. From the project
 """
 import collections
 import pathlib
-import signal
 import sys
 
 sys.path.insert(0, str(pathlib.Path(__file__).parent.parent / "test"))
-from chromium import open_browser, serve_site
+from helpers.chromium import Screen
+from helpers.game import run_checks
 
 DRAWINGS = """() => [...document.querySelectorAll(".animal")]
   .map(animal => [...animal.querySelectorAll(".spine")].map(path => path.getAttribute("d")))"""
@@ -50,19 +50,12 @@ def look(tab):
     return Round(frozenset(animals), stranger)
 
 
-def visit(tab, address):
-    tab.send("Emulation.setEmulatedMedia", features=[{"name": "prefers-reduced-motion", "value": "reduce"}])
-    tab.call("() => { window.isStale = true }")
-    tab.send("Page.navigate", url=address)
-    tab.wait_for("() => !window.isStale && !!document.querySelector('.animal') && !location.search")
-
-
-def play_dive(tab, reload_at=None):
+def play_dive(tab, reloads=False):
     rounds = []
     for index in range(10):
         seen = look(tab)
-        if reload_at:
-            visit(tab, reload_at)
+        if reloads:
+            tab.follow("/")
             assert look(tab) == seen, f"a reload changed round {index + 1}"
         rounds.append(seen)
         tab.click(f"[aria-label='Basket star {seen.stranger}']", until="footer.over")
@@ -71,21 +64,16 @@ def play_dive(tab, reload_at=None):
     return tuple(rounds)
 
 
-def check_first_visits(address):
-    for _ in range(50):
-        with open_browser() as tab:
-            visit(tab, address)
-            play_dive(tab, reload_at=address)
+def check_first_visit(tab):
+    play_dive(tab, reloads=True)
 
 
-def check_diving_again(address):
-    with open_browser() as tab:
-        visit(tab, address)
-        play_dive(tab)
-        waits, dives = [], []
-        for _ in range(200):
-            waits.append(tab.call(TIMED_CLICK, ".summary .primary"))
-            dives.append(play_dive(tab))
+def check_diving_again(tab):
+    play_dive(tab)
+    waits, dives = [], []
+    for _ in range(200):
+        waits.append(tab.call(TIMED_CLICK, ".summary .primary"))
+        dives.append(play_dive(tab))
 
     strangers = collections.Counter(rounds[1].stranger for rounds in dives)
     print(f"  {len(set(dives))} different dives, and round 2's strangers were {sorted(strangers.items())}")
@@ -94,27 +82,20 @@ def check_diving_again(address):
     assert max(waits) < 1000
 
 
-def check_practice(address):
+def check_practice(tab):
     """The waits are only printed. Posing the animals is nearly all of each, and varies widely."""
-    with open_browser() as tab:
-        visit(tab, address)
-        for tank in ["tide_pool", "kelp_forest", "twilight_reef", "midnight_slope", "abyss"]:
-            waits, rounds = [], []
-            for _ in range(100):
-                tab.click(".tools .ghost", until=".tanks")
-                waits.append(tab.call(TIMED_CLICK, f".tanks .in-{tank}"))
-                rounds.append(look(tab))
-            print(f"  {tank}: a round took {sorted(waits)[50]:.0f} ms as a rule, and {max(waits):.0f} at worst")
-            assert all(one.patterns != other.patterns for one, other in zip(rounds, rounds[1:]))
+    for tank in ["tide_pool", "kelp_forest", "twilight_reef", "midnight_slope", "abyss"]:
+        waits, rounds = [], []
+        for _ in range(100):
+            tab.open_list_of_tanks()
+            waits.append(tab.call(TIMED_CLICK, f".tanks .in-{tank}"))
+            rounds.append(look(tab))
+        print(f"  {tank}: a round took {sorted(waits)[50]:.0f} ms as a rule, and {max(waits):.0f} at worst")
+        assert all(one.patterns != other.patterns for one, other in zip(rounds, rounds[1:]))
 
 
-def main():
-    signal.signal(signal.SIGALRM, signal.default_int_handler)
-    signal.alarm(3600)
-    address = serve_site()
-    for check in [check_practice, check_diving_again, check_first_visits]:
-        print(check.__name__, flush=True)
-        check(address)
+# This is the size of a headless Chromium's own window.
+WINDOW = Screen(780, 493)
+CHECKS = [check_practice, check_diving_again] + [check_first_visit] * 50
 
-
-main()
+run_checks([(check, WINDOW) for check in CHECKS], link="/", seconds=3600)

@@ -5,11 +5,10 @@ A page test can't read an SVG's colors. This asks the page only where its lines 
 matter which style sheet or rule colors them.
 """
 import colorsys
-import contextlib
 import itertools
-import signal
 
-from chromium import POINTS_ALONG, Screen, Tab, open_page, serve_site
+from helpers.chromium import Screen
+from helpers.game import Game, run_checks
 
 ANIMALS = [1, 2, 3]
 ARMS = [0, 1, 2, 3, 4]
@@ -19,14 +18,12 @@ TANK = {number: f".animal:nth-child({number})" for number in ANIMALS}
 CLOSE = {1: ".side.first", 2: ".side.second"}
 
 
-class PaintedTab(Tab):
-    """A tab whose arms can be ticked, and their colors read."""
+class PaintedTab(Game):
+    """A tab whose arms' colors can be read."""
 
-    def tick(self, animal, arm):
-        """Clicks an arm's first limb in the close look."""
-        [points] = self.call(POINTS_ALONG, f"{CLOSE[animal]} .arm-{arm} .spine")
-        self.click_at(points[2])
-        self.wait_for("selector => !!document.querySelector(selector)", f"{CLOSE[animal]} .arm-{arm} + .ticked")
+    def still_the_water(self):
+        if not self.boxes(".still"):
+            self.click("[aria-label='Still the water']", until=".still")
 
     def arm_colors(self, drawings=TANK):
         places = list(itertools.product(drawings, ARMS))
@@ -43,15 +40,6 @@ class PaintedTab(Tab):
         return {place: max(abs(a - b) for a, b in zip(arms[place], water[place])) for place in arms}
 
 
-@contextlib.contextmanager
-def open_dive_42(address, width, height, reduced_motion):
-    screen = Screen(width, height, pixel_ratio=3 if width < 400 else 2, reduced_motion=reduced_motion)
-    with open_page(f"{address}/?dive=42", screen, PaintedTab) as tab:
-        if reduced_motion != "reduce":
-            tab.click("[aria-label='Still the water']", until=".still")
-        yield tab
-
-
 def check_dimmed(before, after, dimmed):
     """Just the arms at the places in `dimmed` are much fainter than they were, and than the rest."""
     weakest_lit = min(strength for place, strength in after.items() if place not in dimmed)
@@ -64,6 +52,7 @@ def check_dimmed(before, after, dimmed):
 
 
 def check_lamp_and_eye(tab):
+    tab.still_the_water()
     plain = tab.arm_strengths()
     tab.click(".lamp", until=".lamp:disabled")
     lamplit = tab.arm_strengths()
@@ -86,25 +75,26 @@ def check_gray(tab, drawings, ticked):
 
 
 def check_close_look(tab):
+    tab.still_the_water()
     tab.click(".look", until=".bench")
     plain = tab.arm_strengths(CLOSE)
     tab.click(".second .aside", until=".set-aside")
     check_dimmed(plain, tab.arm_strengths(CLOSE), [])
     tab.click(".second .aside", until=".second .aside[aria-pressed='false']")
-    tab.click(".back", until=".aquarium:not(:has(.bench))")
+    tab.leave_close_look()
     tab.click(".lamp", until=".lamp:disabled")
     tab.click(".look", until=".bench")
     check_dimmed(plain, tab.arm_strengths(CLOSE), list(itertools.product(CLOSE, [2, 3, 4])))
 
     # One ticked arm is lit, and the other is shaded.
     ticked = [(1, 0), (2, 2)]
-    for place in ticked:
-        tab.tick(*place)
+    for number, arm in ticked:
+        tab.tick_arm(CLOSE[number], arm)
     check_gray(tab, CLOSE, ticked)
     strengths = tab.arm_strengths(CLOSE)
     shaded = max(strengths[place] for place in itertools.product(CLOSE, [3, 4]))
     assert 2.4 * shaded < strengths[2, 2] < 0.85 * strengths[1, 0], f"the arms stand out by {strengths}"
-    tab.click(".back", until=".aquarium:not(:has(.bench))")
+    tab.leave_close_look()
     check_gray(tab, TANK, ticked)
 
 
@@ -122,6 +112,7 @@ def is_gold(color):
 
 
 def check_ending(tab):
+    tab.still_the_water()
     tab.click("[aria-label='Basket star 1']", until=".comparison")
     tab.wait_for("() => document.querySelectorAll('.animal .twig').length >= 3")
     *twigs, charted = tab.colors([f".animal:nth-child({n}) .twig" for n in ANIMALS] + [".comparison .twig"])
@@ -157,49 +148,40 @@ def check_unpaired(tab, drawings=TANK):
     assert all(hue_gap(color, arms[number, 0]) < 20 for (number, _), color in arms.items()), f"the arms are {arms}"
 
 
-def check_going_back(address):
+def check_going_back(tab):
     """Back restores the very page that won the round, though the save has begun it again."""
-    screen = Screen(1366, 768, reduced_motion="no-preference")
-    with open_page(f"{address}/?dive=42", screen, PaintedTab) as tab:
-        straight = "numbers => [...document.querySelectorAll('.animal')].map(it => +!!it.querySelector('.ring')).join('') == numbers"
-        tab.press("1")
-        tab.wait_for(straight, "111")
-        first_page = tab.call("() => performance.timeOrigin")
-        tab.visit(f"{address}/?dive=7", until="() => !!document.querySelector(':modal')")
-        tab.call("() => [...document.querySelectorAll(':modal button')].find(it => it.textContent == 'Start it').click()")
-        tab.wait_for("() => !location.search")
-        tab.visit(f"{address}/?dive=42")
-        for _ in range(2):
-            tab.go_back()
-        assert tab.call("() => performance.timeOrigin") == first_page, "the page was loaded again"
-        tab.wait_for("() => document.querySelector('footer .pearls')?.ariaLabel == '3 pearls'")
-        assert tab.call(straight, "000"), "the fresh round's animals are straight"
-        fades = tab.call("() => document.getAnimations().map(it => it.transitionProperty)")
-        assert "stop-color" not in fades, "the arms' colors are still fading"
+    straight = "numbers => [...document.querySelectorAll('.animal')].map(it => +!!it.querySelector('.ring')).join('') == numbers"
+    tab.press("1")
+    tab.wait_for(straight, "111")
+    first_page = tab.call("() => performance.timeOrigin")
+    tab.follow_to_question("/?dive=7")
+    tab.click_button("Start it")
+    tab.wait_for("() => !location.search")
+    tab.follow("/?dive=42")
+    for _ in range(2):
+        tab.go_back()
+    assert tab.call("() => performance.timeOrigin") == first_page, "the page was loaded again"
+    tab.wait_for("() => document.querySelector('footer .pearls')?.ariaLabel == '3 pearls'")
+    assert tab.call(straight, "000"), "the fresh round's animals are straight"
+    fades = tab.call("() => document.getAnimations().map(it => it.transitionProperty)")
+    assert "stop-color" not in fades, "the arms' colors are still fading"
 
-        tab.press("s")
-        check_unpaired(tab)
-        tab.press("c")
-        check_unpaired(tab, CLOSE)
-        tab.click(".back", until=".aquarium:not(:has(.bench))")
-        tab.press("2")
-        tab.wait_for(straight, "010")
-        check_unpaired(tab)
-        check_ending(tab)
+    tab.press("s")
+    check_unpaired(tab)
+    tab.press("c")
+    check_unpaired(tab, CLOSE)
+    tab.leave_close_look()
+    tab.press("2")
+    tab.wait_for(straight, "010")
+    check_unpaired(tab)
+    check_ending(tab)
 
 
-def main():
-    signal.signal(signal.SIGALRM, signal.default_int_handler)
-    signal.alarm(480)
+SCREENS = [Screen(1366, 768, pixel_ratio=2, reduced_motion="no-preference"), Screen(360, 640, pixel_ratio=3)]
+CHECKS = [check_lamp_and_eye, check_close_look, check_ending]
 
-    address = serve_site()
-    for screen in [(1366, 768, "no-preference"), (360, 640, "reduce")]:
-        for check in [check_lamp_and_eye, check_close_look, check_ending]:
-            print(check.__name__, *screen, flush=True)
-            with open_dive_42(address, *screen) as tab:
-                check(tab)
-    print("check_going_back", flush=True)
-    check_going_back(address)
-
-
-main()
+run_checks(
+    [(check, screen) for screen in SCREENS for check in CHECKS]
+    + [(check_going_back, Screen(1366, 768, reduced_motion="no-preference"))],
+    PaintedTab,
+)

@@ -4,9 +4,9 @@
 Forced colors drop gradients, shadows and backgrounds, and put the drawings on the theme's ground.
 """
 import itertools
-import signal
 
-from chromium import CORNERS, POINTS_ALONG, Screen, Tab, open_page, serve_site
+from helpers.chromium import CORNERS, POINTS_ALONG, Screen, middle
+from helpers.game import STRANGERS_OF_DIVE_42, Game, run_checks
 
 STYLE = "(selector, name, value) => document.querySelectorAll(selector).forEach(it => it.style[name] = value)"
 SPANS = [("left", "right"), ("top", "bottom")]
@@ -23,11 +23,7 @@ def contrast(one, other):
     return (lighter + 0.05) / (darker + 0.05)
 
 
-def middle(box):
-    return box["x"] + box["width"] / 2, box["y"] + box["height"] / 2
-
-
-class ThemedTab(Tab):
+class ThemedTab(Game):
     def contrasts(self, selector, lines):
         """For each point of each line, how it stands out from what's there without `selector`."""
         drawn = self.pixels(lines)
@@ -77,8 +73,7 @@ def check_limbs_differ(tab):
     """Arms 0 and 1 are lit in this round, and one lit arm and one shaded arm are ticked."""
     tab.press("l", "c")
     for arm in [0, 2]:
-        [points] = tab.call(POINTS_ALONG, f".first .arm-{arm} .spine")
-        tab.click_at(points[2])
+        tab.tick_arm(".first", arm)
     colors = [color for [color] in tab.colors([f".first .arm-{arm} .spine" for arm in [0, 1, 2, 3]])]
     ticked, plain, both, shaded = colors
     for one, other in [(ticked, plain), (ticked, shaded), (plain, shaded), (both, plain), (both, shaded)]:
@@ -92,28 +87,28 @@ def check_controls(tab):
     tab.press("?")
     tab.check_opaque(".panel")
     tab.check_stand_out(".examples svg", "path", POINTS_ALONG)
-    tab.click(".panel .primary", until=".aquarium:not(:has(.panel))")
-    tab.click(".tools .ghost", until=".tanks")
+    tab.close_help()
+    tab.open_list_of_tanks()
     tab.check_opaque(".panel")
 
 
 def check_whole_dive(tab):
     tab.press("l")
-    for number, stranger in enumerate("1313311132", 1):
+    for number, stranger in enumerate(STRANGERS_OF_DIVE_42, 1):
         is_checked = number % 2 == 0
         if is_checked:
             tab.check_stand_out(".animal .star", ".spine")
             tab.press("c")
             tab.check_opaque(".close-look")
             tab.check_stand_out(".side .star", ".spine")
-            tab.click(".back", until=".aquarium:not(:has(.bench))")
+            tab.leave_close_look()
         tab.press(stranger)
         if is_checked:
             tab.check_stand_out(".animal .star", ":is(.spine, .twig)")
             tab.check_stand_out(".pair svg", ":is(.limbs, .twig)")
             tab.press("c")
             tab.check_stand_out(".side .star", ":is(.spine, .twig)")
-            tab.click(".back", until=".aquarium:not(:has(.bench))")
+            tab.leave_close_look()
             steps = tab.contrasts(".step", [[middle(box) for box in tab.boxes(".step")]])[0]
             assert sum(ratio >= 3 for ratio in steps) == number, f"the steps stand out by {steps}"
         tab.press("n")
@@ -122,16 +117,7 @@ def check_whole_dive(tab):
     assert tab.pearls_seen(*[f".summary li:nth-child({row})" for row in range(1, 6)]) == [5, 6, 6, 6, 6]
 
 
-def main():
-    signal.signal(signal.SIGALRM, signal.default_int_handler)
-    signal.alarm(480)
+SCREENS = [Screen(1200, 700, forced_colors=theme) for theme in ["light", "dark"]]
+CHECKS = [check_sign_and_close_look, check_limbs_differ, check_controls, check_whole_dive]
 
-    address = serve_site()
-    for theme in ["light", "dark"]:
-        for check in [check_sign_and_close_look, check_limbs_differ, check_controls, check_whole_dive]:
-            print(check.__name__, theme, flush=True)
-            with open_page(f"{address}/?dive=42", Screen(1200, 700, forced_colors=theme), ThemedTab) as tab:
-                check(tab)
-
-
-main()
+run_checks([(check, screen) for screen in SCREENS for check in CHECKS], ThemedTab)

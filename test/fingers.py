@@ -5,12 +5,15 @@ A browser moves a finger's click onto a button that's near. A page test's finger
 this asks Chromium for the touches itself.
 """
 import math
-import signal
 import time
 
-from chromium import CORNERS, POINTS_ALONG, Screen, Tab, open_browser, serve_site
+from helpers.chromium import CORNERS, POINTS_ALONG, Screen, middle
+from helpers.game import STRANGERS_OF_DIVE_42, Game, run_checks
 
 RADII = [1, 12, 25]
+
+# On the tall phone, this tip of number 2 is 8 pixels from that side's "Clear ticks".
+TIP, CLEAR_TICKS = (293, 608), ".second .controls > button:last-child"
 
 # A ticked path has an outline for each limb.
 GRAY_COUNTS = """() => [...document.querySelectorAll(".side")].map(side =>
@@ -26,13 +29,7 @@ STANDING = """() => [
 TICKED = """() => [...document.querySelectorAll(".side .ticked")].map(path => path.getAttribute("d"))"""
 
 
-class Phone(Tab):
-    def start_afresh(self, url, screen):
-        self.visit("about:blank", until="() => true")
-        self.send("Storage.clearDataForOrigin", origin=url.partition("/?")[0], storageTypes="local_storage")
-        self.emulate(screen)
-        self.visit(url)
-
+class Phone(Game):
     def touch(self, kind, *points, radius=12):
         fingers = [{"x": x, "y": y, "radiusX": radius, "radiusY": radius, "id": i} for i, (x, y) in enumerate(points)]
         self.send("Input.dispatchTouchEvent", type=kind, touchPoints=fingers)
@@ -44,7 +41,7 @@ class Phone(Tab):
 
     def tap_middle(self, selector, radius):
         [box] = self.boxes(selector)
-        self.tap((box["x"] + box["width"] / 2, box["y"] + box["height"] / 2), radius)
+        self.tap(middle(box), radius)
 
     def look_closer(self, radius):
         self.tap_middle(".look", radius)
@@ -55,20 +52,19 @@ class Phone(Tab):
         return self.call(GRAY_COUNTS)
 
 
-def check_tip_beside_clear_ticks(tab, address, radius):
-    tab.start_afresh(f"{address}/?dive=42", Screen(390, 844, is_touch=True))
+def check_tip_beside_clear_ticks(tab, radius):
     tab.look_closer(radius)
     roots = [points[3] for points in tab.call(POINTS_ALONG, ".second .spine")]
     tab.tap(min(roots, key=sum), radius)
     assert tab.gray_counts() == [0, 5], tab.gray_counts()
-    tab.tap((293, 608), radius)
+    tab.tap(TIP, radius)
     assert tab.gray_counts() == [0, 6], tab.gray_counts()
-    tab.tap_middle(".second .controls > button:last-child", radius)
+    tab.tap_middle(CLEAR_TICKS, radius)
     assert tab.gray_counts() == [0, 0], tab.gray_counts()
 
 
-def check_tip_beside_pick(tab, address, radius):
-    tab.start_afresh(f"{address}/?dive=20", Screen(360, 640, is_touch=True))
+def check_tip_beside_pick(tab, radius):
+    tab.follow("/?dive=20")
     tab.press("2", "n")
     tab.look_closer(radius)
     tab.tap((260, 84), radius)
@@ -97,10 +93,9 @@ def points_beside_buttons(tab):
     return [point for point in points if all(math.dist(nearest_in(box, point), point) > 1 for box in buttons)]
 
 
-def check_limbs_only_tick(tab, address, width, height):
+def check_limbs_only_tick(tab):
     """Off the buttons and within a limb's reach, any finger ticks what a mouse does, and no more."""
-    tab.start_afresh(f"{address}/?dive=42", Screen(width, height, is_touch=True))
-    for number, stranger in enumerate("1313311132", 1):
+    for number, stranger in enumerate(STRANGERS_OF_DIVE_42, 1):
         tab.press("c")
         standing = tab.call(STANDING)
         points = points_beside_buttons(tab)
@@ -115,25 +110,23 @@ def check_limbs_only_tick(tab, address, width, height):
                 assert tab.call(STANDING) == standing, f"{told} pressed a button"
                 assert tab.call(TICKED) == expected, f"{told} didn't tick or untick its limb"
                 assert tab.call("() => document.activeElement.matches('.back, dialog')"), f"{told} moved the focus"
-        tab.click(".back", until=".aquarium:not(:has(.bench))")
+        tab.leave_close_look()
         tab.press(stranger, "n")
 
 
-def check_buttons_still_press(tab, address, radius):
-    tab.start_afresh(f"{address}/?dive=42", Screen(390, 844, is_touch=True))
+def check_buttons_still_press(tab, radius):
     tab.look_closer(radius)
-    tip, clear = (293, 608), ".second .controls > button:last-child"
-    [box] = tab.boxes(clear)
+    [box] = tab.boxes(CLEAR_TICKS)
 
     # This is just on the button, and within the tip's reach.
-    tab.tap(tip, radius)
-    tab.tap((box["left"] + 2, tip[1]), radius)
+    tab.tap(TIP, radius)
+    tab.tap((box["left"] + 2, TIP[1]), radius)
     assert tab.gray_counts() == [0, 0], "the edge of a button didn't press it"
 
     # A finger that's dragged ticks nothing, and doesn't take the next press from a key.
-    tab.tap(tip, radius)
-    tab.touch("touchStart", tip, radius=radius)
-    tab.touch("touchMove", (tip[0], tip[1] - 60), radius=radius)
+    tab.tap(TIP, radius)
+    tab.touch("touchStart", TIP, radius=radius)
+    tab.touch("touchMove", (TIP[0], TIP[1] - 60), radius=radius)
     tab.touch("touchEnd")
     tab.settle()
     assert tab.gray_counts() == [0, 1], "a drag was taken for a tap"
@@ -143,49 +136,44 @@ def check_buttons_still_press(tab, address, radius):
 
     # With no limb in reach, the browser still forgives a near miss.
     [box] = tab.boxes(".back")
-    tab.tap((box["left"] + box["width"] / 2, box["top"] - 3), radius)
+    tab.tap((middle(box)[0], box["top"] - 3), radius)
     assert tab.texts(".side h2") == [], "a near miss did nothing"
 
 
-def check_finished_round(tab, address, radius):
-    tab.start_afresh(f"{address}/?dive=42", Screen(360, 640, is_touch=True))
+def check_finished_round(tab, radius):
     tab.press("1", "c")
     for point in points_beside_buttons(tab):
         tab.tap(point, radius)
         assert (tab.texts(".side h2"), tab.gray_counts()) == (["2", "1"], [0, 0]), f"{point} pressed a button"
 
 
-def check_pen_finger_and_mouse(tab, address, radius):
-    tab.start_afresh(f"{address}/?dive=42", Screen(390, 844, is_touch=True))
+def check_pen_finger_and_mouse(tab, radius):
     tab.look_closer(radius)
-    tip = (293, 608)
-    tab.click_at(tip, pointer="pen")
+    tab.click_at(TIP, pointer="pen")
     assert tab.gray_counts() == [0, 1], "a pen didn't tick the tip"
     for expected in [[0, 0], [0, 1]]:
-        tab.tap(tip, radius)
+        tab.tap(TIP, radius)
         assert tab.gray_counts() == expected, tab.gray_counts()
 
     # A touch that the browser cancels ticks nothing, and doesn't take the next click from a mouse.
     tab.touch("touchStart", tab.call(POINTS_ALONG, ".first .spine")[0][3], radius=radius)
     tab.touch("touchCancel")
-    [box] = tab.boxes(".second .controls > button:last-child")
-    tab.click_at((box["x"] + box["width"] / 2, box["y"] + box["height"] / 2))
+    [box] = tab.boxes(CLEAR_TICKS)
+    tab.click_at(middle(box))
     assert tab.gray_counts() == [0, 0], "a click was taken for the canceled touch"
 
 
-def main():
-    signal.signal(signal.SIGALRM, signal.default_int_handler)
-    signal.alarm(480)
+SMALL, TALL, SIDEWAYS = [Screen(*size, is_touch=True) for size in [(360, 640), (390, 844), (844, 390)]]
+CHECKS_OF_EACH_FINGER = [
+    (check_tip_beside_clear_ticks, TALL),
+    (check_tip_beside_pick, SMALL),
+    (check_buttons_still_press, TALL),
+    (check_finished_round, SMALL),
+    (check_pen_finger_and_mouse, TALL),
+]
 
-    address = serve_site()
-    with open_browser(Phone) as tab:
-        for size in [(360, 640), (390, 844), (844, 390)]:
-            print("check_limbs_only_tick", *size, flush=True)
-            check_limbs_only_tick(tab, address, *size)
-        for check in [check_tip_beside_clear_ticks, check_tip_beside_pick, check_buttons_still_press, check_finished_round, check_pen_finger_and_mouse]:
-            for radius in RADII:
-                print(check.__name__, radius, flush=True)
-                check(tab, address, radius)
-
-
-main()
+run_checks(
+    [(check_limbs_only_tick, phone) for phone in [SMALL, TALL, SIDEWAYS]]
+    + [(check, phone, radius) for check, phone in CHECKS_OF_EACH_FINGER for radius in RADII],
+    Phone,
+)

@@ -4,9 +4,9 @@
 A page test can't set the font.
 """
 import itertools
-import signal
 
-from chromium import Screen, open_page, serve_site
+from helpers.chromium import Screen
+from helpers.game import STRANGERS_OF_DIVE_42, run_checks
 
 PHONES = [Screen(320, 568, is_touch=True)] + [
     Screen(*size, is_touch=True, font=font) for size in [(360, 640), (390, 844)] for font in [20, 24]
@@ -58,14 +58,13 @@ def check_top_bar(tab, screen):
     assert not any(itertools.starmap(overlap, itertools.combinations(parts, 2))), f"the top bar overlaps: {told}"
 
 
-def check_dive(address):
-    with open_page(f"{address}/?dive=42", PHONES[0]) as tab:
-        for key in [key for stranger in "1313311132" for key in [stranger, "n"]] + ["s"]:
-            for screen in PHONES:
-                tab.emulate(screen)
-                check_top_bar(tab, screen)
-            tab.press(key)
-        assert tab.texts(".summary h2") == ["30 of 30 pearls"]
+def check_dive(tab):
+    for key in [key for stranger in STRANGERS_OF_DIVE_42 for key in [stranger, "n"]] + ["s"]:
+        for screen in PHONES:
+            tab.emulate(screen)
+            check_top_bar(tab, screen)
+        tab.press(key)
+    assert tab.texts(".summary h2") == ["30 of 30 pearls"]
 
 
 def check_windows(tab, name):
@@ -82,37 +81,26 @@ def check_round(tab, miss, stranger):
         check_windows(tab, name)
         tab.press("c")
         check_windows(tab, f"the close look at {name}")
-        tab.click(".back", until=".aquarium:not(:has(.bench))")
+        tab.leave_close_look()
     tab.press("n")
 
 
-def check_every_screen(address):
-    with open_page(f"{address}/?dive=42", WINDOWS[0]) as tab:
-        check_round(tab, "2", "1")
-        tab.visit(f"{address}/?dive=7", until="() => !!document.querySelector(':modal')")
-        check_windows(tab, "a link's question")
-        tab.visit(address)
-        tab.press(*"3n1n3n3n1n1n1n")
-        check_round(tab, "1", "3")
-        tab.press("2", "n")
-        check_windows(tab, "the summary")
-        tab.press("?")
-        check_windows(tab, "the help")
-        tab.click(".panel .primary", until=".aquarium:not(:has(.panel))")
-        tab.click(".tools .ghost", until=".tanks")
-        check_windows(tab, "the list of tanks")
-        tab.click(".tanks .in-midnight_slope", until=".school")
-        check_windows(tab, "practice")
+def check_every_screen(tab):
+    check_round(tab, miss="2", stranger="1")
+    tab.follow_to_question("/?dive=7")
+    check_windows(tab, "a link's question")
+    tab.follow("/")
+    tab.win_rounds(STRANGERS_OF_DIVE_42[1:8])
+    check_round(tab, miss="1", stranger="3")
+    tab.win_rounds(STRANGERS_OF_DIVE_42[9:])
+    check_windows(tab, "the summary")
+    tab.press("?")
+    check_windows(tab, "the help")
+    tab.close_help()
+    tab.open_list_of_tanks()
+    check_windows(tab, "the list of tanks")
+    tab.click(".tanks .in-midnight_slope", until=".school")
+    check_windows(tab, "practice")
 
 
-def main():
-    signal.signal(signal.SIGALRM, signal.default_int_handler)
-    signal.alarm(480)
-
-    address = serve_site()
-    for check in [check_dive, check_every_screen]:
-        print(check.__name__, flush=True)
-        check(address)
-
-
-main()
+run_checks([(check_dive, PHONES[0]), (check_every_screen, WINDOWS[0])])

@@ -56,6 +56,10 @@ class Screen:
     pixel_ratio: int = 1
 
 
+def middle(box):
+    return box["x"] + box["width"] / 2, box["y"] + box["height"] / 2
+
+
 class Tab:
     """A tab of a Chromium that's driven over the DevTools protocol."""
 
@@ -91,9 +95,12 @@ class Tab:
             assert time.monotonic() < deadline, f"this never held: {condition} {arguments}"
             time.sleep(0.05)
 
+    def wait_for_element(self, selector):
+        self.wait_for("selector => !!document.querySelector(selector)", selector)
+
     def click(self, selector, until):
         self.call("selector => document.querySelector(selector).click()", selector)
-        self.wait_for("selector => !!document.querySelector(selector)", until)
+        self.wait_for_element(until)
 
     def click_at(self, point, pointer="mouse"):
         press = {"x": point[0], "y": point[1], "button": "left", "clickCount": 1, "pointerType": pointer}
@@ -127,7 +134,7 @@ class Tab:
             wishes |= {"forced-colors": "active", "prefers-color-scheme": screen.forced_colors}
         self.send("Emulation.setEmulatedMedia", features=[{"name": name, "value": wishes[name]} for name in wishes])
 
-    def visit(self, url, until="() => !!document.querySelector('.animal') && !location.search"):
+    def visit(self, url, until):
         left = self.call("() => performance.timeOrigin")
         self.send("Page.navigate", url=url)
         self.wait_for("left => performance.timeOrigin != left", left)
@@ -156,8 +163,8 @@ class Tab:
 
 
 @contextlib.contextmanager
-def open_browser(kind=Tab):
-    """A tab of this kind, in a new browser that has nothing stored."""
+def open_browser():
+    """The process of a new browser that has nothing stored."""
     program = os.environ.get("CHROME_PATH") or next(
         filter(shutil.which, ["chromium", "chromium-browser", "google-chrome", "chrome-headless-shell"])
     )
@@ -170,17 +177,9 @@ def open_browser(kind=Tab):
         command = ["sh", "-c", 'exec "$@" 3<&0 4>&1 </dev/null >/dev/null 2>&1', "sh", program, *flags]
         with subprocess.Popen(command, stdin=subprocess.PIPE, stdout=subprocess.PIPE) as chromium:
             try:
-                yield kind(chromium)
+                yield chromium
             finally:
                 chromium.terminate()
-
-
-@contextlib.contextmanager
-def open_page(url, screen, kind=Tab):
-    with open_browser(kind) as tab:
-        tab.emulate(screen)
-        tab.visit(url)
-        yield tab
 
 
 def serve_site():
