@@ -143,45 +143,9 @@ def check_ending(tab):
         assert hue_gap(color, arms[1, arm]) < 12, f"arm {arm} is {arms[1, arm]}, and on side {side} {color}"
 
 
-def check_unpaired(tab, drawings=TANK):
-    arms = tab.arm_colors(drawings)
-    assert all(hue_gap(color, arms[number, 0]) < 20 for (number, _), color in arms.items()), f"the arms are {arms}"
-
-
-def check_going_back(tab):
-    """Back restores the very page that won the round, though the save has begun it again."""
-    straight = "numbers => [...document.querySelectorAll('.animal')].map(it => +!!it.querySelector('.ring')).join('') == numbers"
-    tab.press("1")
-    tab.wait_for(straight, "111")
-    first_page = tab.call("() => performance.timeOrigin")
-    tab.follow_to_question("/?dive=7")
-    tab.click_button("Start it")
-    tab.wait_for("() => !location.search")
-    tab.follow("/?dive=42")
-    for _ in range(2):
-        tab.go_back()
-    assert tab.call("() => performance.timeOrigin") == first_page, "the page was loaded again"
-    tab.wait_for("() => document.querySelector('footer .pearls')?.ariaLabel == '3 pearls'")
-    assert tab.call(straight, "000"), "the fresh round's animals are straight"
-    fades = tab.call("() => document.getAnimations().map(it => it.transitionProperty)")
-    assert "stop-color" not in fades, "the arms' colors are still fading"
-
-    tab.press("s")
-    check_unpaired(tab)
-    tab.press("c")
-    check_unpaired(tab, CLOSE)
-    tab.leave_close_look()
-    tab.press("2")
-    tab.wait_for(straight, "010")
-    check_unpaired(tab)
-    check_ending(tab)
-
-
 SCREENS = [Screen(1366, 768, pixel_ratio=2, reduced_motion="no-preference"), Screen(360, 640, pixel_ratio=3)]
 CHECKS = [check_lamp_and_eye, check_close_look, check_ending]
 
-run_checks(
-    [(check, screen) for screen in SCREENS for check in CHECKS]
-    + [(check_going_back, Screen(1366, 768, reduced_motion="no-preference"))],
-    PaintedTab,
-)
+# going_back.py imports this file, for its tab and its check of an ending.
+if __name__ == "__main__":
+    run_checks([(check, screen) for screen in SCREENS for check in CHECKS], PaintedTab)

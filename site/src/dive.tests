@@ -38,7 +38,7 @@ test "a hundred and one dives, from the first to the last, still have their orig
     == "f9b454f57e28ba8dc8f0b4ff3ba03407c2910ce5c9500c84c41c9b11cc6572c0"
 }
 
-// The ticket counted 354 repeats in these dives. Some are in each of the five tanks.
+// Of these dives, 354 have a repeat, and some of the repeats are in each of the five tanks.
 test "a number is passed over just when two of its rounds are spelled alike" {
   set_time_limit(2m)
   var repeating = 0

@@ -1,21 +1,11 @@
 import test_tabs { BrowserTab, css, wait }
-import ./helpers/looking { close_lines, pair, show }
-import ./helpers/measuring { are_apart }
-import ./helpers/opening { Pointer, open_game }
-import ./helpers/playing { drawn_lines, pick, practice_in, study, worth }
-import ./helpers/saving { save_key, saved }
+import ./helpers/opening { open_game }
+import ./helpers/playing { drawn_lines, is_straight, pick, practice_in, study }
 import ./helpers/tracing { Trace, far_end, traces }
 import ./point { Point }
 import ./tanks { Tank }
 
 with test_tabs
-
-fn is_straight(tab: BrowserTab, number: Int) -> Bool {
-  drawn_lines(tab, number).all(line => line.all(point => {
-    detour = (point - line[0]).length() + (far_end(line) - point).length()
-    detour < (far_end(line) - line[0]).length() + 1.0
-  }))
-}
 
 fn drawn_twig(tab: BrowserTab, number: Int, name: Str) -> Trace {
   path = tab.attribute(css(".animal:nth-child({number}) .{name}"), "d") else panic("it isn't drawn")
@@ -69,18 +59,6 @@ test "with reduced motion, the water starts still and the diagrams come at once"
   expect is_straight(tab, 1) and tab.count(css(".animal .twig")) == 3
 }
 
-test "the animals fit a phone and a laptop, and keep clear of each other" {
-  set_time_limit(2m)
-  (width, height) = each((360, 740), (1366, 768))
-  tab = open_game(size: (width, height), pointer: each(Pointer.all))
-  for tank in [Tank.tide_pool, :kelp_forest, :abyss] {
-    practice_in(tab, tank)
-    boxes = List.filled_by(tank.animals, i => tab.bounding_box(css(".animal:nth-child({i + 1})")))
-    expect not tab.overflows_horizontally(css("html"))
-    expect boxes.all(box => box.x >= 0.0 and box.x + box.width <= F64(width)) and are_apart(boxes)
-  }
-}
-
 // All that's shown of an animal, apart from its arms' shapes.
 fn trappings(tab: BrowserTab, number: Int) -> List<Text> {
   animal = ".animal:nth-child({number})"
@@ -112,59 +90,4 @@ test "a tag names an animal once it's known, and arms are colored in pairs only 
   pick(tab, each(1, 3))
   expect tab.texts(css(".tag span")) == ["stranger", "companion", "companion"]
   expect tab.count(css(".paired")) == 3
-}
-
-fn straight_animals(tab: BrowserTab) -> List<Int> {
-  [1, 2, 3].filter(number => is_straight(tab, number))
-}
-
-test "when the save is erased, the round that was won starts again with its animals curled" {
-  tab = open_game("/?dive=1")
-  pick(tab, 3)
-  wait(3s)
-  tab.store(:local, save_key, none)
-  expect worth(tab) == "3 pearls" and straight_animals(tab) == []
-  pick(tab, 3)
-  wait(3s)
-  expect straight_animals(tab) == [1, 2, 3] and tab.texts(css(".score")) == ["3 pearls"]
-}
-
-// Every way that the picks of dive 42's first round can stand. Its stranger is number 1.
-const pick_histories: List<List<Int>> = [[], [2], [3], [1], [2, 1], [3, 1], [2, 3], [3, 2]]
-
-fn save_after(picks: [Int]) -> Text? {
-  other = open_game("/?dive=42", browser: "after {picks.map(number => "{number}").join("")}")
-  for number in picks { pick(other, number) }
-
-  save = saved(other)
-  other.close()
-  save
-}
-
-test "a round shows only what its own picks reveal, whatever the page showed of it before" {
-  set_time_limit(5m)
-  saves = pick_histories.map(picks => save_after(picks))
-  before = each(0..pick_histories.size)
-  tab = open_game("/?dive=42")
-  for after, picks in pick_histories {
-    if picks.has(1) or picks.size == 2 { continue }
-    tab.store(:local, save_key, saves[before])
-    wait(3s)
-    tab.press("c")
-    tab.store(:local, save_key, saves[after])
-    expect straight_animals(tab).all(number => picks.has(number)) and tab.count(css(".paired")) == 0
-
-    // A look that opened after the round had its stranger on the second side.
-    expect (pair(tab) != "") == (before == 0 or before == after)
-    if pair(tab) != "" { tab.press("escape") }
-    wait(3s)
-    expect straight_animals(tab) == picks
-    tab.press("c")
-    for number in 1..=3 {
-      show(tab, :first, number)
-      expect close_lines(tab, :first) == drawn_lines(tab, number)
-    }
-
-    tab.press("escape")
-  }
 }

@@ -5,7 +5,7 @@ import ../round { Round }
 import ../tanks { Tank }
 import ./recorded { dive_42 }
 import ./spelling { Patterns }
-import ./tracing { Trace, traced_arms, traces }
+import ./tracing { Trace, far_end, traced_arms, traces }
 
 // Animals are numbered from 1 here, as they are on the page.
 pub fn drawn_arm(tab: BrowserTab, number: Int, arm: Int) -> List<Trace> {
@@ -15,6 +15,13 @@ pub fn drawn_arm(tab: BrowserTab, number: Int, arm: Int) -> List<Trace> {
 
 pub fn drawn_lines(tab: BrowserTab, number: Int) -> List<Trace> {
   [0, 1, 2, 3, 4].flat_map(arm => drawn_arm(tab, number, arm))
+}
+
+pub fn is_straight(tab: BrowserTab, number: Int) -> Bool {
+  drawn_lines(tab, number).all(line => line.all(point => {
+    detour = (point - line[0]).length() + (far_end(line) - point).length()
+    detour < (far_end(line) - line[0]).length() + 1.0
+  }))
 }
 
 pub data Lineup { stranger: Int, companions: List<Int> }

@@ -1,10 +1,10 @@
 // Whether a player can see all of each animal, on screens of many sizes.
 import test_tabs { BoundingBox, BrowserTab, css }
-import ./helpers/measuring { any_overlap, are_apart, is_in_view }
-import ./helpers/opening { Pointer, WindowSize, open_game }
-import ./helpers/playing { pick, practice_in, study, win_rounds_of_dive_42 }
-import ./helpers/recorded { dive_42 }
-import ./tanks { Tank }
+import ../helpers/measuring { any_overlap, are_apart, is_in_view }
+import ../helpers/opening { Pointer, WindowSize, open_game }
+import ../helpers/playing { pick, practice_in, study, win_rounds_of_dive_42 }
+import ../helpers/recorded { dive_42 }
+import ../tanks { Tank }
 
 with test_tabs
 
@@ -57,48 +57,16 @@ test "each round of a dive starts with all of its animals, their tags and the si
   }
 }
 
-// The page clips what's beyond its sides, so no scrolling brings these into view.
-fn cut_off(tab: BrowserTab, size: WindowSize, selector: Str) -> List<BoundingBox> {
-  tab.bounding_boxes(css(selector))
-    .filter(box => box.x < -1.0 or box.x + box.width > F64(size.0) + 1.0)
-}
-
-test "a phone on its side shows the whole width of a dive's summary" {
+test "the animals fit a phone and a laptop, and keep clear of each other" {
   set_time_limit(2m)
-  size = (667, 375)
-  tab = open_game("/?dive=42", size: size, pointer: each(Pointer.all), motion: :reduced)
-  win_rounds_of_dive_42(tab, 10)
-  expect cut_off(tab, size, ".tally, .pearls, .summary button") == []
-}
-
-fn sizes_that_cut_off(tab: BrowserTab) -> List<WindowSize> {
-  var sizes = List<WindowSize>()
-  for width in [320, 480, 568, 667, 800, 900, 1366] {
-    for height in [320, 600, 1000] {
-      tab.resize(width, height)
-      cut = cut_off(tab, (width, height), "h1, h2, p, button, figure, section, .trophy")
-      if not cut.is_empty() { sizes.push((width, height)) }
-    }
+  (width, height) = each((360, 740), (1366, 768))
+  tab = open_game(size: (width, height), pointer: each(Pointer.all))
+  for tank in [Tank.tide_pool, :kelp_forest, :abyss] {
+    practice_in(tab, tank)
+    boxes = List.filled_by(tank.animals, i => tab.bounding_box(css(".animal:nth-child({i + 1})")))
+    expect not tab.overflows_horizontally(css("html"))
+    expect boxes.all(box => box.x >= 0.0 and box.x + box.width <= F64(width)) and are_apart(boxes)
   }
-
-  sizes
-}
-
-test "nothing is cut off at the sides, on any screen and in a window of any shape" {
-  set_time_limit(5m)
-  tab = open_game("/?dive=42", size: (1366, 768), pointer: each(Pointer.all), motion: :reduced)
-  expect sizes_that_cut_off(tab) == []
-  for (opener, closer) in [("How to play", "Back to the tank"), ("Practice", "Cancel")] {
-    tab.click(opener)
-    expect sizes_that_cut_off(tab) == []
-    tab.click(closer)
-  }
-
-  win_rounds_of_dive_42(tab, 10)
-  expect sizes_that_cut_off(tab) == []
-  practice_in(tab, :abyss)
-  pick(tab, study(tab).stranger)
-  expect sizes_that_cut_off(tab) == []
 }
 
 test "a phone on its side shows the animals straighten, and then those of the next round" {

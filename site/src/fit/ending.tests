@@ -1,12 +1,12 @@
 // How a round ends on a screen that's upright: all of it in view, and the animals in order.
 import test_tabs { BoundingBox, BrowserTab, css, wait }
-import ./helpers/measuring { any_overlap, is_in_view }
-import ./helpers/opening { Pointer, open_game }
-import ./helpers/playing {
+import ../helpers/measuring { any_overlap, is_in_view }
+import ../helpers/opening { Pointer, open_game }
+import ../helpers/playing {
   headline, pick, practice_in, reach_round_9_of_dive_311, study, win_rounds_of_dive_42,
 }
-import ./helpers/recorded { dive_42 }
-import ./tanks { Tank }
+import ../helpers/recorded { dive_42 }
+import ../tanks { Tank }
 
 with test_tabs
 
